@@ -1,0 +1,45 @@
+// Builds small machines for the tests.
+import ./fair { Share, one_processor }
+import ./machine { Group, Job, Machine, Thread, ThreadShare }
+import ./priority { Nice, Policy }
+
+// Some threads that are alike.
+pub data Work {
+  job: Size?,
+  threads: Size = 1,
+  groups: List<Size> = [],
+  nice: Nice = 0,
+  policy: Policy = :normal,
+  want: ThreadShare = one_processor,
+}
+
+// Returns sessions with these nice values.
+pub fn sessions(nices: [Nice]) -> List<Group> {
+  List.filled_by(nices.size, at => Group {
+    name: "session {at}",
+    priority: :session_nice(nices[at]),
+  })
+}
+
+// Job 0 is process 100, and its threads are 100, 101 and so on. Job 1 is process 200.
+pub fn machine_with(processors: Size, groups: [Group], work: [Work]) -> Machine {
+  var jobs = List<Job>(), threads = List<Thread>()
+  for Work { job, threads: count, groups: within, nice, policy, want } in work {
+    if job is some(position) {
+      while jobs.size <= position {
+        jobs.push(Job { process: 100 * (jobs.size + 1), name: "render", measured: 0 })
+      }
+    }
+
+    first_id = if job is some(position) { jobs[position].process } else { 9000 }
+    for _ in 0..count {
+      id = first_id + threads.count(thread => thread.job == job)
+      threads.push(Thread { id, job, groups: within, nice, policy, want })
+    }
+  }
+
+  Machine.new(processors * one_processor, jobs, groups, threads)
+}
+
+// Rounds shares to hundredths of a processor.
+pub fn hundredths(shares: [Share]) -> List<Int> { shares.map(share => (share + 5000) / 10_000) }

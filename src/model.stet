@@ -1,0 +1,114 @@
+// Predicts how Linux divides processor time: among the outermost groups first, then among what each
+// of them holds, and so on down to the threads.
+import ./fair { Bid, Share, one_processor }
+import ./machine { Group, Machine, Thread }
+import ./priority
+
+// Returns a share for each of the machine's threads.
+pub fn thread_shares(machine: Machine) -> List<Share> {
+  claim result.size == machine.threads.size
+
+  // No thread is predicted more than one processor, or more than it would use.
+  claim every share in result { share <= one_processor }
+  claim every at, share in result { share <= machine.threads[at].want }
+
+  // The shares never exceed the capacity.
+  claim result.sum() <= machine.capacity
+
+  wants = machine.threads.map(thread => Share(thread.want))
+  share_out(machine.capacity, machine.groups, machine.threads, wants, 0)
+}
+
+// Returns a share for each of the machine's jobs.
+pub fn job_shares(machine: Machine) -> List<Share> {
+  claim result.size == machine.jobs.size
+  claim result.sum() <= machine.capacity
+
+  var totals = List.filled(machine.jobs.size, Share(0))
+  shares = thread_shares(machine)
+  for at, share in shares {
+    invariant totals.sum() <= shares[..at].sum()
+
+    if machine.threads[at].job is some(job) { totals[job] += share }
+  }
+
+  totals
+}
+
+// A run of threads that competes as one. It's either a group or a single thread.
+data Contender { start: Size, end: Size, bid: Bid, is_group: Bool }
+
+// Divides the capacity among threads whose first `depth` groups are the same.
+fn share_out(
+  capacity: Share,
+  groups: [Group],
+  threads: [Thread],
+  wants: [Share],
+  depth: Size,
+) -> List<Share> {
+  require wants.size == threads.size
+  claim result.size == threads.size
+  claim every at, share in result { share <= wants[at] }
+  claim result.sum() <= capacity
+
+  if wants.sum() <= capacity { return copy wants }
+
+  contenders = contenders_at(depth, groups, threads, wants)
+  portions = fair.divide(capacity, contenders.map(contender => contender.bid))
+  var shares = List<Share>()
+  for at, contender in contenders {
+    invariant shares.size == if at == 0 { 0 } else { contenders[at - 1].end }
+    invariant every thread, share in shares { share <= wants[thread] }
+    invariant shares.sum() <= portions[..at].sum()
+
+    Contender { start, end, is_group, .. } = contender
+    if is_group {
+      shares.append(
+        share_out(portions[at], groups, threads[start..end], wants[start..end], depth + 1)
+      )
+    } else {
+      shares.push(portions[at])
+    }
+  }
+
+  shares
+}
+
+fn contenders_at(
+  depth: Size,
+  groups: [Group],
+  threads: [Thread],
+  wants: [Share],
+) -> List<Contender> {
+  require wants.size == threads.size
+
+  // The runs follow one another, and cover all of the threads.
+  claim every at, run in result {
+    run.start == if at == 0 { 0 } else { result[at - 1].end }
+  }
+
+  claim threads.size == if result.is_empty() { 0 } else { result[result.size - 1].end }
+  claim every run in result { run.start < run.end <= threads.size }
+  claim every run in result {
+    run.is_group or (run.end == run.start + 1 and run.bid.want == wants[run.start])
+  }
+
+  var contenders = List<Contender>(), start = 0
+  while start < threads.size {
+    first = threads[start]
+    group = first.groups.get(depth)
+    var end = start + 1
+    weight = if group is some(position) {
+      while end < threads.size and threads[end].groups.get(depth) == group { end += 1 }
+      groups[position].priority.weight()
+    } else {
+      priority.thread_weight(first.policy, first.nice)
+    }
+
+    bid = Bid { weight, want: wants[start..end].sum() }
+    contenders.push(Contender { start, end, bid, is_group: group is not none })
+    start = end
+  }
+
+  contenders
+}

@@ -1,0 +1,106 @@
+import ./priority { Nice }
+import ./examples { Work, hundredths, machine_with, sessions }
+
+fn predicted(processors: Size, groups: [Group], work: [Work]) -> List<Int> {
+  hundredths(job_shares(machine_with(processors, groups, work)))
+}
+
+test "nice works within a session" {
+  work = [Work { job: 0, groups: [0] }, Work { job: 1, groups: [0], nice: 5 }]
+  expect predicted(1, sessions([0]), work) == [75, 25]
+}
+
+test "neither nice nor more threads count between sessions" {
+  work = [Work { job: 0, groups: [0], threads: 8 }, Work { job: 1, groups: [1], nice: 19 }]
+  expect predicted(1, sessions([0, 0]), work) == [50, 50]
+}
+
+test "a session's own nice value counts" {
+  work = [Work { job: 0, groups: [0], threads: 4 }, Work { job: 1, groups: [1], threads: 4 }]
+  expect predicted(4, sessions([0, 5]), work) == [301, 99]
+}
+
+test "without sessions, each thread counts" {
+  expect predicted(4, [], [Work { job: 0, threads: 12 }, Work { job: 1, threads: 4 }]) == [300, 100]
+}
+
+test "a session with one thread passes on all but one processor" {
+  work = [Work { job: 0, groups: [0] }, Work { job: 1, groups: [1], threads: 12 }]
+  expect predicted(4, sessions([0, 0]), work) == [100, 300]
+}
+
+test "other work in a job's session takes from that job alone, wherever it's listed" {
+  work = [
+    Work { job: 0, groups: [0] },
+    Work { job: 1, groups: [1] },
+    Work { job: none, groups: [0] },
+  ]
+  expect predicted(1, sessions([0, 0]), work) == [25, 50]
+}
+
+test "a thread that mostly sleeps gets just what it wants" {
+  expect predicted(1, [], [Work { job: 0, want: 100_000 }, Work { job: 1, nice: 19 }]) == [10, 90]
+}
+
+test "real-time threads come first, and idle ones last" {
+  work = [
+    Work { job: 0, policy: :real_time, want: 700_000 },
+    Work { job: 1, nice: 19 },
+    Work { job: 2, policy: :idle, nice: -20 },
+  ]
+  expect predicted(1, [], work) == [70, 25, 5]
+}
+
+test "control groups nest" {
+  groups = [
+    Group { name: "/a", priority: :cpu_weight(300) },
+    Group { name: "/a/x", priority: :cpu_weight(200) },
+    Group { name: "/a/y", priority: :cpu_weight(100) },
+  ]
+  work = [Work { job: 0, groups: [0, 1] }, Work { job: 1, groups: [0, 2] }, Work { job: 2 }]
+  expect predicted(1, groups, work) == [50, 25, 25]
+}
+
+type Session = Int where 0 <= it <= 2
+type Processors = Int where 1 <= it <= 4
+
+// Runs the machine for 4,000 slices. Each slice goes to the session that's furthest behind for its
+// weight, and then to its thread that's furthest behind, leaving out threads that have had a whole
+// processor. Returns hundredths of a processor for each thread.
+fn simulated(processors: Int, session_nices: [Int], threads: [(Session, Int)]) -> List<F64> {
+  slice = F64(processors) * 100.0 / 4000.0
+  var got = List.filled(threads.size, 0.0), session_got = [0.0; 3]
+  for _ in 0..4000 {
+    runnable = List.filled_by(threads.size, at => at).filter(at => got[at] < 100.0)
+    next = runnable.min_by(at => {
+      (session, nice) = threads[at]
+      (session_got[session] * 1.25.powi(session_nices[session]), session, got[at] * 1.25.powi(nice))
+    }) else break
+
+    got[next] += slice
+    session_got[threads[next].0] += slice
+  }
+
+  got
+}
+
+type MildNice = Int where -5 <= it <= 10
+
+test "matches a scheduler that hands out slices" (
+  processors: Processors,
+  session_nices: [MildNice; 3],
+  threads: [(Session, MildNice); 6],
+) {
+  work = List.filled_by(6, at => Work { job: at, groups: [threads[at].0], nice: threads[at].1 })
+  shares = predicted(processors, sessions(session_nices.map(nice => Nice(nice))), work)
+  expected = simulated(
+    processors,
+    session_nices.map(nice => Int(nice)),
+    threads.map(((session, nice)) => (session, Int(nice))),
+  )
+
+  // This allows for rounding, and for weights that are up to 0.4% from the powers of 1.25.
+  for at, share in shares {
+    expect (F64(share) - expected[at]).abs() <= 1.0 + 0.01 * expected[at]
+  }
+}
