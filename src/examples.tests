@@ -1,6 +1,6 @@
 // Builds small machines for the tests.
 import ./fair { Share, one_processor }
-import ./machine { Group, Job, Machine, Thread, ThreadShare }
+import ./machine { Group, Job, Machine, Processor, Thread, ThreadShare }
 import ./priority { Nice, Policy }
 
 // Some threads that are alike.
@@ -8,6 +8,7 @@ pub data Work {
   job: Size?,
   threads: Size = 1,
   groups: List<Size> = [],
+  pinned: List<Int>? = none,
   nice: Nice = 0,
   policy: Policy = :normal,
   want: ThreadShare = one_processor,
@@ -24,7 +25,8 @@ pub fn sessions(nices: [Nice]) -> List<Group> {
 // Job 0 is process 100, and its threads are 100, 101 and so on. Job 1 is process 200.
 pub fn machine_with(processors: Size, groups: [Group], work: [Work]) -> Machine {
   var jobs = List<Job>(), threads = List<Thread>()
-  for Work { job, threads: count, groups: within, nice, policy, want } in work {
+  for Work { job, threads: count, groups: within, pinned, nice, policy, want } in work {
+    affinity = Frozen.of(pinned else List.filled_by(processors, number => number))
     if job is some(position) {
       while jobs.size <= position {
         jobs.push(Job { process: 100 * (jobs.size + 1), name: "render", measured: 0 })
@@ -34,11 +36,12 @@ pub fn machine_with(processors: Size, groups: [Group], work: [Work]) -> Machine 
     first_id = if job is some(position) { jobs[position].process } else { 9000 }
     for _ in 0..count {
       id = first_id + threads.count(thread => thread.job == job)
-      threads.push(Thread { id, job, groups: within, nice, policy, want })
+      threads.push(Thread { id, job, groups: within, affinity, nice, policy, want })
     }
   }
 
-  Machine.new(processors * one_processor, jobs, groups, threads)
+  online = List.filled_by(processors, number => Processor { number, capacity: one_processor })
+  Machine.new(online, jobs, groups, threads)
 }
 
 // Rounds shares to hundredths of a processor.

@@ -1,37 +1,49 @@
 // What the model knows about a machine: its threads, how they're grouped, and the time on offer.
 import ./fair { Share, one_processor }
+import ./limits { Limit }
 import ./priority { GroupPriority, Nice, Policy }
 
 pub type ThreadShare = Int where 0 <= it <= one_processor
 
+// A processor has less than its full capacity if a hypervisor takes some of its time.
+pub data Processor { number: Int, capacity: ThreadShare }
+
 pub data Thread {
   id: Int,
-  job: Size?,          // its position in the machine's jobs, or none if it's other work
-  groups: List<Size>,  // positions in the machine's groups, from the outermost inward
-  policy: Policy = :normal,
-  nice: Nice = 0,
+  job: Size?,                   // its position in the machine's jobs, or none if it's other work
+  groups: List<Size>,           // positions in the machine's groups, from the outermost inward
+  affinity: Frozen<List<Int>>,  // the numbers of the processors that it may run on
+  policy: Policy,
+  nice: Nice,
   want: ThreadShare,  // what it would use if it never had to wait for a processor
 }
 
 // A session or a control group, which competes for time as one.
-pub data Group { name: Text, priority: GroupPriority }
+pub data Group { name: Text, priority: GroupPriority, quota: Share? = none }
 
 // A process that the user named, with its descendants.
 pub data Job { process: Int, name: Text, measured: Share }
 
 pub data Machine {
-  capacity: Share,
+  processors: List<Processor>,
   jobs: List<Job>,
   groups: List<Group>,
   threads: List<Thread>,  // `Machine.new` puts the threads of each group next to each other.
+  limits: List<Limit>,
 }
 
 pub fn Machine.new(
-  capacity: Share,
+  take processors: List<Processor>,
   take jobs: List<Job>,
   take groups: List<Group>,
   take threads: List<Thread>,
 ) -> Machine {
   threads.sort_with((a, b) => a.groups < b.groups)
-  Machine { capacity, jobs, groups, threads }
+  Machine { limits: limits.crowded(processors, groups, threads), processors, jobs, groups, threads }
+}
+
+pub fn Machine.capacity(self) -> Share {
+  claim result <= @processors.size * one_processor
+
+  @processors.sum(processor => processor.capacity)
 }

@@ -1,6 +1,7 @@
 // Predicts how Linux divides processor time: among the outermost groups first, then among what each
 // of them holds, and so on down to the threads.
 import ./fair { Bid, Share, one_processor }
+import ./limits { Limit }
 import ./machine { Group, Machine, Thread }
 import ./priority
 
@@ -12,17 +13,41 @@ pub fn thread_shares(machine: Machine) -> List<Share> {
   claim every share in result { share <= one_processor }
   claim every at, share in result { share <= machine.threads[at].want }
 
-  // The shares never exceed the capacity.
-  claim result.sum() <= machine.capacity
+  // The shares never exceed the capacity of the machine, or of a limited part of it.
+  claim result.sum() <= machine.capacity()
+  claim every limit in machine.limits { is_within(limit, result) }
 
-  wants = machine.threads.map(thread => Share(thread.want))
-  share_out(machine.capacity, machine.groups, machine.threads, wants, 0)
+  var shares = machine.threads.map(thread => Share(thread.want))
+  for done, limit in machine.limits {
+    invariant shares.size == machine.threads.size
+    invariant every at, share in shares { share <= machine.threads[at].want }
+    invariant every earlier in machine.limits[..done] { is_within(earlier, shares) }
+
+    shares = confine(machine, limit, shares)
+  }
+
+  share_out(machine.capacity(), machine.groups, machine.threads, shares, 0)
+}
+
+spec fn is_within(limit: Limit, shares: [Share]) -> Bool {
+  range_list(0, shares.size).sum(at => if limit.members.get(at) == true { shares[at] } else { 0 })
+    <= limit.capacity
+}
+
+// Cuts the shares of a limit's members to fit it, and leaves the others as they are.
+fn confine(machine: Machine, limit: Limit, shares: [Share]) -> List<Share> {
+  claim result.size == shares.size
+  claim every at, share in result { share <= shares[at] }
+  claim is_within(limit, result)
+
+  inside = share_out(limit.capacity, machine.groups, machine.threads, limit.select(shares), 0)
+  List.filled_by(shares.size, at => if limit.members[at] { inside[at] } else { shares[at] })
 }
 
 // Returns a share for each of the machine's jobs.
 pub fn job_shares(machine: Machine) -> List<Share> {
   claim result.size == machine.jobs.size
-  claim result.sum() <= machine.capacity
+  claim result.sum() <= machine.capacity()
 
   var totals = List.filled(machine.jobs.size, Share(0))
   shares = thread_shares(machine)

@@ -1,0 +1,55 @@
+import ./examples { Work, hundredths, machine_with, sessions }
+import ./machine { Group }
+import ./model
+
+fn predicted(processors: Size, groups: [Group], work: [Work]) -> List<Int> {
+  hundredths(model.job_shares(machine_with(processors, groups, work)))
+}
+
+test "jobs that are pinned to one processor share it, though others are idle" {
+  work = [Work { job: 0, pinned: [2] }, Work { job: 1, pinned: [2], nice: 5 }, Work { job: 2 }]
+  expect predicted(4, [], work) == [75, 25, 100]
+}
+
+test "jobs that are pinned apart don't compete" {
+  work = [
+    Work { job: 0, threads: 4, pinned: [0, 1, 2], nice: 19 },
+    Work { job: 1, threads: 4, pinned: [3] },
+  ]
+  expect predicted(4, [], work) == [300, 100]
+}
+
+test "a chain of overlapping affinities has only the processors that it covers" {
+  work = List.filled_by(3, at => Work { job: at, threads: 4, pinned: [at, at + 1] })
+  expect predicted(8, [], work) == [133, 133, 133]
+}
+
+test "a quota limits a group, and the rest goes to others" {
+  groups = [Group { ..sessions([0])[0], quota: 500_000 }]
+  work = [Work { job: 0, threads: 2, groups: [0] }, Work { job: 1, threads: 2 }]
+  expect predicted(2, groups, work) == [50, 150]
+}
+
+test "affinities that combine in too many ways are refused" {
+  work = List.filled_by(16, at => Work { job: 0, pinned: [0, at + 1] })
+  expect machine_with(17, [], work) fails TangledAffinities {}
+}
+
+type Mask = Int where 1 <= it < 32
+
+fn numbers_in(mask: Int) -> List<Int> { [0, 1, 2, 3, 4].filter(bit => ((mask >> bit) & 1) == 1) }
+
+test "no set of processors is given more work than it can do" (masks: List<Mask>) {
+  work = masks.map(mask => Work { job: none, pinned: numbers_in(mask), threads: 2 })
+  pinned = machine_with(5, [], work)
+  shares = model.thread_shares(pinned)
+  for mask in 1..32 {
+    allowed = numbers_in(mask)
+    var confined = 0
+    for at, thread in pinned.threads {
+      if thread.affinity.all(number => allowed.has(number)) { confined += shares[at] }
+    }
+
+    expect confined <= allowed.size * 1_000_000
+  }
+}
