@@ -1,0 +1,67 @@
+// Reads the counters of every thread on the machine, since any of them may compete with the jobs.
+import unix
+import ./kernel_files { list_ids, read_as }
+import ./procfs { Nanos, Stat, Status, Times }
+
+// A large machine takes a while to read, so each reading has its own time.
+pub data ProcessReading { at: Nanos, stat: Stat }
+pub data ThreadReading { at: Nanos, process: Int, stat: Stat, times: Times, status: Status }
+
+pub data Sample {
+  at: Nanos,
+  stolen_ticks: Map<Int, Size>,  // for each online processor
+  processes: Map<Int, ProcessReading>,
+  threads: Map<Int, ThreadReading>,
+}
+
+// /proc isn't mounted, or the kernel doesn't count each thread's time.
+pub type NoStatistics {}
+
+// Leaves out this program, which sleeps between its samples.
+pub fn Sample.read() -> Sample {
+  own_id = Process.pid()
+  if read_as("/proc/{own_id}/schedstat", procfs.parse_schedstat) is none { fail NoStatistics {} }
+
+  stolen_ticks = read_as("/proc/stat", procfs.parse_stolen_ticks) else fail NoStatistics {}
+  var sample = Sample { at: now(), stolen_ticks, processes: Map(), threads: Map() }
+  for process in list_ids("/proc") {
+    if process == own_id { continue }
+    stat = read_as("/proc/{process}/stat", procfs.parse_stat) else continue
+    sample.processes[process] = ProcessReading { at: now(), stat }
+    for id in list_ids("/proc/{process}/task") {
+      if read_thread(process, id) is some(reading) { sample.threads[id] = reading }
+    }
+  }
+
+  sample
+}
+
+fn read_thread(process: Int, id: Int) -> ThreadReading? {
+  folder: Path = "/proc/{process}/task/{id}"
+  stat = try read_as("{folder}/stat", procfs.parse_stat)
+  if stat.has_exited { return none }
+
+  status = try read_as("{folder}/status", procfs.parse_status)
+  times = try read_as("{folder}/schedstat", procfs.parse_schedstat)
+  ThreadReading { at: now(), process, stat, times, status }
+}
+
+fn now() -> Nanos { Process.read_clock(:since_boot) }
+
+// A process outlives its first thread if it has others.
+pub fn Sample.is_running(self, process: Int) -> Bool {
+  @threads.any((_, thread) => thread.process == process)
+}
+
+// Returns the position in `jobs` of the process itself, or else of its nearest ancestor there.
+pub fn Sample.job_of(self, process: Int, jobs: [Int]) -> Size? {
+  var current = process
+
+  // An ID that's reused during the reading could make a cycle of parents.
+  for _ in 0..@processes.size {
+    if jobs.find(current) is some(position) { return position }
+    current = (try @processes.get(current)).stat.parent
+  }
+
+  none
+}

@@ -1,0 +1,88 @@
+// Works out from two samples what was used, what was wanted and what was on offer.
+import ./fair { Share, one_processor }
+import ./machine { Processor, ThreadShare }
+import ./procfs { Nanos, Times, nanos_per_tick }
+import ./sample { Sample, ThreadReading }
+
+pub data Usage { used: ThreadShare, want: ThreadShare }
+
+// `reading` is the thread's in the later sample.
+pub fn of_thread(before: Sample, id: Int, reading: ThreadReading) -> Usage {
+  if before.threads.get(id) is some(earlier) and is_same_thread(earlier, reading) {
+    return between(earlier, reading)
+  }
+
+  // It started after the first sample, and so wanted nothing for part of the time.
+  Times { ran, waited } = reading.times
+  elapsed = reading.at - before.at
+  Usage { used: fraction(ran, elapsed), want: fraction(ran + waited, elapsed) }
+}
+
+// An ID can be reused. A thread that calls exec also takes over the first one's ID and start time.
+fn is_same_thread(earlier: ThreadReading, later: ThreadReading) -> Bool {
+  earlier.stat.started == later.stat.started and earlier.times.ran <= later.times.ran
+}
+
+fn between(earlier: ThreadReading, later: ThreadReading) -> Usage {
+  elapsed = later.at - earlier.at
+  ran = later.times.ran - earlier.times.ran
+  waited = later.times.waited - earlier.times.waited
+  used = fraction(ran, elapsed)
+
+  // Real-time threads have an order of their own, which the model takes as it finds it.
+  if later.stat.policy is :real_time { return Usage { used, want: used } }
+
+  // A wait is only counted when it ends, so the times alone would miss a thread that's starved.
+  never_slept = earlier.stat.is_runnable
+    and later.stat.is_runnable
+    and earlier.status.sleeps == later.status.sleeps
+  Usage { used, want: if never_slept { one_processor } else { fraction(ran, elapsed - waited) } }
+}
+
+// The kernel's counters lag by up to a tick, so `part` can come out a little above `whole`.
+fn fraction(part: Nanos, whole: Int) -> ThreadShare {
+  if part == 0 { return 0 }
+  if part >= whole { return one_processor }
+  rate(part, whole)
+}
+
+fn rate(time: Nanos, elapsed: Int) -> Share {
+  time.mul_div(one_processor, elapsed, :floor) else panic("the samples are some time apart")
+}
+
+// Returns what the job at `position` got. Its root has to be in both samples.
+pub fn of_job(before: Sample, after: Sample, jobs: [Int], position: Size) -> Share {
+  var by_thread = 0
+  for id, reading in after.threads {
+    if after.job_of(reading.process, jobs) == position {
+      by_thread += of_thread(before, id, reading).used
+    }
+  }
+
+  // The processes' totals are coarser, but include threads and children that have ended. They drop
+  // if a child leaves the job, and then the threads give the better count.
+  ticks = job_ticks(after, jobs, position) - job_ticks(before, jobs, position)
+  if ticks <= 0 { return by_thread }
+
+  root = jobs[position]
+  elapsed = after.processes[root].at - before.processes[root].at
+  max(by_thread, rate(ticks * nanos_per_tick, elapsed))
+}
+
+fn job_ticks(sample: Sample, jobs: [Int], position: Size) -> Int {
+  var ticks = 0
+  for process, reading in sample.processes {
+    if sample.job_of(process, jobs) == position { ticks += reading.stat.ticks }
+  }
+
+  ticks
+}
+
+// Returns the processors that were online in both samples.
+pub fn processors(before: Sample, after: Sample) -> List<Processor> {
+  after.stolen_ticks.filter_map((number, ticks) => {
+    // Some hypervisors reset the count when they move a machine.
+    stolen = max(ticks - try before.stolen_ticks.get(number), 0) * nanos_per_tick
+    Processor { number, capacity: one_processor - fraction(stolen, after.at - before.at) }
+  })
+}
