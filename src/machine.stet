@@ -47,3 +47,23 @@ pub fn Machine.capacity(self) -> Share {
 
   @processors.sum(processor => processor.capacity)
 }
+
+// A hundredth of a processor, which is the least that a report shows.
+pub const noticeable = one_processor / 100
+
+pub fn Thread.is_busy(self) -> Bool { @want >= noticeable }
+
+pub fn Machine.busy_threads(self, job: Size) -> List<Thread> {
+  @threads.filter(thread => thread.job == job and thread.is_busy())
+}
+
+// Returns the threads that characterize a job, which are its busy ones if it has any.
+pub fn Machine.main_threads(self, job: Size) -> List<Thread> {
+  busy = @busy_threads(job)
+  if busy.is_empty() { @threads.filter(thread => thread.job == job) } else { busy }
+}
+
+// Returns the groups that directly hold a job's main threads.
+pub fn Machine.innermost_groups(self, job: Size) -> List<Size> {
+  Set.of(@main_threads(job).filter_map(thread => thread.groups.last())).keys()
+}

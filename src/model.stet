@@ -60,6 +60,11 @@ pub fn job_shares(machine: Machine) -> List<Share> {
   totals
 }
 
+// Returns the share of all the work that's in none of the jobs.
+pub fn other_share(machine: Machine) -> Share {
+  thread_shares(machine).sum() - job_shares(machine).sum()
+}
+
 // A run of threads that competes as one. It's either a group or a single thread.
 data Contender { start: Size, end: Size, bid: Bid, is_group: Bool }
 

@@ -10,6 +10,7 @@ pub data Stat {
   is_runnable: Bool,
   has_exited: Bool,
   parent: Int,
+  session: Int,
   ticks: Size,  // time used, with that of ended threads and of children that were waited for
   nice: Nice,
   started: Size,  // tells it from a later one with the same ID
@@ -31,6 +32,7 @@ pub fn parse_stat(text: Str) -> Stat? {
     is_runnable: state == "R",
     has_exited: state is "Z" | "X",
     parent: try stat_field(fields, 4),
+    session: try stat_field(fields, 6),
     ticks: try Size.of(ticks),
     nice: try Nice.of(try stat_field(fields, 19)),
     started: try Size.of(try stat_field(fields, 22)),

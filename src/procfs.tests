@@ -8,6 +8,7 @@ test "a stat line is read, whatever the process calls itself" {
     is_runnable: true,
     has_exited: false,
     parent: 1899,
+    session: 1420,
     ticks: 4321,
     nice: 5,
     started: 5819,

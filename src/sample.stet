@@ -19,11 +19,11 @@ pub type NoStatistics {}
 
 // Leaves out this program, which sleeps between its samples.
 pub fn Sample.read() -> Sample {
-  own_id = Process.pid()
-  if read_as("/proc/{own_id}/schedstat", procfs.parse_schedstat) is none { fail NoStatistics {} }
+  if read_as("/proc/self/schedstat", procfs.parse_schedstat) is none { fail NoStatistics {} }
 
   stolen_ticks = read_as("/proc/stat", procfs.parse_stolen_ticks) else fail NoStatistics {}
   var sample = Sample { at: now(), stolen_ticks, processes: Map(), threads: Map() }
+  own_id = Process.pid()
   for process in list_ids("/proc") {
     if process == own_id { continue }
     stat = read_as("/proc/{process}/stat", procfs.parse_stat) else continue

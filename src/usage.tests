@@ -8,6 +8,7 @@ const asleep = Stat {
   is_runnable: false,
   has_exited: false,
   parent: 1,
+  session: 1,
   ticks: 0,
   nice: 0,
   started: 7,

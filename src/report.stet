@@ -1,0 +1,63 @@
+// Words the results.
+import printf
+import unicode
+import ./fair { one_processor }
+import ./machine { Group, Job, Machine }
+import ./model
+
+pub fn shares_table(machine: Machine, duration: Duration) -> Text {
+  var rows: List<List<Text>> = [
+    ["Job", "Competes in", "Busy threads", "Nice", "Predicted", "Measured", "Gap"],
+  ]
+  for position, predicted in model.job_shares(machine) {
+    job = machine.jobs[position]
+    rows.push([
+      job_label(job),
+      group_labels(machine, position),
+      "{machine.busy_threads(position).size}",
+      nice_range(machine, position),
+      processors(predicted),
+      processors(job.measured),
+      signed_processors(job.measured - predicted),
+    ])
+  }
+
+  var text = "Measured for {duration}, with {processors(machine.capacity())} processors available. "
+  text.add("Shares are in processors.\n\n")
+  text.add(unicode.format_table(rows, [:left, :left, :right, :right, :right, :right, :right]))
+  text.add("\nOther work is predicted {processors(model.other_share(machine))}.\n")
+  text
+}
+
+fn job_label(job: Job) -> Text { "{job.process} {printf.replace_control_chars(job.name)}" }
+
+fn group_labels(machine: Machine, job: Size) -> Text {
+  match machine.innermost_groups(job) {
+    [] => "no group"
+    [only] => group_label(machine.groups[only])
+    several => "{several.size} groups"
+  }
+}
+
+fn group_label(group: Group) -> Text {
+  setting = match group.priority {
+    :session_nice(nice) => "nice {nice}"
+    :cpu_weight(weight) => "weight {weight}"
+    :cpu_shares(shares) => "shares {shares}"
+  }
+
+  "{printf.replace_control_chars(group.name)} ({setting})"
+}
+
+fn nice_range(machine: Machine, job: Size) -> Text {
+  nices = machine.main_threads(job).map(thread => thread.nice)
+  (some(low), some(high)) = (nices.min(), nices.max()) else panic("a job has a thread")
+  if low == high { "{low}" } else { "{low} to {high}" }
+}
+
+fn processors(share: Int) -> Text { (F64(share) / F64(one_processor)).to_fixed(2) }
+
+fn signed_processors(gap: Int) -> Text {
+  size = processors(gap.abs())
+  if size == "0.00" { size } else if gap < 0 { "-{size}" } else { "+{size}" }
+}
