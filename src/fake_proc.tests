@@ -10,6 +10,7 @@ pub data Running {
   parent: Int = 1,
   session: Int = 0,  // 0 if it has no autogroup
   session_nice: Int = 0,
+  cgroup: Text = "0::/",
   nices: List<Int> = [0],  // one for each thread
 }
 
@@ -26,6 +27,7 @@ pub fn write_proc(processes: [Running], seconds: Int) {
     for at, nice in process.nices {
       task = "{folder}/task/{process.id + at}"
       write_file("{task}/stat", stat_line(process, nice, ticks))
+      write_file("{task}/cgroup", "{process.cgroup}\n")
       write_file("{task}/schedstat", "{ticks * 10_000_000} 0 1\n")
       write_file("{task}/status", "Cpus_allowed_list:\t0-1\nvoluntary_ctxt_switches:\t1\n")
     }

@@ -1,4 +1,6 @@
 // Finds the groups that the scheduler has put each thread in.
+import io
+import ./cgroups { Membership }
 import ./kernel_files { read, read_as }
 import ./machine { Group }
 import ./procfs
@@ -9,6 +11,7 @@ pub type Catalog {
   pub readonly groups: List<Group> = [],
   groups_sessions: Bool,
   by_autogroup: Map<Int, Size> = Map(),
+  by_path: Map<List<Text>, Size?> = Map(),  // none for a control group that the scheduler ignores
 }
 
 pub fn Catalog.open() -> Catalog {
@@ -17,16 +20,59 @@ pub fn Catalog.open() -> Catalog {
 }
 
 // Returns the positions of a thread's groups, outermost first, or none if it has ended.
-pub fn Catalog.locate(edit self, thread: ThreadReading) -> List<Size>? {
+pub fn Catalog.locate(edit self, id: Int, thread: ThreadReading) -> List<Size>? {
   // Groups only divide the time that real-time threads leave.
-  if thread.stat.policy is :real_time or not @groups_sessions { return [] }
+  if thread.stat.policy is :real_time { return [] }
 
-  autogroup = try read_as("/proc/{thread.process}/autogroup", procfs.parse_autogroup)
-  :group(number, nice) = autogroup else return []
-  if not @by_autogroup.has(number) {
-    @by_autogroup[number] = @groups.size
-    @groups.push(Group { name: "session {thread.stat.session}", priority: :session_nice(nice) })
+  // The file is missing if the kernel was built without control groups.
+  folder: Path = "/proc/{thread.process}/task/{id}"
+  membership = read_as("{folder}/cgroup", cgroups.parse_membership)
+    else Membership { version: :two, names: [] }
+
+  var positions = List<Size>()
+  for depth in 0..=membership.names.size {
+    if @control_group(membership.version, membership.names[..depth]) is some(position) {
+      positions.push(position)
+    }
   }
 
-  [@by_autogroup[number]]
+  // Sessions only count outside of control groups. In version 1, even one that we can't read does.
+  is_controlled =
+    not positions.is_empty() or (membership.version is :one and not membership.names.is_empty())
+  if not is_controlled and @session(thread) is some(position) { positions.push(position) }
+
+  // If the thread has ended, that's why its files were missing.
+  if io.exists(folder) { positions } else { none }
+}
+
+fn Catalog.control_group(edit self, version: cgroups.Version, names: [Text]) -> Size? {
+  if not @by_path.has(names) {
+    position = if cgroups.read_group(version, names) is some(group) {
+      some(@add(group))
+    } else {
+      none
+    }
+
+    @by_path[names] = position
+  }
+
+  @by_path[names]
+}
+
+fn Catalog.session(edit self, thread: ThreadReading) -> Size? {
+  if not @groups_sessions { return none }
+
+  autogroup = try read_as("/proc/{thread.process}/autogroup", procfs.parse_autogroup)
+  :group(number, nice) = autogroup else return none
+  if not @by_autogroup.has(number) {
+    position = @add(Group { name: "session {thread.stat.session}", priority: :session_nice(nice) })
+    @by_autogroup[number] = position
+  }
+
+  @by_autogroup[number]
+}
+
+fn Catalog.add(edit self, take group: Group) -> Size {
+  @groups.push(group)
+  @groups.size - 1
 }

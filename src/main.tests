@@ -64,6 +64,55 @@ test "a job includes its descendants, and work that wasn't named still competes"
   })
 }
 
+// Returns the two jobs, with these lines in their `cgroup` files.
+fn in_control_groups(first: Str, second: Str) -> List<Running> {
+  [Running { ..two_sessions[0], cgroup: first }, Running { ..two_sessions[1], cgroup: second }]
+}
+
+test "a control group overrides sessions, but only where the cpu controller is on" with scenarios {
+  processes = in_control_groups("0::/user/a", "0::/user/b")
+  with_tool(() => {
+    expect row(measure(processes, "100"), 100).contains(" session 7 (nice 0) 4 19 1.00 ")
+
+    write_file("/sys/fs/cgroup/user/cpu.weight", "100\n")
+    expect row(measure(processes, "100"), 100).contains(" group /user (weight 100) 4 19 0.06 ")
+
+    write_file("/sys/fs/cgroup/user/a/cpu.weight", "300\n")
+    write_file("/sys/fs/cgroup/user/b/cpu.weight", "100\n")
+    write_file("/sys/fs/cgroup/user/cpu.max", "max 100000\n")
+    expect row(measure(processes, "100"), 100).contains(" group /user/a (weight 300) 4 19 1.50 ")
+
+    write_file("/sys/fs/cgroup/user/cpu.max", "40000 100000\n")
+    expect row(measure(processes, "100"), 100).contains(" 4 19 0.30 ")
+  })
+}
+
+test "version 1 of control groups is read too" with scenarios {
+  processes = in_control_groups("1:cpu,cpuacct:/a", "1:cpu,cpuacct:/")
+  with_tool(() => {
+    write_file("/sys/fs/cgroup/cpu/release_agent", "")
+    write_file("/sys/fs/cgroup/cpu/cpu.shares", "1024\n")
+    expect row(measure(processes, "100"), 100).contains(" no group ")
+
+    write_file("/sys/fs/cgroup/cpu/a/cpu.shares", "3072\n")
+    write_file("/sys/fs/cgroup/cpu/a/cpu.cfs_quota_us", "-1\n")
+    result = measure(processes, "100 200")
+    expect row(result, 100).contains(" group /a (shares 3072) 4 19 1.50 ")
+    expect row(result, 200).contains(" session 8 (nice 0) 2 0 0.50 ")
+
+    write_file("/sys/fs/cgroup/cpu/a/cpu.cfs_quota_us", "25000\n")
+    write_file("/sys/fs/cgroup/cpu/a/cpu.cfs_period_us", "100000\n")
+    expect row(measure(processes, "100"), 100).contains(" 4 19 0.25 ")
+  })
+}
+
+test "sessions don't count inside a container's control group" with scenarios {
+  with_tool(() => {
+    write_file("/sys/fs/cgroup/cpu.weight", "100\n")
+    expect row(measure(two_sessions, "100"), 100).contains(" group / (weight 100) 4 19 0.06 ")
+  })
+}
+
 test "a name can't send control characters to the terminal" with scenarios {
   with_tool(() => {
     result = measure([Running { id: 100, percent: 100, name: "a\u{1b}[2J" }], "100")

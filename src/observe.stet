@@ -50,7 +50,7 @@ fn competing_threads(
     want = usage.of_thread(before, id, reading).want
     if job is none and want == 0 { continue }
 
-    within = catalog.locate(reading) else continue
+    within = catalog.locate(id, reading) else continue
     threads.push(Thread {
       id,
       job,
