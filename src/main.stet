@@ -9,6 +9,7 @@ import ./limits { TangledAffinities }
 import ./observe { ObserveError }
 import ./report
 import ./sample { NoStatistics }
+import ./verdict { Percent }
 
 // Asking changes nothing on the machine.
 claim never uses files except [files.read]
@@ -23,11 +24,14 @@ type Period = Duration where it >= 1s, "has to be at least 1s, as the kernel cou
 
 // Predicts the jobs' shares of the processors, and explains what nice does for each.
 data Options {
-  jobs: Jobs,         // a process, which stands for its threads and its descendants too
-  over: Period = 3s,  // how long to measure for
+  jobs: Jobs,           // a process, which stands for its threads and its descendants too
+  over: Period = 3s,    // how long to measure for
+  margin: Percent = 5,  // the largest gap to accept, as a percentage of the jobs' combined share
 }
 
-Options is cli.Cli { jobs as "PID", over as "--over TIME" }
+Options is cli.Cli {
+  jobs as "PID", over as "--over TIME", margin as "--margin PERCENT"
+}
 
 fn report_error(exit_code: u8, message: Str) -> u8 {
   io.report(exit_code, "why-nice: {system.unquoted_line(message)}")
@@ -47,10 +51,12 @@ fn main() -> u8 {
     })
   }
 
-  text = report.shares_table(machine, options.over)
+  margin = verdict.margin(machine, options.margin)
+  judged = verdict.judge(machine, margin)
+  text = report.render(machine, options.over, margin, judged)
   io.with_stdout(print => print(text)) catch e {
     return report_error(3, "the output is incomplete: {e.text()}")
   }
 
-  0
+  if judged is :disagrees(_) { 1 } else { 0 }
 }

@@ -37,11 +37,43 @@ test "two sessions get equal shares" with scenarios {
         Job          Competes in         Busy threads  Nice  Predicted  Measured   Gap
         100 blender  session 7 (nice 0)             4    19       1.00      1.00  0.00
         200 ffmpeg   session 8 (nice 0)             2     0       1.00      1.00  0.00
+        other work                                                0.00
 
-        Other work is predicted 0.00.
+        The measurements are within the margin of 0.10.
 
         """,
     }
+  })
+}
+
+// The same jobs, but the first gets 0.80 and not the 1.00 that's predicted.
+const short_changed: List<Running> = [Running { ..two_sessions[0], percent: 20 }, two_sessions[1]]
+
+test "a gap beyond the margin is shown, and there's no advice" with scenarios {
+  with_tool(() => {
+    expect measure(short_changed, "100 200") == CommandResult {
+      exit_code: 1,
+      stdout: """
+        Measured for 3s, with 2.00 processors available. Shares are in processors.
+
+        Job          Competes in         Busy threads  Nice  Predicted  Measured    Gap
+        100 blender  session 7 (nice 0)             4    19       1.00      0.80  -0.20
+        200 ffmpeg   session 8 (nice 0)             2     0       1.00      1.00   0.00
+        other work                                                0.00
+
+        No advice, as the measurements differ from the model by more than the margin of
+        0.10:
+          100 blender got 0.20 less than predicted.
+
+        Work may have started, stopped or changed priority meanwhile, or be hidden from
+        this user. Linux also can't always spread a few threads evenly over the
+        processors. Try a longer --over, or accept a wider --margin.
+
+        """,
+    }
+
+    expect measure(short_changed, "100 200 --margin 9").exit_code == 1
+    expect measure(short_changed, "100 200 --margin 10").exit_code == 0
   })
 }
 
@@ -60,7 +92,7 @@ test "a job includes its descendants, and work that wasn't named still competes"
       "50",
     )
     expect row(result, 50) == "50 script session 7 (nice 0) 4 19 1.00 1.00 0.00"
-    expect result.stdout.contains("Other work is predicted 1.00.")
+    expect result.stdout.words().list().join(" ").contains("other work 1.00")
   })
 }
 
@@ -141,7 +173,8 @@ test "a /proc that's missing or strange is an error" with scenarios {
 
 test "a wrong command line is refused" with scenarios {
   with_tool(() => {
-    result = measure(two_sessions, each("", "0", "x", "100 100", "100 --over 10ms"))
+    result =
+      measure(two_sessions, each("", "0", "x", "100 100", "100 --over 10ms", "100 --margin 101"))
     expect result.exit_code == 2 and result.stdout == ""
   })
 }

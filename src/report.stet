@@ -1,11 +1,52 @@
 // Words the results.
 import printf
 import unicode
-import ./fair { one_processor }
+import unicode/wrapping
+import ./fair { Share, one_processor }
 import ./machine { Group, Job, Machine }
 import ./model
+import ./verdict { Verdict }
 
-pub fn shares_table(machine: Machine, duration: Duration) -> Text {
+const line_width = 80.0
+
+pub fn render(machine: Machine, duration: Duration, margin: Share, verdict: Verdict) -> Text {
+  var text = shares_table(machine, duration) + "\n"
+  match verdict {
+    :agrees =>
+      text.add(paragraph("The measurements are within the margin of {processors(margin)}."))
+    :disagrees(jobs) => text.add(disagreement(machine, margin, jobs))
+  }
+
+  text
+}
+
+fn disagreement(machine: Machine, margin: Share, jobs: [Size]) -> Text {
+  var text = paragraph(
+    "No advice, as the measurements differ from the model by more than the margin of "
+      + "{processors(margin)}:"
+  )
+  predicted = model.job_shares(machine)
+  for position in jobs {
+    job = machine.jobs[position]
+    gap = job.measured - predicted[position]
+    direction = if gap < 0 { "less" } else { "more" }
+    text.add("  {job_label(job)} got {processors(gap.abs())} {direction} than predicted.\n")
+  }
+
+  text
+    + "\n"
+    + paragraph(
+      "Work may have started, stopped or changed priority meanwhile, or be hidden from this user. "
+        + "Linux also can't always spread a few threads evenly over the processors. Try a longer "
+        + "--over, or accept a wider --margin."
+    )
+}
+
+fn paragraph(text: Str) -> Text {
+  wrapping.at_spaces(text, line_width, word => F64(word.char_count())).join("\n") + "\n"
+}
+
+fn shares_table(machine: Machine, duration: Duration) -> Text {
   var rows: List<List<Text>> = [
     ["Job", "Competes in", "Busy threads", "Nice", "Predicted", "Measured", "Gap"],
   ]
@@ -22,10 +63,11 @@ pub fn shares_table(machine: Machine, duration: Duration) -> Text {
     ])
   }
 
+  rows.push(["other work", "", "", "", processors(model.other_share(machine))])
+
   var text = "Measured for {duration}, with {processors(machine.capacity())} processors available. "
   text.add("Shares are in processors.\n\n")
   text.add(unicode.format_table(rows, [:left, :left, :right, :right, :right, :right, :right]))
-  text.add("\nOther work is predicted {processors(model.other_share(machine))}.\n")
   text
 }
 

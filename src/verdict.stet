@@ -1,0 +1,39 @@
+// Decides whether the model describes this machine well enough to give advice.
+import ./fair { Share }
+import ./machine { Machine }
+import ./model
+
+pub type Percent = Int where 0 <= it <= 100, "has to be from 0 to 100"
+
+// The kernel's counters are too coarse to measure more finely than this.
+const least_margin = 20_000
+
+// Returns the largest gap that's accepted for any one job.
+pub fn margin(machine: Machine, percent: Percent) -> Share {
+  max(model.job_shares(machine).sum() * percent / 100, least_margin)
+}
+
+pub type Verdict = agrees | disagrees(jobs: List<Size>)
+
+pub fn judge(machine: Machine, margin: Share) -> Verdict {
+  // Advice is given exactly when every job is within the margin.
+  claim (result is :agrees) == every job in 0..machine.jobs.size { gap(machine, job) <= margin }
+
+  // Otherwise, the jobs that aren't are named.
+  claim if result is :disagrees(jobs) {
+    every job in 0..machine.jobs.size { jobs.has(job) == (gap(machine, job) > margin) }
+  }
+
+  var outliers = List<Size>()
+  for job, predicted in model.job_shares(machine) {
+    if (machine.jobs[job].measured - predicted).abs() > margin { outliers.push(job) }
+  }
+
+  if outliers.is_empty() { :agrees } else { :disagrees(outliers) }
+}
+
+spec fn gap(machine: Machine, job: Int) -> Int {
+  predicted = model.job_shares(machine)[job]
+  measured = machine.jobs[job].measured
+  max(predicted, measured) - min(predicted, measured)
+}
