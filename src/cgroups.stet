@@ -38,11 +38,13 @@ pub fn read_group(version: Version, names: [Text]) -> Group? {
     :one => {
       if io.exists("{folder}/release_agent") { return none }  // Only the machine's top has this.
       shares = try read_as("{folder}/cpu.shares", text => CpuShares.of(try text.trim().to_int()))
-      Group { name, priority: :cpu_shares(shares), quota: version_one_quota(folder) }
+      file = "{mount}/{(names + ["cpu.shares"]).join("/")}"
+      Group { name, file, priority: :cpu_shares(shares), quota: version_one_quota(folder) }
     }
     :two => {
       weight = try read_as("{folder}/cpu.weight", text => CpuWeight.of(try text.trim().to_int()))
-      Group { name, priority: :cpu_weight(weight), quota: version_two_quota(folder) }
+      file = "{mount}/{(names + ["cpu.weight"]).join("/")}"
+      Group { name, file, priority: :cpu_weight(weight), quota: version_two_quota(folder) }
     }
   }
 }

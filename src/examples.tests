@@ -18,6 +18,7 @@ pub data Work {
 pub fn sessions(nices: [Nice]) -> List<Group> {
   List.filled_by(nices.size, at => Group {
     name: "session {at}",
+    file: "/proc/{100 * (at + 1)}/autogroup",
     priority: :session_nice(nices[at]),
   })
 }

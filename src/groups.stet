@@ -65,7 +65,12 @@ fn Catalog.session(edit self, thread: ThreadReading) -> Size? {
   autogroup = try read_as("/proc/{thread.process}/autogroup", procfs.parse_autogroup)
   :group(number, nice) = autogroup else return none
   if not @by_autogroup.has(number) {
-    position = @add(Group { name: "session {thread.stat.session}", priority: :session_nice(nice) })
+    position = @add(Group {
+      name: "session {thread.stat.session}",
+      file: "/proc/{thread.process}/autogroup",
+      priority: :session_nice(nice),
+    })
+
     @by_autogroup[number] = position
   }
 

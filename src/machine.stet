@@ -19,7 +19,12 @@ pub data Thread {
 }
 
 // A session or a control group, which competes for time as one.
-pub data Group { name: Text, priority: GroupPriority, quota: Share? = none }
+pub data Group {
+  name: Text,
+  file: Text,  // where its priority is set
+  priority: GroupPriority,
+  quota: Share? = none,
+}
 
 // A process that the user named, with its descendants.
 pub data Job { process: Int, name: Text, measured: Share }

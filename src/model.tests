@@ -53,9 +53,9 @@ test "real-time threads come first, and idle ones last" {
 
 test "control groups nest" {
   groups = [
-    Group { name: "/a", priority: :cpu_weight(300) },
-    Group { name: "/a/x", priority: :cpu_weight(200) },
-    Group { name: "/a/y", priority: :cpu_weight(100) },
+    Group { name: "/a", file: "", priority: :cpu_weight(300) },
+    Group { name: "/a/x", file: "", priority: :cpu_weight(200) },
+    Group { name: "/a/y", file: "", priority: :cpu_weight(100) },
   ]
   work = [Work { job: 0, groups: [0, 1] }, Work { job: 1, groups: [0, 2] }, Work { job: 2 }]
   expect predicted(1, groups, work) == [50, 25, 25]

@@ -44,8 +44,16 @@ fn competing_threads(
   roots: [Int],
   edit catalog: Catalog,
 ) -> List<Thread> {
+  // A session's file is that of the first process seen in it. A job's root is the best one, since
+  // the others may soon end, or belong to another user.
+  ids = after.threads.keys().sorted_by(id => {
+    process = after.threads[id].process
+    (not roots.has(process), after.job_of(process, roots) is none)
+  })
+
   var threads = List<Thread>()
-  for id, reading in after.threads {
+  for id in ids {
+    reading = after.threads[id]
     job = after.job_of(reading.process, roots)
     want = usage.of_thread(before, id, reading).want
     if job is none and want == 0 { continue }

@@ -49,3 +49,12 @@ pub fn GroupPriority.weight(self) -> Weight {
     :cpu_shares(shares) => shares
   }
 }
+
+// Returns the number that its file holds.
+pub fn GroupPriority.value(self) -> Int {
+  match self {
+    :session_nice(nice) => nice
+    :cpu_weight(weight) => weight
+    :cpu_shares(shares) => shares
+  }
+}

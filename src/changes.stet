@@ -1,0 +1,133 @@
+// The changes of priority that may be suggested. Every suggestion comes from `levers`.
+import shlex
+import ./machine { Machine }
+import ./priority { GroupPriority, Nice, lowest_nice }
+
+// Jobs, threads and groups are given by their positions in the machine.
+pub type Change =
+  | renice(job: Size, threads: List<Size>, nice: Nice)
+  | regroup(group: Size, priority: GroupPriority)
+
+// The settings that one job or one group could be lowered to, gentlest first.
+pub type Lever = List<Change>
+
+// Says that a change lowers all that it touches, and that it renices only its job's own threads.
+pub spec fn only_lowers(machine: Machine, change: Change) -> Bool {
+  match change {
+    :renice(job, threads, nice) => every at in threads {
+      at < machine.threads.size
+        and machine.threads[at].job == job
+        and machine.threads[at].nice < nice
+    }
+    :regroup(group, lowered) =>
+      group < machine.groups.size and is_below(lowered, machine.groups[group].priority)
+  }
+}
+
+spec fn is_below(new: GroupPriority, current: GroupPriority) -> Bool {
+  match new {
+    :session_nice(nice) => current is :session_nice(was) and nice > was
+    :cpu_weight(weight) => current is :cpu_weight(was) and weight < was
+    :cpu_shares(shares) => current is :cpu_shares(was) and shares < was
+  }
+}
+
+// Numbers the things that can be changed, with the jobs first and then the groups.
+pub spec fn target(machine: Machine, change: Change) -> Int {
+  match change {
+    :renice(job, _, _) => job
+    :regroup(group, _) => machine.jobs.size + group
+  }
+}
+
+// Returns a lever for each job, and then for each group. It's empty if there's nothing to lower.
+pub fn levers(machine: Machine) -> List<Lever> {
+  claim every at, lever in result {
+    every change in lever {
+      only_lowers(machine, change) and target(machine, change) == at
+    }
+  }
+
+  List.filled_by(machine.jobs.size, job => job_lever(machine, job))
+    + List.filled_by(machine.groups.size, group => group_lever(machine, group))
+}
+
+pub fn job_lever(machine: Machine, job: Size) -> Lever {
+  claim every change in result {
+    only_lowers(machine, change) and target(machine, change) == job
+  }
+
+  var lever = Lever()
+  for nice in -19..=lowest_nice {
+    // renice sets a value, and so would raise a thread that's already below it.
+    threads = List.filled_by(machine.threads.size, at => Size(at)).filter(at => {
+      thread = machine.threads[at]
+      thread.job == job and thread.policy is :normal and thread.nice < nice
+    })
+
+    if threads.any(at => machine.threads[at].is_busy()) { lever.push(:renice(job, threads, nice)) }
+  }
+
+  lever
+}
+
+// A group that holds none of the jobs' work is somebody else's business.
+pub fn group_lever(machine: Machine, group: Size) -> Lever {
+  claim every change in result {
+    only_lowers(machine, change) and target(machine, change) == machine.jobs.size + group
+  }
+
+  holds_a_job = machine.threads.any(thread => {
+    thread.job is not none and thread.is_busy() and thread.groups.has(group)
+  })
+
+  if not holds_a_job { return [] }
+
+  var lever = Lever(), current = machine.groups[group].priority
+  while next_lower(current) is some(lowered) {
+    invariant current == machine.groups[group].priority
+      or is_below(current, machine.groups[group].priority)
+
+    lever.push(:regroup(group, lowered))
+    current = lowered
+  }
+
+  lever
+}
+
+// A control group's weight falls by a fifth at each step, as it does for each step of nice.
+fn next_lower(current: GroupPriority) -> GroupPriority? {
+  claim if result is some(lowered) { is_below(lowered, current) }
+
+  match current {
+    // Only root may give a session a negative nice value, even one that lowers it.
+    :session_nice(nice) if nice < lowest_nice => :session_nice(max(nice + 1, 0))
+    :cpu_weight(weight) if weight > 1 => :cpu_weight(weight * 4 / 5)
+    :cpu_shares(shares) if shares > 2 => :cpu_shares(shares * 4 / 5)
+    else => none
+  }
+}
+
+// Returns the machine as it would be after the changes.
+pub fn applied(take machine: Machine, changes: [Change]) -> Machine {
+  for change in changes {
+    match change {
+      :renice(_, threads, nice) => for at in threads { machine.threads[at].nice = nice }
+      :regroup(group, lowered) => machine.groups[group].priority = lowered
+    }
+  }
+
+  machine
+}
+
+// Returns the shell command that makes a change. Nice belongs to each thread, so renice needs every
+// thread's ID. Given only the process's, it changes only the first thread.
+pub fn command(machine: Machine, change: Change) -> Text {
+  match change {
+    :renice(_, threads, nice) => {
+      ids = threads.map(at => "{machine.threads[at].id}")
+      "renice {nice} -p {ids.join(" ")}"
+    }
+    :regroup(group, lowered) => "echo {lowered.value()} > {shlex.quote(machine.groups[group].file)}"
+  }
+}
