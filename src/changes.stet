@@ -109,7 +109,8 @@ fn next_lower(current: GroupPriority) -> GroupPriority? {
 }
 
 // Returns the machine as it would be after the changes.
-pub fn applied(take machine: Machine, changes: [Change]) -> Machine {
+pub fn applied(original: Machine, changes: [Change]) -> Machine {
+  var machine = original
   for change in changes {
     match change {
       :renice(_, threads, nice) => for at in threads { machine.threads[at].nice = nice }

@@ -1,0 +1,138 @@
+// Explains what nice does for a job, by asking the model what would happen if things were
+// otherwise.
+import ./changes { Change, Lever, only_lowers }
+import ./fair { Share }
+import ./machine { Machine, Thread }
+import ./model
+import ./priority { Nice, Policy, lowest_nice }
+
+pub type Reason =
+  | sleeping
+  | ignores_nice(Policy)
+  | missed_threads(count: Size, share_if_reniced: Share)
+  | matched  // The threads beside it were lowered as far.
+  | worked(share_at_zero: Share)
+  | no_rival  // Nothing else would use its time.
+  | needs_more(share_at_lowest: Share)
+  | alone_in_group  // Its rivals are all in other groups.
+  | outweighs       // Even nice 19 leaves it all that it can use.
+
+pub data Explanation {
+  nice: Nice,  // what the job's owner seems to have asked for
+  reason: Reason,
+}
+
+pub fn explain(machine: Machine, job: Size) -> Explanation {
+  nice = intended_nice(machine, job)
+  Explanation { nice, reason: reason(machine, job, nice) }
+}
+
+// `renice -p` sets the first thread, even if it's asleep. Other sleeping threads are left out,
+// since some libraries lower their own helpers.
+fn intended_nice(machine: Machine, job: Size) -> Nice {
+  first = machine.threads.filter(thread => thread.id == machine.jobs[job].process)
+  (first + machine.main_threads(job)).map(thread => thread.nice).max()
+    else panic("a job has a thread")
+}
+
+fn reason(machine: Machine, job: Size, nice: Nice) -> Reason {
+  busy = machine.busy_threads(job)
+  if busy.is_empty() { return :sleeping }
+  if busy.all(thread => thread.policy is not :normal) { return :ignores_nice(busy[0].policy) }
+
+  share = model.job_shares(machine)[job]
+  if nice > 0 {
+    missed = busy.count(thread => thread.policy is :normal and thread.nice < nice)
+    share_if_reniced = share_with(machine, job, _ => nice)
+    if is_clearly_less(share_if_reniced, share) { return :missed_threads(missed, share_if_reniced) }
+
+    share_at_zero = share_with(machine, job, current => min(current, 0))
+    if is_clearly_less(share, share_at_zero) {
+      return if is_matched(machine, job, nice) { :matched } else { :worked(share_at_zero) }
+    }
+  }
+
+  if not would_gain(machine, job, _ => true) { return :no_rival }
+
+  share_at_lowest = share_with(machine, job, _ => lowest_nice)
+  if is_clearly_less(share_at_lowest, share) { return :needs_more(share_at_lowest) }
+
+  if would_gain(machine, job, other => is_ranked_against(busy, other)) {
+    :outweighs
+  } else {
+    :alone_in_group
+  }
+}
+
+// A change of up to a twentieth counts as nothing.
+fn is_clearly_less(after: Share, before: Share) -> Bool { (before - after) * 20 > before }
+
+// Returns the job's share if its threads had other nice values.
+fn share_with(take machine: Machine, job: Size, renice: fn(Nice) -> Nice) -> Share {
+  for edit thread in machine.threads {
+    if thread.job == job { thread.nice = renice(thread.nice) }
+  }
+
+  model.job_shares(machine)[job]
+}
+
+// Says whether the chosen threads would take a twentieth or more of the job's time if it stopped.
+fn would_gain(take machine: Machine, job: Size, is_chosen: fn(Thread) -> Bool) -> Bool {
+  share = model.job_shares(machine)[job]
+  before = model.thread_shares(machine)
+  for edit thread in machine.threads {
+    if thread.job == job { thread.want = 0 }
+  }
+
+  var gain = 0
+  for at, after in model.thread_shares(machine) {
+    thread = machine.threads[at]
+    if thread.job != job and is_chosen(thread) { gain += after - before[at] }
+  }
+
+  gain * 20 >= share
+}
+
+// A thread's nice value ranks it against all that's inside its innermost group.
+fn is_ranked_against(threads: [Thread], other: Thread) -> Bool {
+  threads.any(thread => other.groups.first_items(thread.groups.size) == thread.groups)
+}
+
+// Returns the other busy threads that the job's nice value ranks it against.
+pub fn neighbors(machine: Machine, job: Size) -> List<Thread> {
+  busy = machine.busy_threads(job)
+  machine.threads.filter(
+    other => other.job != job and other.is_busy() and is_ranked_against(busy, other)
+  )
+}
+
+fn is_matched(machine: Machine, job: Size, nice: Nice) -> Bool {
+  others = neighbors(machine, job)
+  busy = machine.busy_threads(job)
+  not others.is_empty()
+    and others.all(
+      other => other.nice == nice and busy.any(thread => thread.groups == other.groups)
+    )
+}
+
+// Returns the gentlest single change that halves a job's share, preferring renice and then the
+// innermost group. If none does, returns the one that comes closest, unless that does nothing too.
+pub fn remedy(machine: Machine, job: Size) -> Change? {
+  claim if result is some(change) { only_lowers(machine, change) }
+
+  var candidates: Lever = changes.job_lever(machine, job)
+  for group in enclosing_groups(machine, job) {
+    invariant every change in candidates { only_lowers(machine, change) }
+
+    candidates.append(changes.group_lever(machine, group))
+  }
+
+  share = model.job_shares(machine)[job]
+  after = candidates.map(change => model.job_shares(changes.applied(machine, [change]))[job])
+  best = try (after.find_where(left => left * 2 <= share) else after.find_min_by(left => left))
+  if is_clearly_less(after[best], share) { candidates[best] } else { none }
+}
+
+fn enclosing_groups(machine: Machine, job: Size) -> List<Size> {
+  Set.of(machine.busy_threads(job).flat_map(thread => thread.groups.reversed())).keys()
+}

@@ -1,0 +1,88 @@
+import ./examples { Work, machine_with, sessions }
+
+// Each of these is about job 0, on a machine with two sessions at nice 0.
+fn reason_on(processors: Size, work: [Work]) -> Reason {
+  explain(machine_with(processors, sessions([0, 0]), work), 0).reason
+}
+
+fn remedy_on(processors: Size, work: [Work]) -> Text? {
+  example = machine_with(processors, sessions([0, 0]), work)
+  remedy(example, 0).map(change => changes.command(example, change))
+}
+
+const rival = Work { job: 1, groups: [1] }
+const neighbor = Work { job: 1, groups: [0] }
+
+test "nice does nothing between sessions, but lowering the session does" {
+  work = [Work { job: 0, groups: [0], nice: each(0, 10, 19) }, rival]
+  expect reason_on(1, work) is :alone_in_group
+  expect remedy_on(1, work) == "echo 5 > /proc/100/autogroup"
+}
+
+test "a shell in the same session that wakes now and then is no rival" {
+  work = [
+    Work { job: 0, groups: [0], nice: 19 },
+    Work { job: none, groups: [0], want: 12_000 },
+    rival,
+  ]
+  expect reason_on(1, work) is :alone_in_group
+}
+
+test "nothing helps while there are processors to spare" {
+  work = [Work { job: 0, groups: [0], nice: 19 }, neighbor]
+  expect reason_on(2, work) is :no_rival
+  expect remedy_on(2, work) is none
+}
+
+test "a job that's pinned away from the others has no rival, however busy they are" {
+  work = [Work { job: 0, nice: 19, pinned: [0] }, Work { job: 1, threads: 9, pinned: [1] }]
+  expect reason_on(2, work) is :no_rival
+}
+
+test "nice works within a session" {
+  expect reason_on(1, [Work { job: 0, groups: [0], nice: 5 }, neighbor]) == :worked(500_000)
+  expect reason_on(1, [Work { job: 0, groups: [0] }, neighbor]) == :needs_more(14_436)
+  expect remedy_on(1, [Work { job: 0, groups: [0] }, neighbor]) == "renice 5 -p 100"
+}
+
+test "a small step does nothing while the job still gets a whole processor" {
+  work = [Work { job: 0, nice: 2 }, Work { job: 1, threads: 4, nice: 5 }]
+  expect reason_on(4, work) is :needs_more(_)
+}
+
+test "renice on a process misses its other threads" {
+  work = [
+    Work { job: 0, nice: 5, want: 0 },
+    Work { job: 0, threads: 2 },
+    Work { job: 1, threads: 2 },
+  ]
+  expect reason_on(1, work) == :missed_threads(2, 246_504)
+}
+
+test "a sleeping helper with a low priority isn't taken for the job's" {
+  example =
+    machine_with(1, [], [Work { job: 0 }, Work { job: 0, nice: 19, want: 0 }, Work { job: 1 }])
+  expect explain(example, 0).nice == 0
+}
+
+test "lowering both jobs cancels out" {
+  expect reason_on(1, [Work { job: 0, nice: 10 }, Work { job: 1, nice: 10 }]) is :matched
+}
+
+test "nice 19 still outweighs the idle policy" {
+  work = [Work { job: 0, nice: 19 }, Work { job: 1, threads: 4, policy: :idle }]
+  expect reason_on(4, work) is :outweighs
+}
+
+test "a job may sleep, or have a policy that ignores nice" {
+  expect reason_on(1, [Work { job: 0, nice: 19, want: 0 }, rival]) is :sleeping
+  expect remedy_on(1, [Work { job: 0, nice: 19, want: 0 }, rival]) is none
+
+  policy: Policy = each(:idle, :real_time)
+  expect reason_on(1, [Work { job: 0, nice: 19, policy }, rival]) == :ignores_nice(policy)
+}
+
+test "if nothing halves the share, the remedy is what comes closest" {
+  example = machine_with(1, sessions([17, 17]), [Work { job: 0, groups: [0] }, rival])
+  expect remedy(example, 0) == Change.regroup(0, :session_nice(19))
+}
