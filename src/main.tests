@@ -28,7 +28,7 @@ fn refusal(message: Str) -> CommandResult {
   CommandResult { exit_code: 2, stderr: "why-nice: {message}\n" }
 }
 
-test "two sessions get equal shares" with scenarios {
+test "nice does nothing between two sessions" with scenarios {
   with_tool(() => {
     expect measure(two_sessions, "100 200") == CommandResult {
       stdout: """
@@ -40,6 +40,20 @@ test "two sessions get equal shares" with scenarios {
         other work                                                0.00
 
         The measurements are within the margin of 0.10.
+
+        100 blender
+          Nice 19 did nothing. Linux divides time among groups first, and nice only
+          ranks the threads within session 7, where nothing else is waiting for time.
+          This would bring it down to 0.49:
+            # Lowers all of session 7, including what starts there later.
+            echo 5 > /proc/100/autogroup
+
+        200 ffmpeg
+          Nice would do nothing. Linux divides time among groups first, and nice only
+          ranks the threads within session 8, where nothing else is waiting for time.
+          This would bring it down to 0.49:
+            # Lowers all of session 8, including what starts there later.
+            echo 5 > /proc/200/autogroup
 
         """,
     }
@@ -142,6 +156,28 @@ test "sessions don't count inside a container's control group" with scenarios {
   with_tool(() => {
     write_file("/sys/fs/cgroup/cpu.weight", "100\n")
     expect row(measure(two_sessions, "100"), 100).contains(" group / (weight 100) 4 19 0.06 ")
+  })
+}
+
+test "a remedy names the job's own process, and warns of others in the session" with scenarios {
+  processes = [
+    Running { id: 90, session: 7, nices: [19, 19], percent: 0 },
+    Running { id: 95, session: 7, nices: [19], percent: 50 },
+    Running { id: 100, session: 7, nices: [19], percent: 50 },
+    two_sessions[1],
+  ]
+  with_tool(() => {
+    expect measure(processes, "100").stdout.ends_with(
+      "    # That includes 1 busy thread of other work.\n    echo 5 > /proc/100/autogroup\n"
+    )
+  })
+}
+
+test "a control group's remedy is its weight" with scenarios {
+  with_tool(() => {
+    write_file("/sys/fs/cgroup/a/cpu.weight", "100\n")
+    expect measure(in_control_groups("0::/a", "0::/"), "100").stdout
+      .ends_with("    # It may need root.\n    echo 32 > /sys/fs/cgroup/a/cpu.weight\n")
   })
 }
 

@@ -1,19 +1,19 @@
 // Words the results.
-import printf
 import unicode
-import unicode/wrapping
-import ./fair { Share, one_processor }
-import ./machine { Group, Job, Machine }
+import ./advice_report
+import ./fair { Share }
+import ./machine { Group, Machine }
 import ./model
 import ./verdict { Verdict }
-
-const line_width = 80.0
+import ./wording { group_name, job_label, paragraph, processors }
 
 pub fn render(machine: Machine, duration: Duration, margin: Share, verdict: Verdict) -> Text {
   var text = shares_table(machine, duration) + "\n"
   match verdict {
-    :agrees =>
-      text.add(paragraph("The measurements are within the margin of {processors(margin)}."))
+    :agrees(advice) => {
+      text.add("The measurements are within the margin of {processors(margin)}.\n")
+      text.add(advice_report.render(machine, advice))
+    }
     :disagrees(jobs) => text.add(disagreement(machine, margin, jobs))
   }
 
@@ -42,10 +42,6 @@ fn disagreement(machine: Machine, margin: Share, jobs: [Size]) -> Text {
     )
 }
 
-fn paragraph(text: Str) -> Text {
-  wrapping.at_spaces(text, line_width, word => F64(word.char_count())).join("\n") + "\n"
-}
-
 fn shares_table(machine: Machine, duration: Duration) -> Text {
   var rows: List<List<Text>> = [
     ["Job", "Competes in", "Busy threads", "Nice", "Predicted", "Measured", "Gap"],
@@ -71,8 +67,6 @@ fn shares_table(machine: Machine, duration: Duration) -> Text {
   text
 }
 
-fn job_label(job: Job) -> Text { "{job.process} {printf.replace_control_chars(job.name)}" }
-
 fn group_labels(machine: Machine, job: Size) -> Text {
   match machine.innermost_groups(job) {
     [] => "no group"
@@ -88,7 +82,7 @@ fn group_label(group: Group) -> Text {
     :cpu_shares(shares) => "shares {shares}"
   }
 
-  "{printf.replace_control_chars(group.name)} ({setting})"
+  "{group_name(group)} ({setting})"
 }
 
 fn nice_range(machine: Machine, job: Size) -> Text {
@@ -96,8 +90,6 @@ fn nice_range(machine: Machine, job: Size) -> Text {
   (some(low), some(high)) = (nices.min(), nices.max()) else panic("a job has a thread")
   if low == high { "{low}" } else { "{low} to {high}" }
 }
-
-fn processors(share: Int) -> Text { (F64(share) / F64(one_processor)).to_fixed(2) }
 
 fn signed_processors(gap: Int) -> Text {
   size = processors(gap.abs())

@@ -1,4 +1,6 @@
 // Decides whether the model describes this machine well enough to give advice.
+import ./changes { Change, only_lowers }
+import ./explain { Explanation }
 import ./fair { Share }
 import ./machine { Machine }
 import ./model
@@ -13,23 +15,44 @@ pub fn margin(machine: Machine, percent: Percent) -> Share {
   max(model.job_shares(machine).sum() * percent / 100, least_margin)
 }
 
-pub type Verdict = agrees | disagrees(jobs: List<Size>)
+// An explanation and a remedy for each job.
+pub data Advice { explanations: List<Explanation>, remedies: List<Change?> }
+
+pub type Verdict = agrees(Advice) | disagrees(jobs: List<Size>)
 
 pub fn judge(machine: Machine, margin: Share) -> Verdict {
   // Advice is given exactly when every job is within the margin.
-  claim (result is :agrees) == every job in 0..machine.jobs.size { gap(machine, job) <= margin }
+  claim (result is :agrees(_)) == every job in 0..machine.jobs.size { gap(machine, job) <= margin }
 
   // Otherwise, the jobs that aren't are named.
   claim if result is :disagrees(jobs) {
     every job in 0..machine.jobs.size { jobs.has(job) == (gap(machine, job) > margin) }
   }
 
+  // Suggestions only ever lower priorities.
+  claim if result is :agrees(advice) { is_safe(machine, advice) }
+
   var outliers = List<Size>()
   for job, predicted in model.job_shares(machine) {
     if (machine.jobs[job].measured - predicted).abs() > margin { outliers.push(job) }
   }
 
-  if outliers.is_empty() { :agrees } else { :disagrees(outliers) }
+  if outliers.is_empty() { :agrees(advise(machine)) } else { :disagrees(outliers) }
+}
+
+fn advise(machine: Machine) -> Advice {
+  claim is_safe(machine, result)
+
+  Advice {
+    explanations: List.filled_by(machine.jobs.size, job => explain.explain(machine, job)),
+    remedies: List.filled_by(machine.jobs.size, job => explain.remedy(machine, job)),
+  }
+}
+
+spec fn is_safe(machine: Machine, advice: Advice) -> Bool {
+  every remedy in advice.remedies {
+    if remedy is some(change) { only_lowers(machine, change) }
+  }
 }
 
 spec fn gap(machine: Machine, job: Int) -> Int {

@@ -12,7 +12,7 @@ expect margin(measured_at(0, 0), 5) == 100_000
 expect margin(measured_at(0, 0), 0) == 20_000
 
 test "a gap as large as the margin is accepted, in either direction" {
-  expect judge(measured_at(900_000, 1_100_000), 100_000) is :agrees
+  expect judge(measured_at(900_000, 1_100_000), 100_000) is :agrees(_)
   expect judge(measured_at(899_999, 1_100_000), 100_000) == :disagrees([0])
   expect judge(measured_at(900_000, 1_100_001), 100_000) == :disagrees([1])
 }

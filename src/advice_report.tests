@@ -1,0 +1,30 @@
+import ./examples { Work, machine_with }
+
+// Explains job 0, on one processor with no groups.
+fn explained(work: [Work]) -> Text {
+  example = machine_with(1, [], work)
+  explanation_text(example, 0, explain.explain(example, 0))
+}
+
+expect explained([Work { job: 0, nice: 5 }])
+  == "Nice 5 did nothing, because nothing else is waiting for the time that this job gets."
+
+expect explained([Work { job: 0, want: 0 }])
+  == "Nice would do nothing, because the job is hardly using a processor."
+
+expect explained([Work { job: 0, nice: 5, policy: :idle }])
+  == "Nice 5 did nothing, because the job runs under the idle scheduling policy, which ignores it."
+
+expect explained([Work { job: 0, nice: 5 }, Work { job: 1, nice: 5 }])
+  == "Nice 5 did nothing, because the threads that it's ranked against are at nice 5 too."
+
+expect explained([Work { job: 0, nice: 5, threads: 9 }, Work { job: 1 }])
+  == "Nice 5 is working. At nice 0 the job would get 0.90. "
+    + "Each busy thread counts, and it has 9 against 1."
+
+expect explained([Work { job: 0 }, Work { job: 1 }])
+  == "Nice would work. At nice 19 the job would get 0.01."
+
+expect explained([Work { job: 0, nice: 5 }, Work { job: 0 }, Work { job: 1 }])
+  == "Nice 5 missed 1 busy thread. Each thread has its own nice value, and renice changes only "
+    + "those that it's given. With all of them at 5, the job would get 0.40."
