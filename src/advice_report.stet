@@ -1,21 +1,30 @@
 // Words the explanations and the suggestions.
 import printf
+import unicode
 import ./changes { Change }
 import ./explain { Explanation }
-import ./machine { Machine }
+import ./machine { Machine, noticeable }
 import ./model
+import ./search { Split }
 import ./verdict { Advice }
 import ./wording { group_name, job_label, paragraph, processors }
 
 const indent = "  "
+
+// Near an even split, one step of nice moves a job by over 5 percentage points.
+const close_points = 4.0
 
 pub fn render(machine: Machine, advice: Advice) -> Text {
   var text = ""
   for job, explanation in advice.explanations {
     text.add("\n{job_label(machine.jobs[job])}\n")
     text.add(paragraph(explanation_text(machine, job, explanation), indent))
-    if advice.remedies[job] is some(change) { text.add(remedy_text(machine, job, change)) }
+    if advice.suggestion is :remedies(remedies) and remedies[job] is some(change) {
+      text.add(remedy_text(machine, job, change))
+    }
   }
+
+  if advice.suggestion is :plan(split, plan) { text.add("\n" + plan_text(machine, split, plan)) }
 
   text
 }
@@ -66,6 +75,65 @@ fn remedy_text(machine: Machine, job: Size, change: Change) -> Text {
   share = model.job_shares(changes.applied(machine, [change]))[job]
   paragraph("This would bring it down to {processors(share)}:", indent)
     + command_lines(machine, change, [job])
+}
+
+fn plan_text(machine: Machine, split: Split, plan: [Change]) -> Text {
+  after = changes.applied(machine, plan)
+  misses = search.misses(after, split)
+  is_close = misses.all(miss => miss <= close_points)
+  var text = paragraph(plan_heading(is_close, is_empty: plan.is_empty()))
+
+  all_jobs = List.filled_by(machine.jobs.size, job => Size(job))
+  for at, change in plan {
+    // Linux refuses a user's change to a session if any was changed in the last tenth of a second.
+    if is_session_change(change) and plan[..at].any(is_session_change) {
+      text.add("{indent}{indent}sleep 0.2\n")
+    }
+
+    text.add(command_lines(machine, change, all_jobs))
+  }
+
+  text.add("\n" + split_table(machine, after, split))
+  for job in all_jobs {
+    if misses[job] > close_points { text.add(ceiling_note(after, split, job)) }
+  }
+
+  text
+}
+
+table plan_heading(is_close: Bool, is_empty: Bool) -> Str {
+  true  | true  => "The jobs are already close to the requested split."
+  true  | false => "To come close to the requested split, run:"
+  false | true  => "Found no way to come nearer to the requested split by lowering priorities."
+  false | false => "This falls short of the requested split, but is the nearest that was found:"
+}
+
+fn is_session_change(change: Change) -> Bool { change is :regroup(_, :session_nice(_)) }
+
+fn split_table(before: Machine, after: Machine, split: Split) -> Text {
+  requested = search.requested(split)
+  now = search.percentages(model.job_shares(before))
+  shares = model.job_shares(after)
+  var rows: List<List<Text>> = [["Job", "Now", "Requested", "Expected", "Processors"]]
+  for job, expected in search.percentages(shares) {
+    percentages = [now[job], requested[job], expected].map(value => "{value.to_fixed(0)}%")
+    rows.push([job_label(before.jobs[job])] + percentages + [processors(shares[job])])
+  }
+
+  rows.push(["other work", "", "", "", processors(model.other_share(after))])
+  unicode.format_table(rows, [:left, :right, :right, :right, :right])
+}
+
+// Says so if a job is short of its part because it has all that it can use.
+fn ceiling_note(after: Machine, split: Split, job: Size) -> Text {
+  shares = model.job_shares(after)
+  want = after.threads.filter(thread => thread.job == job).sum(thread => thread.want)
+  is_short = search.percentages(shares)[job] < search.requested(split)[job]
+  if not is_short or want - shares[job] > noticeable { return "" }
+
+  "\n" + paragraph(
+    "{job_label(after.jobs[job])} has too few busy threads to use more than {processors(want)}."
+  )
 }
 
 // Returns a change's command, after comments on what else there is to know before running it.

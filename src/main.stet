@@ -1,6 +1,7 @@
-// why-nice PID...
+// why-nice PID... [--split A:B]
 //
-// Measures the jobs, and compares their shares of the processors with the model's.
+// Measures the jobs, and compares their shares of the processors with the model's. If they agree,
+// it explains what nice does for each job, and suggests what to lower.
 import cli
 import io
 import system
@@ -9,7 +10,8 @@ import ./limits { TangledAffinities }
 import ./observe { ObserveError }
 import ./report
 import ./sample { NoStatistics }
-import ./verdict { Percent }
+import ./search { Split }
+import ./verdict { Percent, Request }
 
 // Asking changes nothing on the machine.
 claim never uses files except [files.read]
@@ -22,15 +24,40 @@ type Jobs = List<ProcessId>
 
 type Period = Duration where it >= 1s, "has to be at least 1s, as the kernel counts in ticks"
 
-// Predicts the jobs' shares of the processors, and explains what nice does for each.
-data Options {
-  jobs: Jobs,           // a process, which stands for its threads and its descendants too
-  over: Period = 3s,    // how long to measure for
-  margin: Percent = 5,  // the largest gap to accept, as a percentage of the jobs' combined share
+type ChangeCount = Size where it >= 1, "has to be at least 1"
+
+// A split as it's typed, such as 3:1.
+data Ratio { parts: Split }
+
+Ratio is Shown {
+  fn text(self) -> Text { @parts.map(part => "{part}").join(":") }
 }
 
+Ratio is FromText {
+  misfit = "has to be whole numbers such as 3:1, which aren't all 0"
+
+  fn read(text: Str) -> Ratio? {
+    var parts = List<u32>()
+    for part in text.split(':') { parts.push(try u32.of(try part.to_u64())) }
+    Ratio { parts: try Split.of(parts) }
+  }
+}
+
+// Predicts the jobs' shares of the processors, and explains what nice does for each.
+data Options {
+  jobs: Jobs,  // a process, which stands for its threads and its descendants too
+  split: Ratio?,  // search for changes that divide the jobs' time like this, as in 3:1
+  changes: ChangeCount = 3,  // the most changes to suggest for a split
+  over: Period = 3s,  // how long to measure for
+  margin: Percent = 5,  // the largest gap to accept, as a percentage of the jobs' combined share
+} where split is none or split?.parts.size == jobs.size, "--split needs one part for each PID"
+
 Options is cli.Cli {
-  jobs as "PID", over as "--over TIME", margin as "--margin PERCENT"
+  jobs as "PID",
+  split as "--split A:B",
+  changes as "--changes N",
+  over as "--over TIME",
+  margin as "--margin PERCENT"
 }
 
 fn report_error(exit_code: u8, message: Str) -> u8 {
@@ -52,7 +79,8 @@ fn main() -> u8 {
   }
 
   margin = verdict.margin(machine, options.margin)
-  judged = verdict.judge(machine, margin)
+  request = options.split.map(ratio => Request { split: ratio.parts, max_changes: options.changes })
+  judged = verdict.judge(machine, margin, request)
   text = report.render(machine, options.over, margin, judged)
   io.with_stdout(print => print(text)) catch e {
     return report_error(3, "the output is incomplete: {e.text()}")

@@ -86,6 +86,7 @@ test "a gap beyond the margin is shown, and there's no advice" with scenarios {
         """,
     }
 
+    expect measure(short_changed, "100 200 --split 1:3") == measure(short_changed, "100 200")
     expect measure(short_changed, "100 200 --margin 9").exit_code == 1
     expect measure(short_changed, "100 200 --margin 10").exit_code == 0
   })
@@ -181,6 +182,48 @@ test "a control group's remedy is its weight" with scenarios {
   })
 }
 
+test "a split is planned in place of the remedies" with scenarios {
+  three: List<Running> = List.filled_by(3, at => Running {
+    id: 100 * (at + 1),
+    session: at + 1,
+    nices: [0, 0],
+    percent: 33,
+  })
+
+  with_tool(() => {
+    result = measure(three, "100 200 300 --split 6:2:2")
+    (explanations, some(plan)) =
+      result.stdout.cut_text("To come close") else panic("{result.stdout}")
+    expect result.exit_code == 0 and not explanations.contains("echo")
+    expect plan == """
+       to the requested split, run:
+          # Lowers all of session 2, including what starts there later.
+          echo 5 > /proc/200/autogroup
+          sleep 0.2
+          # Lowers all of session 3, including what starts there later.
+          echo 5 > /proc/300/autogroup
+
+      Job         Now  Requested  Expected  Processors
+      100 render  33%        60%       60%        1.21
+      200 render  33%        20%       20%        0.40
+      300 render  33%        20%       20%        0.40
+      other work                                  0.00
+
+      """
+    expect measure(three, "100 200 300 --split 6:2:2 --changes 1").stdout.contains("falls short")
+    expect measure(three, "100 200 300 --split 1:1:1").stdout.contains("already close")
+  })
+}
+
+test "a split that needs more threads than a job has is out of reach" with scenarios {
+  processes = [Running { id: 100, session: 7, percent: 100 }, two_sessions[1]]
+  with_tool(() => {
+    output = measure(processes, "100 200 --split 9:1").stdout
+    expect output.contains("Found no way to come nearer")
+    expect output.ends_with("100 render has too few busy threads to use more than 1.00.\n")
+  })
+}
+
 test "a name can't send control characters to the terminal" with scenarios {
   with_tool(() => {
     result = measure([Running { id: 100, percent: 100, name: "a\u{1b}[2J" }], "100")
@@ -209,8 +252,22 @@ test "a /proc that's missing or strange is an error" with scenarios {
 
 test "a wrong command line is refused" with scenarios {
   with_tool(() => {
-    result =
-      measure(two_sessions, each("", "0", "x", "100 100", "100 --over 10ms", "100 --margin 101"))
+    result = measure(
+      two_sessions,
+      each(
+        "",
+        "0",
+        "x",
+        "100 100",
+        "100 --over 10ms",
+        "100 --margin 101",
+        "100 200 --split 1",
+        "100 200 --split 0:0",
+        "100 200 --split 1:",
+        "100 200 --split 3:-1",
+        "100 --split 1 --changes 0",
+      ),
+    )
     expect result.exit_code == 2 and result.stdout == ""
   })
 }

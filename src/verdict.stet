@@ -4,6 +4,7 @@ import ./explain { Explanation }
 import ./fair { Share }
 import ./machine { Machine }
 import ./model
+import ./search { Split }
 
 pub type Percent = Int where 0 <= it <= 100, "has to be from 0 to 100"
 
@@ -15,12 +16,16 @@ pub fn margin(machine: Machine, percent: Percent) -> Share {
   max(model.job_shares(machine).sum() * percent / 100, least_margin)
 }
 
-// An explanation and a remedy for each job.
-pub data Advice { explanations: List<Explanation>, remedies: List<Change?> }
+pub data Request { split: Split, max_changes: Size }
+
+// Remedies are alternatives, one for each job. A plan's changes are to be made together.
+pub type Suggestion = remedies(List<Change?>) | plan(split: Split, changes: List<Change>)
+
+pub data Advice { explanations: List<Explanation>, suggestion: Suggestion }
 
 pub type Verdict = agrees(Advice) | disagrees(jobs: List<Size>)
 
-pub fn judge(machine: Machine, margin: Share) -> Verdict {
+pub fn judge(machine: Machine, margin: Share, request: Request? = none) -> Verdict {
   // Advice is given exactly when every job is within the margin.
   claim (result is :agrees(_)) == every job in 0..machine.jobs.size { gap(machine, job) <= margin }
 
@@ -37,21 +42,28 @@ pub fn judge(machine: Machine, margin: Share) -> Verdict {
     if (machine.jobs[job].measured - predicted).abs() > margin { outliers.push(job) }
   }
 
-  if outliers.is_empty() { :agrees(advise(machine)) } else { :disagrees(outliers) }
+  if outliers.is_empty() { :agrees(advise(machine, request)) } else { :disagrees(outliers) }
 }
 
-fn advise(machine: Machine) -> Advice {
+fn advise(machine: Machine, request: Request?) -> Advice {
   claim is_safe(machine, result)
 
-  Advice {
-    explanations: List.filled_by(machine.jobs.size, job => explain.explain(machine, job)),
-    remedies: List.filled_by(machine.jobs.size, job => explain.remedy(machine, job)),
+  suggestion: Suggestion = if request is some(asked) {
+    :plan(asked.split, search.closest(machine, asked.split, asked.max_changes))
+  } else {
+    :remedies(List.filled_by(machine.jobs.size, job => explain.remedy(machine, job)))
   }
+
+  explanations = List.filled_by(machine.jobs.size, job => explain.explain(machine, job))
+  Advice { explanations, suggestion }
 }
 
 spec fn is_safe(machine: Machine, advice: Advice) -> Bool {
-  every remedy in advice.remedies {
-    if remedy is some(change) { only_lowers(machine, change) }
+  match advice.suggestion {
+    :remedies(remedies) => every remedy in remedies {
+      if remedy is some(change) { only_lowers(machine, change) }
+    }
+    :plan(_, changes) => every change in changes { only_lowers(machine, change) }
   }
 }
 
