@@ -64,6 +64,12 @@ test "control groups nest" {
 type Session = Int where 0 <= it <= 2
 type Processors = Int where 1 <= it <= 4
 
+// From sched_prio_to_weight in the kernel's core.c, for nice -5 to 10.
+const kernel_weights = [
+  3121.0, 2501.0, 1991.0, 1586.0, 1277.0, 1024.0, 820.0, 655.0,
+  526.0, 423.0, 335.0, 272.0, 215.0, 172.0, 137.0, 110.0,
+]
+
 // Runs the machine for 4,000 slices. Each slice goes to the session that's furthest behind for its
 // weight, and then to its thread that's furthest behind, leaving out threads that have had a whole
 // processor. Returns hundredths of a processor for each thread.
@@ -74,7 +80,11 @@ fn simulated(processors: Int, session_nices: [Int], threads: [(Session, Int)]) -
     runnable = List.filled_by(threads.size, at => at).filter(at => got[at] < 100.0)
     next = runnable.min_by(at => {
       (session, nice) = threads[at]
-      (session_got[session] * 1.25.powi(session_nices[session]), session, got[at] * 1.25.powi(nice))
+      (
+        session_got[session] / kernel_weights[session_nices[session] + 5],
+        session,
+        got[at] / kernel_weights[nice + 5],
+      )
     }) else break
 
     got[next] += slice
@@ -86,10 +96,10 @@ fn simulated(processors: Int, session_nices: [Int], threads: [(Session, Int)]) -
 
 type MildNice = Int where -5 <= it <= 10
 
-test "matches a scheduler that hands out slices" (
+fn expect_like_simulation(
   processors: Processors,
-  session_nices: [MildNice; 3],
-  threads: [(Session, MildNice); 6],
+  session_nices: [MildNice],
+  threads: [(Session, MildNice)],
 ) {
   work = List.filled_by(6, at => Work { job: at, groups: [threads[at].0], nice: threads[at].1 })
   shares = predicted(processors, sessions(session_nices.map(nice => Nice(nice))), work)
@@ -99,8 +109,18 @@ test "matches a scheduler that hands out slices" (
     threads.map(((session, nice)) => (session, Int(nice))),
   )
 
-  // This allows for rounding, and for weights that are up to 0.4% from the powers of 1.25.
-  for at, share in shares {
-    expect (F64(share) - expected[at]).abs() <= 1.0 + 0.01 * expected[at]
-  }
+  // This allows for rounding to hundredths, and for the last few slices.
+  for at, share in shares { expect (F64(share) - expected[at]).abs() <= 1.0 }
+}
+
+test "matches a scheduler that hands out slices" (
+  processors: Processors,
+  session_nices: [MildNice; 3],
+  threads: [(Session, MildNice); 6],
+) {
+  expect_like_simulation(processors, session_nices, threads)
+}
+
+test "a thread gets what its capped neighbors leave" {
+  expect_like_simulation(4, [4, 0, 9], [(0, 0), (0, 0), (2, 0), (2, 0), (1, 0), (0, 7)])
 }
