@@ -44,6 +44,7 @@ fn explanation_text(machine: Machine, job: Size, explanation: Explanation) -> Te
     :matched => "{nothing}, because the threads that it's ranked against are at nice {nice} too."
     :worked(share) => "Nice {nice} is working. At nice 0 the job would get {processors(share)}."
       + thread_count_note(machine, job)
+    :starved => "{nothing}, because the job gets almost no time in any case."
     :no_rival => "{nothing}, because nothing else is waiting for the time that this job gets."
     :needs_more(share) => {
       verdict = if nice > 0 {

@@ -57,15 +57,18 @@ pub fn job_lever(machine: Machine, job: Size) -> Lever {
     only_lowers(machine, change) and target(machine, change) == job
   }
 
+  busy = machine.busy_threads(job)
   var lever = Lever()
   for nice in -19..=lowest_nice {
+    if not busy.any(thread => thread.policy is :normal and thread.nice < nice) { continue }
+
     // renice sets a value, and so would raise a thread that's already below it.
     threads = List.filled_by(machine.threads.size, at => Size(at)).filter(at => {
       thread = machine.threads[at]
       thread.job == job and thread.policy is :normal and thread.nice < nice
     })
 
-    if threads.any(at => machine.threads[at].is_busy()) { lever.push(:renice(job, threads, nice)) }
+    lever.push(:renice(job, threads, nice))
   }
 
   lever
@@ -77,9 +80,9 @@ pub fn group_lever(machine: Machine, group: Size) -> Lever {
     only_lowers(machine, change) and target(machine, change) == machine.jobs.size + group
   }
 
-  holds_a_job = machine.threads.any(thread => {
-    thread.job is not none and thread.is_busy() and thread.groups.has(group)
-  })
+  holds_a_job = any job in 0..machine.jobs.size {
+    machine.busy_threads(job).any(thread => thread.groups.has(group))
+  }
 
   if not holds_a_job { return [] }
 

@@ -2,7 +2,7 @@
 // otherwise.
 import ./changes { Change, Lever, only_lowers }
 import ./fair { Share }
-import ./machine { Machine, Thread }
+import ./machine { Machine, Thread, noticeable }
 import ./model
 import ./priority { Nice, Policy, lowest_nice }
 
@@ -12,6 +12,7 @@ pub type Reason =
   | missed_threads(count: Size, share_if_reniced: Share)
   | matched  // The threads beside it were lowered as far.
   | worked(share_at_zero: Share)
+  | starved   // It has almost nothing left to give up.
   | no_rival  // Nothing else would use its time.
   | needs_more(share_at_lowest: Share)
   | alone_in_group  // Its rivals are all in other groups.
@@ -52,6 +53,7 @@ fn reason(machine: Machine, job: Size, nice: Nice) -> Reason {
     }
   }
 
+  if share < noticeable / 10 { return :starved }
   if not would_gain(machine, job, _ => true) { return :no_rival }
 
   share_at_lowest = share_with(machine, job, _ => lowest_nice)

@@ -86,3 +86,13 @@ test "if nothing halves the share, the remedy is what comes closest" {
   example = machine_with(1, sessions([17, 17]), [Work { job: 0, groups: [0] }, rival])
   expect remedy(example, 0) == Change.regroup(0, :session_nice(19))
 }
+
+test "a job with many threads that each do a little isn't asleep" {
+  work = [Work { job: 0, groups: [0], threads: 200, want: 5000, nice: 19 }, rival]
+  expect reason_on(1, work) is :alone_in_group
+  expect remedy_on(1, work) == "echo 5 > /proc/100/autogroup"
+}
+
+test "a job that gets nothing isn't said to outweigh anything" {
+  expect reason_on(1, [Work { job: 0, nice: 19 }, Work { job: 1, policy: :real_time }]) is :starved
+}
