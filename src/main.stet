@@ -11,6 +11,7 @@ import ./observe { ObserveError }
 import ./report
 import ./sample { NoStatistics }
 import ./search { Split }
+import ./usage { CounterJumped }
 import ./verdict { Percent, Request }
 
 // Asking changes nothing on the machine.
@@ -73,6 +74,7 @@ fn main() -> u8 {
       ObserveError(:interrupted) => "the measurement was interrupted"
       NoStatistics(_) => "this needs Linux's /proc, with schedstat files (CONFIG_SCHED_INFO)"
       TangledAffinities(_) => "the threads' processor affinities overlap in too many ways to model"
+      CounterJumped(_) => "a time in /proc advanced by an impossible amount"
       Malformed(file) => "{file.path} isn't in the expected format"
       io.Error(error) => error.unquoted()
     })

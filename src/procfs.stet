@@ -50,7 +50,8 @@ table policy_numbered(number: Int) -> Policy? {
   else        => none
 }
 
-pub type Nanos = Int where 0 <= it
+// The limit is 73 years, so that two of these can be added.
+pub type Nanos = Int where 0 <= it <= 1 << 61
 
 // A thread's `schedstat`: its time on a processor, and its time waiting for one.
 pub data Times { ran: Nanos, waited: Nanos }

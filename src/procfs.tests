@@ -22,6 +22,7 @@ expect parse_stat("1 (a){stat_after_name.replace(" 25 5 ", " 25 20 ")}") is none
 
 expect parse_schedstat("1138589 42 7\n") == Times { ran: 1_138_589, waited: 42 }
 expect parse_schedstat("-1 0 0") is none
+expect parse_schedstat("1 9223372036854775807 0") is none
 
 test "a status file gives the affinity and the number of sleeps" {
   text = "Name:\tcat\nCpus_allowed:\t10d\nCpus_allowed_list:\t0,2-3,8\n"

@@ -40,13 +40,13 @@ fn between(earlier: ThreadReading, later: ThreadReading) -> Usage {
 }
 
 // The kernel's counters lag by up to a tick, so `part` can come out a little above `whole`.
-fn fraction(part: Nanos, whole: Int) -> ThreadShare {
+fn fraction(part: Int, whole: Int) -> ThreadShare {
   if part == 0 { return 0 }
   if part >= whole { return one_processor }
   rate(part, whole)
 }
 
-fn rate(time: Nanos, elapsed: Int) -> Share {
+fn rate(time: Int, elapsed: Int) -> Share {
   time.mul_div(one_processor, elapsed, :floor) else panic("the samples are some time apart")
 }
 
@@ -66,7 +66,15 @@ pub fn of_job(before: Sample, after: Sample, jobs: [Int], position: Size) -> Sha
 
   root = jobs[position]
   elapsed = after.processes[root].at - before.processes[root].at
-  max(by_thread, rate(ticks * nanos_per_tick, elapsed))
+  max(by_thread, rate(in_nanos(ticks), elapsed))
+}
+
+// A counter advanced by decades between the samples.
+pub type CounterJumped {}
+
+fn in_nanos(ticks: Int) -> Nanos {
+  nanos = ticks.checked_mul(nanos_per_tick) else fail CounterJumped {}
+  Nanos.of(nanos) else fail CounterJumped {}
 }
 
 fn job_ticks(sample: Sample, jobs: [Int], position: Size) -> Int {
@@ -82,7 +90,7 @@ fn job_ticks(sample: Sample, jobs: [Int], position: Size) -> Int {
 pub fn processors(before: Sample, after: Sample) -> List<Processor> {
   after.stolen_ticks.filter_map((number, ticks) => {
     // Some hypervisors reset the count when they move a machine.
-    stolen = max(ticks - try before.stolen_ticks.get(number), 0) * nanos_per_tick
+    stolen = in_nanos(max(ticks - try before.stolen_ticks.get(number), 0))
     Processor { number, capacity: one_processor - fraction(stolen, after.at - before.at) }
   })
 }

@@ -96,3 +96,8 @@ test "stolen time isn't on offer, and nor is a processor that came or went" {
 
   expect processors(before, after) == [Processor { number: 0, capacity: 900_000 }]
 }
+
+test "a total that jumps by centuries is refused" {
+  after = sample_at(1000, [(10, 1, 3_006_500_000_000)])
+  expect of_job(sample_at(0, [(10, 1, 5)]), after, [10], 0) fails CounterJumped {}
+}
