@@ -18,3 +18,26 @@
 4. When a job's measured share is further from its prediction than the margin, I see the gap and get
    no advice.
 5. Asking changes nothing on the machine.
+
+## Other rules
+
+- A thread is busy if it would use a hundredth of a processor or more. One that sleeps at times is
+  taken to want what it would use if it never had to wait.
+- Real-time threads are predicted what they got, and are never reniced. Nor are SCHED_IDLE ones.
+- Time that a hypervisor takes isn't part of the capacity.
+- A job's measured share includes its threads and children that ended during the measurement.
+- It's an error if a job's own process ends during the measurement, or is named twice.
+- Processes that are hidden from the user are left out, and so is this program.
+- Explanations are withheld along with the advice, since they come from the same model.
+- Nice "did nothing" if it changes the job's predicted share by a twentieth or less.
+- Without `--split`, each job is offered the gentlest change that halves its share, or else the one
+  that comes closest. These are alternatives, and aren't meant to be run together.
+- With `--split`, the shortest plan wins among those within 2 percentage points of the best that was
+  found. A plan is called close if every job is within 4 points.
+- Only the named jobs' threads are reniced, and only groups that hold their work are lowered. The
+  report warns if such a group also holds other busy threads.
+- A session is never given a negative nice value, as that needs root.
+- Commands set absolute values, which suit the priorities at the time of the report.
+- Control groups are looked for in /sys/fs/cgroup, or /sys/fs/cgroup/cpu for version 1.
+- Affinities that partly overlap are shared out only roughly, and are refused if they combine in
+  more than 10,000 ways.
