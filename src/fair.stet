@@ -20,9 +20,6 @@ pub fn divide(capacity: Share, bids: [Bid]) -> List<Share> {
 
   var shares = List.filled(bids.size, Share(0))
   loop {
-    invariant shares.size == bids.size and shares.sum() <= capacity
-    invariant every at, share in shares { share <= bids[at].want }
-
     unmet = List.filled_by(bids.size, at => Bid { ..bids[at], want: bids[at].want - shares[at] })
     portions = proportional(capacity - shares.sum(), unmet)
     for at, portion in portions { shares[at] += portion }

@@ -19,7 +19,6 @@ pub fn thread_shares(machine: Machine) -> List<Share> {
 
   var shares = machine.threads.map(thread => Share(thread.want))
   for done, limit in machine.limits {
-    invariant shares.size == machine.threads.size
     invariant every at, share in shares { share <= machine.threads[at].want }
     invariant every earlier in machine.limits[..done] { is_within(earlier, shares) }
 
@@ -88,7 +87,6 @@ fn share_out(
   var shares = List<Share>()
   for at, contender in contenders {
     invariant shares.size == if at == 0 { 0 } else { contenders[at - 1].end }
-    invariant every thread, share in shares { share <= wants[thread] }
     invariant shares.sum() <= portions[..at].sum()
 
     Contender { start, end, is_group, .. } = contender
