@@ -12,7 +12,7 @@ jobs on one processor, each in a session of its own, and one of them at nice 19:
 
     setsid taskset -c 0 nice -n 19 timeout 60 sh -c 'while :; do :; done' &
     setsid taskset -c 0 timeout 60 sh -c 'while :; do :; done' &
-    jobs=$(pgrep -f '^timeout 60 sh')
+    sleep 1; jobs=$(pgrep -f '^timeout 60 sh')
     out/why-nice $jobs
 
 ```

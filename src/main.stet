@@ -25,7 +25,7 @@ type Jobs = List<ProcessId>
 
 type Period = Duration where it >= 1s, "has to be at least 1s, as the kernel counts in ticks"
 
-type ChangeCount = Size where it >= 1, "has to be at least 1"
+type ChangeCount = Int where it >= 1
 
 // A split as it's typed, such as 3:1.
 data Ratio { parts: Split }

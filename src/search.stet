@@ -36,7 +36,7 @@ pub fn misses(machine: Machine, split: Split) -> List<F64> {
 }
 
 // Returns no changes if the jobs are already about as close as they can get.
-pub fn closest(machine: Machine, split: Split, max_changes: Size) -> List<Change> {
+pub fn closest(machine: Machine, split: Split, max_changes: Int) -> List<Change> {
   claim every change in result { only_lowers(machine, change) }
 
   // Nothing is changed twice, since the second change could raise it again.
@@ -71,7 +71,7 @@ data Pick { lever: Size, step: Size }
 // A lower cost is better. It's smoother than the worst miss, and so a better guide.
 data Plan { picks: List<Pick>, cost: F64, worst_miss: F64 }
 
-fn Search.best_plan(self, max_changes: Size) -> Plan {
+fn Search.best_plan(self, max_changes: Int) -> Plan {
   var kept: List<Plan> = [@evaluate([])]
   var best_of_each_size = copy kept
   for _ in 0..max_changes {

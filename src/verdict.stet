@@ -16,7 +16,7 @@ pub fn margin(machine: Machine, percent: Percent) -> Share {
   max(model.job_shares(machine).sum() * percent / 100, least_margin)
 }
 
-pub data Request { split: Split, max_changes: Size }
+pub data Request { split: Split, max_changes: Int }
 
 // Remedies are alternatives, one for each job. A plan's changes are to be made together.
 pub type Suggestion = remedies(List<Change?>) | plan(split: Split, changes: List<Change>)
