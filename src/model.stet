@@ -48,10 +48,29 @@ pub fn job_shares(machine: Machine) -> List<Share> {
   claim result.size == machine.jobs.size
   claim result.sum() <= machine.capacity()
 
+  // A job is credited with all of its own threads' time, and with nobody else's.
+  claim every job, share in result {
+    share == credited(machine.threads, thread_shares(machine), job)
+  }
+
+  // So it's never predicted more than one processor for each thread, or more than they would use.
+  claim every job, share in result {
+    share <= one_processor * machine.threads.count(thread => thread.job == job)
+  }
+
+  claim every job, share in result {
+    share <= machine.threads.sum(thread => if thread.job == job { thread.want } else { 0 })
+  }
+
+  // All of the remaining time belongs to other work.
+  claim result.sum() + credited(machine.threads, thread_shares(machine), none)
+    == thread_shares(machine).sum()
+
   var totals = List.filled(machine.jobs.size, Share(0))
   shares = thread_shares(machine)
   for at, share in shares {
-    invariant totals.sum() <= shares[..at].sum()
+    invariant totals.sum() + credited(machine.threads, shares[..at], none) == shares[..at].sum()
+    invariant every job, total in totals { total == credited(machine.threads, shares[..at], job) }
 
     if machine.threads[at].job is some(job) { totals[job] += share }
   }
@@ -61,7 +80,18 @@ pub fn job_shares(machine: Machine) -> List<Share> {
 
 // Returns the share of all the work that's in none of the jobs.
 pub fn other_share(machine: Machine) -> Share {
+  claim result == credited(machine.threads, thread_shares(machine), none)
+
+  // The report lists it below the jobs, and that whole column stays within the capacity.
+  claim job_shares(machine).sum() + result <= machine.capacity()
+
   thread_shares(machine).sum() - job_shares(machine).sum()
+}
+
+// Adds up the shares of one job's threads, or with none, those of the other work.
+spec fn credited(threads: [Thread], shares: [Share], job: Int?) -> Int {
+  range_list(0, shares.size)
+    .sum(at => if at < threads.size and threads[at].job == job { shares[at] } else { 0 })
 }
 
 // A run of threads that competes as one. It's either a group or a single thread.
