@@ -13,6 +13,15 @@ pub type TangledAffinities {}
 
 // Returns the limits that the threads want more than, with each before any that includes it.
 pub fn crowded(processors: [Processor], groups: [Group], threads: [Thread]) -> List<Limit> {
+  // No quota is overlooked.
+  claim if succeeds {
+    every position, group in groups {
+      if group.quota is some(quota) {
+        is_covered(threads, result, threads.map(thread => thread.groups.has(position)), quota)
+      }
+    }
+  }
+
   var limits = List<Limit>()
   for allowed in processor_sets(threads) {
     limits.push(Limit {
@@ -22,6 +31,12 @@ pub fn crowded(processors: [Processor], groups: [Group], threads: [Thread]) -> L
   }
 
   for position, group in groups {
+    invariant every earlier in 0..position {
+      if groups[earlier].quota is some(quota) {
+        is_listed(limits, threads.map(thread => thread.groups.has(earlier)), quota)
+      }
+    }
+
     capacity = group.quota else continue
     limits.push(Limit { members: threads.map(thread => thread.groups.has(position)), capacity })
   }
@@ -32,12 +47,30 @@ pub fn crowded(processors: [Processor], groups: [Group], threads: [Thread]) -> L
   limits
 }
 
+// Says that some threads either can't use more than a capacity, or have a limit that holds them to
+// it.
+pub spec fn is_covered(threads: [Thread], limits: [Limit], members: [Bool], capacity: Int) -> Bool {
+  total_of(members, threads.map(thread => Share(thread.want))) <= capacity
+    or is_listed(limits, members, capacity)
+}
+
+spec fn is_listed(limits: [Limit], members: [Bool], capacity: Int) -> Bool {
+  any limit in limits { limit.members == members and limit.capacity == capacity }
+}
+
+// Adds up the members' shares.
+pub spec fn total_of(members: [Bool], shares: [Share]) -> Int {
+  range_list(0, shares.size).sum(at => if members.get(at) == true { shares[at] } else { 0 })
+}
+
 // Returns the members' shares, with 0 for every other thread.
 pub fn Limit.select(self, shares: [Share]) -> List<Share> {
   claim result.size == shares.size
   claim every at, share in result {
     share == if @members[at] { shares[at] } else { 0 }
   }
+
+  claim result.sum() == total_of(@members, shares)
 
   List.filled_by(shares.size, at => if @members[at] { shares[at] } else { 0 })
 }

@@ -1,8 +1,8 @@
 // Predicts how Linux divides processor time: among the outermost groups first, then among what each
 // of them holds, and so on down to the threads.
 import ./fair { Bid, Share, one_processor }
-import ./limits { Limit }
-import ./machine { Group, Machine, Thread }
+import ./limits { Limit, is_covered, total_of }
+import ./machine { Group, Job, Machine, Processor, Thread }
 import ./priority
 
 // Returns a share for each of the machine's threads.
@@ -29,8 +29,25 @@ pub fn thread_shares(machine: Machine) -> List<Share> {
 }
 
 spec fn is_within(limit: Limit, shares: [Share]) -> Bool {
-  range_list(0, shares.size).sum(at => if limit.members.get(at) == true { shares[at] } else { 0 })
-    <= limit.capacity
+  total_of(limit.members, shares) <= limit.capacity
+}
+
+// A group is never predicted more than its quota. This starts from what was read, and so doesn't
+// rely on a machine's list of limits being complete.
+pub proof fn quotas_are_kept(
+  processors: List<Processor>,
+  jobs: List<Job>,
+  groups: List<Group>,
+  threads: List<Thread>,
+) {
+  claim if Machine.new(processors, jobs, groups, threads) returns machine {
+    every position, group in groups {
+      if group.quota is some(quota) {
+        total_of(machine.threads.map(thread => thread.groups.has(position)), thread_shares(machine))
+          <= quota
+      }
+    }
+  }
 }
 
 // Cuts the shares of a limit's members to fit it, and leaves the others as they are.
