@@ -18,6 +18,9 @@ pub fn divide(capacity: Share, bids: [Bid]) -> List<Share> {
   claim every at, share in result { share <= bids[at].want }
   claim result.sum() <= capacity
 
+  // No time is left over while anybody wants it, apart from rounding.
+  claim result.sum() + bids.size >= min(capacity, bids.sum(bid => bid.want))
+
   var shares = List.filled(bids.size, Share(0))
   loop {
     unmet = List.filled_by(bids.size, at => Bid { ..bids[at], want: bids[at].want - shares[at] })
@@ -39,12 +42,20 @@ fn proportional(capacity: Share, bids: [Bid]) -> List<Share> {
   claim every at, share in result { share <= bids[at].want }
   claim result.sum() <= capacity
 
+  // If nobody gets all that they want, they use up the capacity, apart from rounding.
+  claim (every bid in bids { bid.want == 0 })
+    or (any at in 0..bids.size { 0 < result[at] == bids[at].want })
+    or result.sum() + bids.size >= capacity
+
   total_weight = bids.sum(bid => bid.active_weight())
   if total_weight == 0 { return List.filled(bids.size, Share(0)) }
 
   var shares = List<Share>()
   for at, bid in bids {
     invariant shares.sum() * total_weight <= capacity * bids[..at].sum(each => each.active_weight())
+    invariant (any earlier in 0..at { 0 < shares[earlier] == bids[earlier].want })
+      or (shares.sum() + at) * total_weight
+        >= capacity * bids[..at].sum(each => each.active_weight())
 
     offer = capacity.mul_div(bid.active_weight(), total_weight, :floor)
       else panic("a part is no larger than the whole")

@@ -17,8 +17,15 @@ pub fn thread_shares(machine: Machine) -> List<Share> {
   claim result.sum() <= machine.capacity()
   claim every limit in machine.limits { is_within(limit, result) }
 
+  // Unless an affinity or a quota is in the way, what one thread can't use goes to the others.
+  claim if machine.limits.is_empty() {
+    result.sum() + rounding(machine.threads, 0)
+      >= min(machine.capacity(), machine.threads.sum(thread => thread.want))
+  }
+
   var shares = machine.threads.map(thread => Share(thread.want))
   for done, limit in machine.limits {
+    invariant done > 0 or shares.sum() == machine.threads.sum(thread => thread.want)
     invariant every at, share in shares { share <= machine.threads[at].want }
     invariant every earlier in machine.limits[..done] { is_within(earlier, shares) }
 
@@ -30,6 +37,11 @@ pub fn thread_shares(machine: Machine) -> List<Share> {
 
 spec fn is_within(limit: Limit, shares: [Share]) -> Bool {
   total_of(limit.members, shares) <= limit.capacity
+}
+
+// Rounding may lose a millionth of a processor for each thread, at each level from `depth` inward.
+spec fn rounding(threads: [Thread], depth: Int) -> Int {
+  threads.sum(thread => max(thread.groups.size - depth, 0) + 1)
 }
 
 // A group is never predicted more than its quota. This starts from what was read, and so doesn't
@@ -126,6 +138,7 @@ fn share_out(
   claim result.size == threads.size
   claim every at, share in result { share <= wants[at] }
   claim result.sum() <= capacity
+  claim result.sum() + rounding(threads, depth) >= min(capacity, wants.sum())
 
   if wants.sum() <= capacity { return copy wants }
 
@@ -135,9 +148,12 @@ fn share_out(
   for at, contender in contenders {
     invariant shares.size == if at == 0 { 0 } else { contenders[at - 1].end }
     invariant shares.sum() <= portions[..at].sum()
+    invariant shares.sum() + rounding(threads[..shares.size], depth) >= portions[..at].sum() + at
+    invariant wants[..shares.size].sum() == contenders[..at].sum(each => each.bid.want)
 
     Contender { start, end, is_group, .. } = contender
     if is_group {
+      prove rounding(threads[start..end], depth) >= rounding(threads[start..end], depth + 1) + 1
       shares.append(
         share_out(portions[at], groups, threads[start..end], wants[start..end], depth + 1)
       )
@@ -166,6 +182,11 @@ fn contenders_at(
   claim every run in result { run.start < run.end <= threads.size }
   claim every run in result {
     run.is_group or (run.end == run.start + 1 and run.bid.want == wants[run.start])
+  }
+
+  claim every run in result { run.bid.want == wants[run.start..run.end].sum() }
+  claim every run in result {
+    if run.is_group { threads[run.start].groups.size > depth }
   }
 
   var contenders = List<Contender>(), start = 0
