@@ -1,7 +1,7 @@
 // The changes of priority that may be suggested. Every suggestion comes from `levers`.
 import shlex
 import ./machine { Machine }
-import ./priority { GroupPriority, Nice, lowest_nice }
+import ./priority { GroupPriority, Nice, lowest_nice, thread_weight }
 
 // Jobs, threads and groups are given by their positions in the machine.
 pub type Change =
@@ -11,16 +11,20 @@ pub type Change =
 // The settings that one job or one group could be lowered to, gentlest first.
 pub type Lever = List<Change>
 
-// Says that a change lowers all that it touches, and that it renices only its job's own threads.
+// Says that a change lowers something, and all that it touches. It may only renice its job's own
+// threads, where nice has an effect, and may only lower a group that holds some of the jobs' work.
 pub spec fn only_lowers(machine: Machine, change: Change) -> Bool {
   match change {
-    :renice(job, threads, nice) => every at in threads {
+    :renice(job, threads, nice) => threads.size > 0 and every at in threads {
       at < machine.threads.size
         and machine.threads[at].job == job
+        and machine.threads[at].policy is :normal
         and machine.threads[at].nice < nice
     }
-    :regroup(group, lowered) =>
-      group < machine.groups.size and is_below(lowered, machine.groups[group].priority)
+    :regroup(group, lowered) => group < machine.groups.size
+      and is_below(lowered, machine.groups[group].priority)
+      and is_settable(lowered)
+      and machine.threads.any(thread => thread.job is not none and thread.groups.has(group))
   }
 }
 
@@ -29,6 +33,29 @@ spec fn is_below(new: GroupPriority, current: GroupPriority) -> Bool {
     :session_nice(nice) => current is :session_nice(was) and nice > was
     :cpu_weight(weight) => current is :cpu_weight(was) and weight < was
     :cpu_shares(shares) => current is :cpu_shares(was) and shares < was
+  }
+}
+
+// A session's nice value can only be negative by root's choice, and cpu.weight refuses 0.
+spec fn is_settable(priority: GroupPriority) -> Bool {
+  match priority {
+    :session_nice(nice) => nice >= 0
+    :cpu_weight(weight) => weight >= 1
+    :cpu_shares(_) => true
+  }
+}
+
+// The settings run in different directions, so this checks `only_lowers` against what matters to a
+// job's owner: the scheduler gives less weight to everything that the change names.
+pub proof fn lowering_takes_weight_away(machine: Machine, change: Change) {
+  require only_lowers(machine, change)
+
+  claim match change {
+    :renice(_, threads, nice) => every at in threads {
+      thread_weight(machine.threads[at].policy, nice)
+        < thread_weight(machine.threads[at].policy, machine.threads[at].nice)
+    }
+    :regroup(group, lowered) => lowered.weight() < machine.groups[group].priority.weight()
   }
 }
 
@@ -60,6 +87,10 @@ pub fn job_lever(machine: Machine, job: Size) -> Lever {
   busy = machine.busy_threads(job)
   var lever = Lever()
   for nice in -19..=lowest_nice {
+    invariant every change in lever {
+      only_lowers(machine, change) and target(machine, change) == job
+    }
+
     if not busy.any(thread => thread.policy is :normal and thread.nice < nice) { continue }
 
     // renice sets a value, and so would raise a thread that's already below it.
@@ -68,6 +99,14 @@ pub fn job_lever(machine: Machine, job: Size) -> Lever {
       thread.job == job and thread.policy is :normal and thread.nice < nice
     })
 
+    prove any at in 0..machine.threads.size {
+      machine.threads[at].job == job
+        and machine.threads[at].policy is :normal
+        and machine.threads[at].nice < nice
+    }
+
+    prove threads.size > 0
+    prove only_lowers(machine, :renice(job, threads, nice))
     lever.push(:renice(job, threads, nice))
   }
 
@@ -100,7 +139,7 @@ pub fn group_lever(machine: Machine, group: Size) -> Lever {
 
 // A control group's weight falls by a fifth at each step, as it does for each step of nice.
 fn next_lower(current: GroupPriority) -> GroupPriority? {
-  claim if result is some(lowered) { is_below(lowered, current) }
+  claim if result is some(lowered) { is_below(lowered, current) and is_settable(lowered) }
 
   match current {
     // Only root may give a session a negative nice value, even one that lowers it.

@@ -60,6 +60,8 @@ pub fn Thread.is_busy(self) -> Bool { @want >= noticeable }
 
 // If a job's work is spread too thinly for any one thread to be busy, all that have some count.
 pub fn Machine.busy_threads(self, job: Size) -> List<Thread> {
+  claim every thread in result { thread.job == job and @threads.has(thread) }
+
   awake = @threads.filter(thread => thread.job == job and thread.want > 0)
   busy = awake.filter(thread => thread.is_busy())
   if busy.is_empty() and awake.sum(thread => thread.want) >= noticeable { awake } else { busy }
