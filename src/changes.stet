@@ -59,6 +59,31 @@ pub proof fn lowering_takes_weight_away(machine: Machine, change: Change) {
   }
 }
 
+// Says that changes can be made together. They set absolute values, so a second change to a job, a
+// thread or a group could raise it again.
+pub spec fn is_safe_plan(machine: Machine, plan: [Change]) -> Bool {
+  (every change in plan { only_lowers(machine, change) }) and every later in 0..plan.size {
+    every earlier in 0..later { not overlap(plan[earlier], plan[later]) }
+  }
+}
+
+spec fn overlap(first: Change, second: Change) -> Bool {
+  match first {
+    :renice(job, threads, _) =>
+      second is :renice(other, others, _) and (job == other or threads.any(at => others.has(at)))
+    :regroup(group, _) => second is :regroup(other, _) and group == other
+  }
+}
+
+// Says that a change is to this job, or to a group that holds one of its threads.
+pub spec fn concerns(machine: Machine, change: Change, job: Int) -> Bool {
+  match change {
+    :renice(reniced, _, _) => reniced == job
+    :regroup(group, _) =>
+      machine.threads.any(thread => thread.job == job and thread.groups.has(group))
+  }
+}
+
 // Numbers the things that can be changed, with the jobs first and then the groups.
 pub spec fn target(machine: Machine, change: Change) -> Int {
   match change {
@@ -80,6 +105,7 @@ pub fn levers(machine: Machine) -> List<Lever> {
 }
 
 pub fn job_lever(machine: Machine, job: Size) -> Lever {
+  claim every change in result { change is :renice(_, _, _) }
   claim every change in result {
     only_lowers(machine, change) and target(machine, change) == job
   }
@@ -115,6 +141,7 @@ pub fn job_lever(machine: Machine, job: Size) -> Lever {
 
 // A group that holds none of the jobs' work is somebody else's business.
 pub fn group_lever(machine: Machine, group: Size) -> Lever {
+  claim every change in result { change is :regroup(_, _) }
   claim every change in result {
     only_lowers(machine, change) and target(machine, change) == machine.jobs.size + group
   }

@@ -1,6 +1,6 @@
 // Explains what nice does for a job, by asking the model what would happen if things were
 // otherwise.
-import ./changes { Change, Lever, only_lowers }
+import ./changes { Change, Lever, concerns, only_lowers }
 import ./fair { Share }
 import ./machine { Machine, Thread, noticeable }
 import ./model
@@ -120,11 +120,15 @@ fn is_matched(machine: Machine, job: Size, nice: Nice) -> Bool {
 // Returns the gentlest single change that halves a job's share, preferring renice and then the
 // innermost group. If none does, returns the one that comes closest, unless that does nothing too.
 pub fn remedy(machine: Machine, job: Size) -> Change? {
-  claim if result is some(change) { only_lowers(machine, change) }
+  claim if result is some(change) {
+    only_lowers(machine, change) and concerns(machine, change, job)
+  }
 
   var candidates: Lever = changes.job_lever(machine, job)
   for group in enclosing_groups(machine, job) {
-    invariant every change in candidates { only_lowers(machine, change) }
+    invariant every change in candidates {
+      only_lowers(machine, change) and concerns(machine, change, job)
+    }
 
     candidates.append(changes.group_lever(machine, group))
   }
@@ -136,5 +140,9 @@ pub fn remedy(machine: Machine, job: Size) -> Change? {
 }
 
 fn enclosing_groups(machine: Machine, job: Size) -> List<Size> {
+  claim every group in result {
+    machine.threads.any(thread => thread.job == job and thread.groups.has(group))
+  }
+
   Set.of(machine.busy_threads(job).flat_map(thread => thread.groups.reversed())).keys()
 }

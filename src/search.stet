@@ -2,7 +2,7 @@
 //
 // There are too many combinations to try them all. So this grows its best few plans by one change
 // at a time, and tunes each plan's settings after every addition.
-import ./changes { Change, Lever, only_lowers, target }
+import ./changes { Change, Lever, is_safe_plan, only_lowers, target }
 import ./fair { Share }
 import ./machine { Machine }
 import ./model
@@ -45,6 +45,8 @@ pub fn closest(machine: Machine, split: Split, max_changes: Int) -> List<Change>
       target(machine, result[earlier]) < target(machine, result[later])
     }
   }
+
+  claim is_safe_plan(machine, result)
 
   levers = changes.levers(machine)
   plan = Search { machine, split, levers }.best_plan(max_changes)

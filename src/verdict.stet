@@ -1,5 +1,5 @@
 // Decides whether the model describes this machine well enough to give advice.
-import ./changes { Change, only_lowers }
+import ./changes { Change, concerns, is_safe_plan, only_lowers }
 import ./explain { Explanation }
 import ./fair { Share }
 import ./machine { Machine }
@@ -34,8 +34,11 @@ pub fn judge(machine: Machine, margin: Share, request: Request? = none) -> Verdi
     every job in 0..machine.jobs.size { jobs.has(job) == (gap(machine, job) > margin) }
   }
 
-  // Suggestions only ever lower priorities.
+  // Suggestions only ever lower priorities, and a plan changes nothing twice.
   claim if result is :agrees(advice) { is_safe(machine, advice) }
+
+  // The advice is of the kind that was asked for, and leaves out no job.
+  claim if result is :agrees(advice) { answers(machine, request, advice) }
 
   var outliers = List<Size>()
   for job, predicted in model.job_shares(machine) {
@@ -47,6 +50,7 @@ pub fn judge(machine: Machine, margin: Share, request: Request? = none) -> Verdi
 
 fn advise(machine: Machine, request: Request?) -> Advice {
   claim is_safe(machine, result)
+  claim answers(machine, request, result)
 
   suggestion: Suggestion = if request is some(asked) {
     :plan(asked.split, search.closest(machine, asked.split, asked.max_changes))
@@ -60,10 +64,19 @@ fn advise(machine: Machine, request: Request?) -> Advice {
 
 spec fn is_safe(machine: Machine, advice: Advice) -> Bool {
   match advice.suggestion {
-    :remedies(remedies) => every remedy in remedies {
-      if remedy is some(change) { only_lowers(machine, change) }
+    :remedies(remedies) => every job, remedy in remedies {
+      if remedy is some(change) {
+        only_lowers(machine, change) and concerns(machine, change, job)
+      }
     }
-    :plan(_, changes) => every change in changes { only_lowers(machine, change) }
+    :plan(_, changes) => is_safe_plan(machine, changes)
+  }
+}
+
+spec fn answers(machine: Machine, request: Request?, advice: Advice) -> Bool {
+  advice.explanations.size == machine.jobs.size and match advice.suggestion {
+    :remedies(remedies) => request is none and remedies.size == machine.jobs.size
+    :plan(split, _) => request is some(asked) and split == asked.split
   }
 }
 
