@@ -1,5 +1,4 @@
 // Words the explanations and the suggestions.
-import printf
 import unicode
 import ./changes { Change }
 import ./explain { Explanation }
@@ -158,6 +157,6 @@ fn command_lines(machine: Machine, change: Change, intended: [Size]) -> Text {
     if lowered is not :session_nice(_) { lines.push("# It may need root.") }
   }
 
-  lines.push(printf.replace_control_chars(changes.command(machine, change)))
+  lines.push(changes.command(machine, change))
   lines.map(line => "{indent}{indent}{line}\n").join("")
 }

@@ -13,7 +13,10 @@ pub data Membership { version: Version, names: List<Text> }
 // Parses a thread's `cgroup` file, which has a line "ID:CONTROLLERS:PATH" for each hierarchy.
 pub fn parse_membership(text: Str) -> Membership? {
   var found = Membership { version: :two, names: [] }
-  for line in text.lines() {
+
+  // Only a newline ends a line. A carriage return is part of a name.
+  for line in text.split('\n') {
+    if line.is_empty() { continue }
     (_, some(rest)) = line.cut(':') else return none
     (controllers, some(path)) = rest.cut(':') else return none
     names = path.split('/').filter(name => not name.is_empty()).map(name => Text(name))

@@ -1,5 +1,6 @@
 // The changes of priority that may be suggested. Every suggestion comes from `levers`.
 import shlex
+import system
 import ./machine { Machine }
 import ./priority { GroupPriority, Nice, lowest_nice, thread_weight }
 
@@ -198,6 +199,23 @@ pub fn command(machine: Machine, change: Change) -> Text {
       ids = threads.map(at => "{machine.threads[at].id}")
       "renice {nice} -p {ids.join(" ")}"
     }
-    :regroup(group, lowered) => "echo {lowered.value()} > {shlex.quote(machine.groups[group].file)}"
+    :regroup(group, lowered) => "echo {lowered.value()} > {shell_word(machine.groups[group].file)}"
   }
+}
+
+// Spells a path so that a shell reads exactly that path, and a terminal can safely show it.
+// Replacing its control characters would name another group, whose priority may be lower already.
+fn shell_word(path: Str) -> Text {
+  if not path.chars.any(char => char.is_unsafe_to_print()) { return shlex.quote(path) }
+
+  var escaped = ""
+  for byte in system.raw_name_bytes(path) {
+    if byte is 'a'..='z' | 'A'..='Z' | '0'..='9' | '/' | '.' {
+      escaped.push(byte)
+    } else {
+      escaped.add("\\{Int(byte).to_radix(8, width: 3)}")
+    }
+  }
+
+  "\"$(printf '{escaped}')\""
 }

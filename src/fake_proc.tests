@@ -1,4 +1,5 @@
 // Runs the program against a /proc that's made of plain files.
+import system
 import tasks
 import server/scenarios { CommandResult, start_command, write_file }
 
@@ -27,7 +28,7 @@ pub fn write_proc(processes: [Running], seconds: Int) {
     for at, nice in process.nices {
       task = "{folder}/task/{process.id + at}"
       write_file("{task}/stat", stat_line(process, nice, ticks))
-      write_file("{task}/cgroup", "{process.cgroup}\n")
+      write_file("{task}/cgroup", system.raw_name_bytes("{process.cgroup}\n"))
       write_file("{task}/schedstat", "{ticks * 10_000_000} 0 1\n")
       write_file("{task}/status", "Cpus_allowed_list:\t0-1\nvoluntary_ctxt_switches:\t1\n")
     }

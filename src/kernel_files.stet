@@ -1,5 +1,6 @@
 // Reads the kernel's files, which come and go with the processes that they describe.
 import io
+import system
 
 // A file whose text isn't in the format that Linux documents.
 pub data Malformed { path: Text }
@@ -12,8 +13,8 @@ pub fn read(path: Path) -> Text? {
     fail e
   }
 
-  // A process's name can be any bytes.
-  contents.utf8_lossy()
+  // A name can be any bytes, and a control group's has to lead back to its folder.
+  system.decode_file_name(contents)
 }
 
 pub fn read_as<T: Owned>(path: Path, parse: fn(Str) -> T?) -> T? {

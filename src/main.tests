@@ -182,6 +182,24 @@ test "a control group's remedy is its weight" with scenarios {
   })
 }
 
+test "a command names the control group that was read, whatever is in its name" with scenarios {
+  with_tool(() => {
+    // A command that named one of these look-alikes would raise it.
+    for other in ["a", "a\u{fffd}"] { write_file("/sys/fs/cgroup/{other}/cpu.weight", "1\n") }
+
+    (name, escaped) = each(
+      ("a\t", `a\011`),
+      ("a\r", `a\015`),
+      ("a\u{202e}", `a\342\200\256`),
+      ("'%s\\\u{1b}", `\047\045s\134\033`),
+      (system.decode_file_name(['a', 0xff])[..], `a\377`),
+    )
+    write_file("/sys/fs/cgroup/{name}/cpu.weight", "100\n")
+    expect measure(in_control_groups("0::/{name}", "0::/"), "100").stdout
+      .ends_with("\n    echo 32 > \"$(printf '/sys/fs/cgroup/{escaped}/cpu.weight')\"\n")
+  })
+}
+
 test "a split is planned in place of the remedies" with scenarios {
   three: List<Running> = List.filled_by(3, at => Running {
     id: 100 * (at + 1),
