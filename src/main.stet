@@ -5,8 +5,11 @@
 import cli
 import io
 import system
+import ./advice_report
+import ./changes { only_lowers }
 import ./kernel_files { Malformed }
 import ./limits { TangledAffinities }
+import ./machine { Machine }
 import ./observe { ObserveError }
 import ./report
 import ./sample { NoStatistics }
@@ -65,7 +68,57 @@ fn report_error(exit_code: u8, message: Str) -> u8 {
   io.report(exit_code, "why-nice: {system.unquoted_line(message)}")
 }
 
+// Says that every job is within the margin that the user stated.
+spec fn is_as_predicted(machine: Machine, options: Options) -> Bool {
+  every job in 0..machine.jobs.size {
+    verdict.gap(machine, job) <= verdict.margin(machine, options.margin)
+  }
+}
+
 fn main() -> u8 {
+  // There's one measurement, which all of the following are about.
+  claim observe.observe.calls.size <= 1
+
+  // Every command that's written lowers something, from the priority that was read.
+  claim before changes.command(machine, change) {
+    last observe.observe returned observed
+      and identical(machine, observed)
+      and only_lowers(machine, change)
+  }
+
+  // The advice that's put into words is safe as a whole, so a plan changes nothing twice.
+  claim before advice_report.render(_, advice) {
+    last observe.observe returned machine and verdict.is_safe(machine, advice)
+  }
+
+  // Beyond the margin, no command or explanation is even put into words.
+  claim never uses changes.command except [advice_report.render]
+  claim never uses advice_report.explanation_text except [advice_report.render]
+  claim before advice_report.render(_, _) {
+    last cli.read<Options> returned options
+      and last observe.observe returned machine
+      and is_as_predicted(machine, options)
+  }
+
+  // Exit code 0 means that every job is within the margin, and 1 that some job isn't.
+  claim result > 1
+    or observe.observe never called
+    or (last cli.read<Options> returned options
+      and last observe.observe returned machine
+      and (result == 0) == is_as_predicted(machine, options))
+
+  // What's printed is the report on that machine and its verdict, and nothing else.
+  claim result > 1
+    or observe.observe never called
+    or (last observe.observe returned machine
+      and last verdict.judge(assessed, margin, _) returned judged
+      and last report.render(shown, _, stated, worded) returned text
+      and identical(assessed, machine)
+      and identical(shown, machine)
+      and stated == margin
+      and worded == judged
+      and io.printed() == text.bytes)
+
   options = cli.read<Options>("why-nice") catch e { return cli.report(e) }
   machine = observe.observe(options.jobs.map(job => Int(job)), options.over) catch e {
     return report_error(2, match e {

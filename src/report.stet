@@ -2,12 +2,21 @@
 import unicode
 import ./advice_report
 import ./fair { Share }
-import ./machine { Group, Machine }
+import ./machine { Group, Job, Machine }
 import ./model
 import ./verdict { Verdict }
 import ./wording { group_name, job_label, paragraph, processors }
 
 pub fn render(machine: Machine, duration: Duration, margin: Share, verdict: Verdict) -> Text {
+  // The report goes by the verdict: it has either the advice, or the gaps and nothing more.
+  claim if verdict is :agrees(advice) { result.ends_with(advice_report.render(machine, advice)) }
+  claim if verdict is :disagrees(jobs) {
+    result.bytes
+      == shares_table(machine, duration).bytes
+        + "\n".bytes
+        + disagreement(machine, margin, jobs).bytes
+  }
+
   var text = shares_table(machine, duration) + "\n"
   match verdict {
     :agrees(advice) => {
@@ -21,25 +30,48 @@ pub fn render(machine: Machine, duration: Duration, margin: Share, verdict: Verd
 }
 
 fn disagreement(machine: Machine, margin: Share, jobs: [Size]) -> Text {
+  // Each of those jobs has its gap shown.
+  claim every position in jobs {
+    result.contains(gap_line(machine.jobs[position], model.job_shares(machine)[position]))
+  }
+
   var text = paragraph(
     "No advice, as the measurements differ from the model by more than the margin of "
       + "{processors(margin)}:"
   )
   predicted = model.job_shares(machine)
-  for position in jobs {
-    job = machine.jobs[position]
-    gap = job.measured - predicted[position]
-    direction = if gap < 0 { "less" } else { "more" }
-    text.add("  {job_label(job)} got {processors(gap.abs())} {direction} than predicted.\n")
+  for done, position in jobs {
+    invariant every earlier in jobs[..done] {
+      text.contains(gap_line(machine.jobs[earlier], predicted[earlier]))
+    }
+
+    line = gap_line(machine.jobs[position], predicted[position])
+    proof joining_keeps_parts(text.bytes, line.bytes)
+    text.add(line)
   }
 
-  text
-    + "\n"
-    + paragraph(
-      "Work may have started, stopped or changed priority meanwhile, or be hidden from this user. "
-        + "Linux also can't always spread a few threads evenly over the processors. Try a longer "
-        + "--over, or accept a wider --margin."
-    )
+  hint = "\n" + paragraph(
+    "Work may have started, stopped or changed priority meanwhile, or be hidden from this user. "
+      + "Linux also can't always spread a few threads evenly over the processors. Try a longer "
+      + "--over, or accept a wider --margin."
+  )
+  proof joining_keeps_parts(text.bytes, hint.bytes)
+  text + hint
+}
+
+proof fn joining_keeps_parts(text: [u8], more: [u8]) {
+  claim (text + more).contains(more)
+  claim every part: List<u8> {
+    if text.contains(part) { (text + more).contains(part) }
+  }
+
+  prove appears_at(text + more, more, text.size)
+}
+
+fn gap_line(job: Job, predicted: Share) -> Text {
+  gap = job.measured - predicted
+  direction = if gap < 0 { "less" } else { "more" }
+  "  {job_label(job)} got {processors(gap.abs())} {direction} than predicted.\n"
 }
 
 fn shares_table(machine: Machine, duration: Duration) -> Text {

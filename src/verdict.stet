@@ -13,6 +13,11 @@ const least_margin = 20_000
 
 // Returns the largest gap that's accepted for any one job.
 pub fn margin(machine: Machine, percent: Percent) -> Share {
+  // It's that percentage of the jobs' combined share, to the millionth, and never under 0.02.
+  claim result >= 20_000
+  claim (result + 1) * 100 > model.job_shares(machine).sum() * percent
+  claim result == 20_000 or result * 100 <= model.job_shares(machine).sum() * percent
+
   max(model.job_shares(machine).sum() * percent / 100, least_margin)
 }
 
@@ -62,7 +67,7 @@ fn advise(machine: Machine, request: Request?) -> Advice {
   Advice { explanations, suggestion }
 }
 
-spec fn is_safe(machine: Machine, advice: Advice) -> Bool {
+pub spec fn is_safe(machine: Machine, advice: Advice) -> Bool {
   match advice.suggestion {
     :remedies(remedies) => every job, remedy in remedies {
       if remedy is some(change) {
@@ -80,7 +85,7 @@ spec fn answers(machine: Machine, request: Request?, advice: Advice) -> Bool {
   }
 }
 
-spec fn gap(machine: Machine, job: Int) -> Int {
+pub spec fn gap(machine: Machine, job: Int) -> Int {
   predicted = model.job_shares(machine)[job]
   measured = machine.jobs[job].measured
   max(predicted, measured) - min(predicted, measured)
