@@ -194,10 +194,29 @@ pub fn applied(original: Machine, changes: [Change]) -> Machine {
 // Returns the shell command that makes a change. Nice belongs to each thread, so renice needs every
 // thread's ID. Given only the process's, it changes only the first thread.
 pub fn command(machine: Machine, change: Change) -> Text {
+  // renice is given the new value, and then the IDs of the change's threads and no others.
+  claim if change is :renice(_, threads, nice) {
+    result.bytes
+      == "renice ".bytes
+        + signed_decimal(nice)
+        + " -p".bytes
+        + threads.flat_map(at => " ".bytes + signed_decimal(machine.threads[at].id))
+  }
+
+  // A group's new value is written to its own file.
+  claim if change is :regroup(group, lowered) {
+    result.bytes
+      == "echo ".bytes
+        + signed_decimal(lowered.value())
+        + " > ".bytes
+        + shell_word(machine.groups[group].file).bytes
+  }
+
   match change {
     :renice(_, threads, nice) => {
-      ids = threads.map(at => "{machine.threads[at].id}")
-      "renice {nice} -p {ids.join(" ")}"
+      var text = "renice {nice} -p"
+      for at in threads { text.add(" {machine.threads[at].id}") }
+      text
     }
     :regroup(group, lowered) => "echo {lowered.value()} > {shell_word(machine.groups[group].file)}"
   }

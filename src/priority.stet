@@ -52,6 +52,10 @@ pub fn GroupPriority.weight(self) -> Weight {
 
 // Returns the number that its file holds.
 pub fn GroupPriority.value(self) -> Int {
+  claim if self is :session_nice(nice) { result == nice }
+  claim if self is :cpu_weight(weight) { result == weight }
+  claim if self is :cpu_shares(shares) { result == shares }
+
   match self {
     :session_nice(nice) => nice
     :cpu_weight(weight) => weight
