@@ -3,14 +3,24 @@ import system
 import tasks
 import server/scenarios { CommandResult, start_command, write_file }
 
+// The scheduling policies, with their numbers in sched(7).
+pub table SchedulingPolicy | number: Int {
+  other                    | 0
+  fifo                     | 1
+  batch                    | 3
+  idle                     | 5
+}
+
 // A process whose threads never sleep, unless `percent` is 0. They're numbered from its own ID.
 pub data Running {
   id: Int,
-  percent: Int,  // what each thread gets of a processor
+  percent: Int,              // what each thread gets of a processor
+  is_starved: Bool = false,  // whether it stays runnable even if it gets nothing
   name: Text = "render",
   parent: Int = 1,
   session: Int = 0,  // 0 if it has no autogroup
   session_nice: Int = 0,
+  policy: SchedulingPolicy = :other,
   cgroup: Text = "0::/",
   nices: List<Int> = [0],  // one for each thread
 }
@@ -36,9 +46,10 @@ pub fn write_proc(processes: [Running], seconds: Int) {
 }
 
 fn stat_line(process: Running, nice: Int, ticks: Int) -> Text {
-  state = if process.percent == 0 { "S" } else { "R" }
+  state = if process.percent == 0 and not process.is_starved { "S" } else { "R" }
   "{process.id} ({process.name}) {state} {process.parent} 0 {process.session} 0 -1 0 0 0 0 0 "
-    + "{ticks} 0 0 0 20 {nice} 1 0 77{" 0".repeat(30)}\n"
+    + "{ticks} 0 0 0 20 {nice} 1 0 77{" 0".repeat(18)} {process.policy.number}"
+    + "{" 0".repeat(11)}\n"
 }
 
 pub fn group_sessions(is_on: Bool) {

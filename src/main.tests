@@ -1,7 +1,9 @@
 // These tests run the real main on a simulated machine.
 import sim
 import server/scenarios { CommandResult, run_command, write_file }
-import ./fake_proc { Running, group_sessions, measure, measure_while }
+import ./fake_proc { Running, SchedulingPolicy, group_sessions, measure, measure_while }
+import ./fake_shell { World }
+import ./priority { CpuWeight, Nice }
 
 fn with_tool(scene: fn()) {
   sim.set_max_delay(0ms)  // The fake counters advance by exactly 3 seconds.
@@ -287,5 +289,92 @@ test "a wrong command line is refused" with scenarios {
       ),
     )
     expect result.exit_code == 2 and result.stdout == ""
+  })
+}
+
+type Session = Int where 0 <= it <= 2
+
+// The last one's name needs quoting, and has a command in it for a careless reader of the report.
+table Place | path: Str {
+  top       | "/"
+  outer     | "/a"
+  inner     | "/a/b"
+  quoted    | "/it's $HOME;{" ".repeat(80)}renice -20 -p 400"
+}
+
+data Member {
+  session: Session,
+  place: Place,
+  policy: SchedulingPolicy,
+  nices: [Nice; 2],
+  is_asleep: Bool,
+}
+
+// Processes 100 and 200 are the jobs, 300 is a child of the first, and 400 is other work.
+data Office { members: [Member; 4], session_nices: [Nice; 3], weights: [CpuWeight; 3] }
+
+// Only real-time threads get any time, so no gap can be more than the jobs' combined prediction.
+fn Office.world(self) -> World {
+  processes = List.filled_by(4, at => {
+    Member { session, place, policy, nices, is_asleep } = @members[at]
+    Running {
+      id: 100 * (at + 1),
+      parent: if at == 2 { 100 } else { 1 },
+      percent: if policy is :fifo and not is_asleep { 10 } else { 0 },
+      is_starved: not is_asleep,
+      session,
+      session_nice: @session_nices[session],
+      policy,
+      cgroup: "0::{place.path}",
+      nices: nices.map(nice => Int(nice)),
+    }
+  })
+
+  weights = List.filled_by(3, at => (Text(Place.all[at + 1].path), Int(@weights[at])))
+  World { processes, weights: Map.of_pairs(weights) }
+}
+
+// Returns a cell of a job's row, counting from 1 at the right.
+fn cell(table_text: Str, job: Int, from_right: Int) -> Text {
+  line =
+    table_text.lines().first_where(each => each.starts_with("{job} ")) else panic("{table_text}")
+  cells = line.words().list()
+  cells[cells.size - from_right]
+}
+
+const trusting = "100 200 --margin 100"
+
+test "each remedy lowers its own job, by as much as it says" (office: Office) with scenarios {
+  with_tool(() => {
+    before = office.world()
+    result = before.measure(trusting)
+    expect result.exit_code == 0
+
+    for (job, processes) in [(100, [100, 300]), (200, [200, 200])] {
+      advice = result.stdout.split_text("\n\n").first_where(part => part.starts_with("{job} "))
+        else panic("{result.stdout}")
+      (_, some(promise)) = advice.cut_text("This would bring it down to ") else continue
+      var after = copy before
+      after.follow(advice, processes)
+      expect after != before
+      expect cell(after.measure(trusting).stdout, job, 3) == promise.cut(':').0
+    }
+  })
+}
+
+test "a plan lowers only the jobs, step by step, to the shares that it says" (
+  office: Office,
+  parts: (u8, u8),
+) with scenarios {
+  with_tool(() => {
+    var world = office.world()
+    result = world.measure("{trusting} --split {Int(parts.0) + 1}:{parts.1}")
+    expect result.exit_code == 0
+
+    (_, some(advice)) = result.stdout.cut_text("within the margin") else panic("{result.stdout}")
+    (_, some(promises)) = advice.cut_text("Processors\n") else panic("{advice}")
+    world.follow(advice, [100, 200, 300])
+    again = world.measure(trusting).stdout
+    for job in [100, 200] { expect cell(again, job, 3) == cell(promises, job, 1) }
   })
 }
