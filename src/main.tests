@@ -378,3 +378,94 @@ test "a plan lowers only the jobs, step by step, to the shares that it says" (
     for job in [100, 200] { expect cell(again, job, 3) == cell(promises, job, 1) }
   })
 }
+
+// Reads a figure such as 1.25.
+fn hundredths(figure: Str) -> Int {
+  figure.replace(".", "").to_int() else panic("{figure} isn't a figure")
+}
+
+type ThreadPercent = Int where 0 <= it <= 100
+
+test "beyond the margin, a report has the gaps and no advice" (
+  office: Office,
+  percents: [ThreadPercent; 4],
+  margin: Percent,
+  wants_split: Bool,
+) with scenarios {
+  with_tool(() => {
+    var world = office.world()
+    for at, percent in percents { world.processes[at].percent = percent }
+    split = if wants_split { " --split 1:3" } else { "" }
+    result = world.measure("100 200 --margin {margin}{split}")
+    [_, shares, verdict_part, _, ..] =
+      result.stdout.split_text("\n\n").list() else panic("{result.stdout}")
+
+    // Every process has two threads, and the first job has two processes.
+    measured = [2 * (percents[0] + percents[2]), 2 * percents[1]]
+    predicted = [100, 200].map(job => hundredths(cell(shares, job, 3)))
+    allowed = max(predicted.sum() * margin / 100, 2)
+    var gap_lines = ""
+    for at, job in [100, 200] {
+      expect hundredths(cell(shares, job, 2)) == measured[at]
+
+      // The predictions were rounded, so a gap within 0.02 of the margin could go either way.
+      gap = (measured[at] - predicted[at]).abs()
+      is_named = verdict_part.contains("\n  {job} ")
+      expect is_named == (gap > allowed) or (gap - allowed).abs() <= 2
+
+      if not is_named { continue }
+      shown = cell(shares, job, 1)
+      direction = if shown.starts_with("-") { "less" } else { "more" }
+      expect (hundredths(shown) - (measured[at] - predicted[at])).abs() <= 1
+      gap_lines.add("  {job} render got {shown[1..]} {direction} than predicted.\n")
+    }
+
+    expect result.exit_code == if gap_lines.is_empty() { 0 } else { 1 }
+    if gap_lines.is_empty() { return }
+
+    (_, some(rest)) = result.stdout.cut_text("{shares}\n\n") else panic("{result.stdout}")
+    stated = rest.lines()[1].trim_suffix(":")
+    expect (hundredths(stated) - allowed).abs() <= 2
+    expect rest == """
+      No advice, as the measurements differ from the model by more than the margin of
+      {stated}:
+      {gap_lines}
+      Work may have started, stopped or changed priority meanwhile, or be hidden from
+      this user. Linux also can't always spread a few threads evenly over the
+      processors. Try a longer --over, or accept a wider --margin.
+
+      """
+  })
+}
+
+test "affinities and stolen time reach the prediction" with scenarios {
+  with_tool(() => {
+    // The first job is held to processor 1, and a hypervisor takes half of that one.
+    result = measure_while(two_sessions, "100 200", () => {
+      write_file("/proc/stat", "cpu0 0 0 0 0 0 0 0 0 0 0\ncpu1 0 0 0 0 0 0 0 150 0 0\n")
+      for thread in 100..104 {
+        write_file(
+          "/proc/100/task/{thread}/status",
+          "Cpus_allowed_list:\t1\nvoluntary_ctxt_switches:\t1\n",
+        )
+      }
+    })
+
+    expect result.stdout.contains("with 1.50 processors available")
+    expect [100, 200].map(job => cell(result.stdout, job, 3)) == ["0.50", "1.00"]
+  })
+}
+
+test "version 1's remedy is its shares, and a quota that can't be read is an error" with scenarios {
+  processes = in_control_groups("1:cpu:/a", "1:cpu:/")
+  with_tool(() => {
+    write_file("/sys/fs/cgroup/cpu/a/cpu.shares", "1024\n")
+    expect measure(processes, "100").stdout
+      .ends_with("\n    echo 335 > /sys/fs/cgroup/cpu/a/cpu.shares\n")
+
+    write_file("/sys/fs/cgroup/cpu/a/cpu.cfs_quota_us", "lots\n")
+    write_file("/sys/fs/cgroup/cpu/a/cpu.cfs_period_us", "100000\n")
+    expect measure(processes, "100")
+      == refusal("/sys/fs/cgroup/cpu/a/cpu.cfs_quota_us isn't in the expected format")
+  })
+}
