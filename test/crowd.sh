@@ -2,6 +2,10 @@
 # Runs $PROGRAM on 2,000 real threads, while others start and end as it reads their files.
 set -eu
 
+# Don't run during several_processors.py, which needs a quiet machine.
+exec 9< "$PROGRAM"
+flock --shared 9
+
 jobs=
 trap 'kill $jobs $churn 2> /dev/null || true' EXIT
 

@@ -5,6 +5,10 @@ set -eu
 # Get a new session, so that other work in the caller's can't dilute the jobs' shares.
 [ "${1:-}" = alone ] || exec setsid --wait sh "$0" alone
 
+# Don't run during several_processors.py, which needs a quiet machine.
+exec 9< "$PROGRAM"
+flock --shared 9
+
 jobs=
 trap 'kill $jobs 2> /dev/null || true' EXIT
 
