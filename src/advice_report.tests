@@ -28,3 +28,16 @@ expect explained([Work { job: 0 }, Work { job: 1 }])
 expect explained([Work { job: 0, nice: 5 }, Work { job: 0 }, Work { job: 1 }])
   == "Nice 5 missed 1 busy thread. Each thread has its own nice value, and renice changes only "
     + "those that it's given. With all of them at 5, the job would get 0.40."
+
+expect explained([Work { job: 0, policy: :real_time }])
+  == "Nice would do nothing, because the job runs under a real-time scheduling policy, which "
+    + "ignores it."
+
+expect explained([Work { job: 0, nice: 19 }, Work { job: 1, policy: :real_time }])
+  == "Nice 19 did nothing, because the job gets almost no time in any case."
+
+expect explained([Work { job: 0, nice: 1 }, Work { job: 1, nice: 19 }])
+  == "Nice 1 is too small a step to matter. At nice 19 the job would get 0.50."
+
+expect explained([Work { job: 0, nice: 19, want: 500_000 }, Work { job: 1, policy: :idle }])
+  == "Nice 19 did nothing, because even at nice 19 the job outweighs what's waiting beside it."
