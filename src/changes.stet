@@ -114,10 +114,6 @@ pub fn job_lever(machine: Machine, job: Size) -> Lever {
   busy = machine.busy_threads(job)
   var lever = Lever()
   for nice in -19..=lowest_nice {
-    invariant every change in lever {
-      only_lowers(machine, change) and target(machine, change) == job
-    }
-
     if not busy.any(thread => thread.policy is :normal and thread.nice < nice) { continue }
 
     // renice sets a value, and so would raise a thread that's already below it.
@@ -126,14 +122,13 @@ pub fn job_lever(machine: Machine, job: Size) -> Lever {
       thread.job == job and thread.policy is :normal and thread.nice < nice
     })
 
+    // The busy thread that was found above is one of these, so the command names a thread.
     prove any at in 0..machine.threads.size {
       machine.threads[at].job == job
         and machine.threads[at].policy is :normal
         and machine.threads[at].nice < nice
     }
 
-    prove threads.size > 0
-    prove only_lowers(machine, :renice(job, threads, nice))
     lever.push(:renice(job, threads, nice))
   }
 

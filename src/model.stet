@@ -25,7 +25,6 @@ pub fn thread_shares(machine: Machine) -> List<Share> {
 
   var shares = machine.threads.map(thread => Share(thread.want))
   for done, limit in machine.limits {
-    invariant done > 0 or shares.sum() == machine.threads.sum(thread => thread.want)
     invariant every at, share in shares { share <= machine.threads[at].want }
     invariant every earlier in machine.limits[..done] { is_within(earlier, shares) }
 

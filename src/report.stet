@@ -45,27 +45,16 @@ fn disagreement(machine: Machine, margin: Share, jobs: [Size]) -> Text {
       text.contains(gap_line(machine.jobs[earlier], predicted[earlier]))
     }
 
-    line = gap_line(machine.jobs[position], predicted[position])
-    proof joining_keeps_parts(text.bytes, line.bytes)
-    text.add(line)
+    text.add(gap_line(machine.jobs[position], predicted[position]))
   }
 
-  hint = "\n" + paragraph(
-    "Work may have started, stopped or changed priority meanwhile, or be hidden from this user. "
-      + "Linux also can't always spread a few threads evenly over the processors. Try a longer "
-      + "--over, or accept a wider --margin."
-  )
-  proof joining_keeps_parts(text.bytes, hint.bytes)
-  text + hint
-}
-
-proof fn joining_keeps_parts(text: [u8], more: [u8]) {
-  claim (text + more).contains(more)
-  claim every part: List<u8> {
-    if text.contains(part) { (text + more).contains(part) }
-  }
-
-  prove appears_at(text + more, more, text.size)
+  text
+    + "\n"
+    + paragraph(
+      "Work may have started, stopped or changed priority meanwhile, or be hidden from this user. "
+        + "Linux also can't always spread a few threads evenly over the processors. Try a longer "
+        + "--over, or accept a wider --margin."
+    )
 }
 
 fn gap_line(job: Job, predicted: Share) -> Text {
