@@ -100,16 +100,18 @@ fn main() -> u8 {
       and is_as_predicted(machine, options)
   }
 
-  // Exit code 0 means that every job is within the margin, and 1 that some job isn't.
-  claim result > 1
-    or observe.observe never called
+  // Unless something failed, the exit code is 0 if every job is within the margin, and 1 if not.
+  claim cli.read<Options> failed _
+    or observe.observe failed _
+    or io.with_stdout failed _
     or (last cli.read<Options> returned options
       and last observe.observe returned machine
-      and (result == 0) == is_as_predicted(machine, options))
+      and result == if is_as_predicted(machine, options) { 0 } else { 1 })
 
   // What's printed is the report on that machine and its verdict, and nothing else.
-  claim result > 1
-    or observe.observe never called
+  claim cli.read<Options> failed _
+    or observe.observe failed _
+    or io.with_stdout failed _
     or (last observe.observe returned machine
       and last verdict.judge(assessed, margin, _) returned judged
       and last report.render(shown, _, stated, worded) returned text
