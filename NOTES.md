@@ -9,6 +9,9 @@
 - **Who states the margin?** The user may, and the report always does. It's 5% of the jobs' combined
   predicted share unless the user says otherwise.
 - **Should it apply its suggestions?** Taken to be no. It prints commands.
+- **Do rounded figures have to fit the capacity too?** Taken to be no. Each is rounded to the
+  nearest hundredth, so that equal jobs look equal, and three jobs on two processors show 0.67
+  each.
 
 ## Rules that must always hold
 
@@ -38,6 +41,7 @@
   report warns if such a group also holds other busy threads.
 - A session is never given a negative nice value, as that needs root.
 - Commands set absolute values, which suit the priorities at the time of the report.
+- If a control group's path can't safely be shown, its command spells it with `printf` escapes.
 - Control groups are looked for in /sys/fs/cgroup, or /sys/fs/cgroup/cpu for version 1.
 - Affinities that partly overlap are shared out only roughly, and are refused if they combine in
   more than 10,000 ways.

@@ -59,21 +59,52 @@ measurement, or a few threads of very different weights on several processors, o
 
 ## What's proved
 
-- No thread is predicted more than one processor.
-- The predicted shares add up to no more than the machine's capacity, and stay within each affinity
-  or quota limit that was found. Reading the capacity and finding those limits are only tested.
-- Every suggested change lowers each thread or group that it names, from the priority that was read.
-  A plan changes no job or group twice. Writing a change as a shell command is only tested.
-- The verdict holds advice exactly when every job's gap is within the margin, and otherwise names
-  the jobs whose gaps aren't. Working out the margin and printing the verdict are only tested.
+The proofs start from the threads, groups, priorities, capacity and measured shares. Working those
+out from the kernel's files is only tested. The proofs cover runs that finish, and don't rule out a
+panic.
+
+**The predictions**
+
+- No thread is predicted more than one processor, or more than it would use.
+- A job is predicted exactly what its own threads are, and the remainder is other work. Together
+  they're no more than the machine's capacity.
+- A group's threads are never predicted more than its quota. They also stay within each affinity
+  limit that was found, though finding those is only tested.
+- Where no affinity or quota is in the way, all of the capacity that's wanted is handed out, apart
+  from rounding. That it's handed out fairly is only tested.
+
+**The suggestions**
+
+- Every command comes from a change that names at least one thread or group, and that lowers the
+  scheduling weight of each, from the priority that was read.
+- A renice is only for one job's own threads, and never for a real-time or idle one. A group is only
+  lowered if it holds a job's thread, and never to a negative nice value or a weight of 0.
+- A job's remedy is a change to that job or to one of its groups. A plan changes no job, thread or
+  group twice.
+- A `renice` command has the change's value and exactly its threads' IDs. An `echo` has the new
+  value and the group's own file. Quoting that file's path, and placing each command in the report,
+  are only tested. So is suggesting anything at all when something would help.
+
+**The margin**
+
+- The margin is the stated percentage of the jobs' combined prediction, or 0.02 if that's more.
+- If it's asked to measure, and can measure and print, the program exits with 0 if every job's gap
+  is within the margin, and with 1 if not. It prints the report on that verdict, and nothing else.
+- Within the margin, the report ends with the advice. Beyond it, the report has a line for each job
+  that's outside, and no command or explanation is written at all. The wording, and the figures in
+  the tables and those lines, are only tested.
 
 The compiler also checks that the program writes no file and starts no other program.
 
 ## What's only tested
 
 - That the shares are the fair ones: against the definition, against a simulated scheduler, and on
-  one processor of the real kernel, where a test runs the suggested commands and measures again.
+  one and on four processors of the real kernel, where tests run the suggested commands and measure
+  again. The test on four uses the default margin. It's skipped, and says so, if its jobs can't get
+  four processors to themselves.
+- The printed report, on generated machines. A fake shell runs each command, checks that it lowers
+  the right work, and compares the new prediction with what the report promised.
 - The explanations, and reading /proc, which includes odd names and threads that end meanwhile.
 - Control groups, only against imitations of their files.
-- How close the search comes. It doesn't try every plan, but in small cases it's within 4 percentage
-  points of doing so.
+- How close the search comes, and that it keeps to `--changes`. It doesn't try every plan, but in
+  small cases it's within 4 percentage points of doing so.
