@@ -19,6 +19,12 @@ test "jobs that are pinned apart don't compete" {
   expect predicted(4, [], work) == [300, 100]
 }
 
+test "a session with a thread on each of four processors has a quarter of its weight on each" {
+  spread = List.filled_by(4, number => Work { job: 0, groups: [0], pinned: [number] })
+  work = spread + [Work { job: 1, groups: [1], pinned: [0] }]
+  expect predicted(4, sessions([0, 0]), work) == [320, 80]
+}
+
 test "a chain of overlapping affinities has only the processors that it covers" {
   work = List.filled_by(3, at => Work { job: at, threads: 4, pinned: [at, at + 1] })
   expect predicted(8, [], work) == [133, 133, 133]

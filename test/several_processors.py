@@ -157,3 +157,10 @@ with running("A session of one thread passes the rest on", alone, (12, "setsid")
 pinned = (1, f"setsid taskset -c {PROCESSORS[0]}")
 with running("So does a pinned one", pinned, (8, "setsid"), (16, "setsid")) as jobs:
     expect_shares(jobs, [1, 1.5, 1.5])
+
+spread = (4, "setsid")
+with running("A session's weight is spread over its processors", spread, pinned) as jobs:
+    busy = set(map(int, os.listdir(f"/proc/{jobs[0]}/task"))) - {jobs[0]}
+    for thread, processor in zip(busy, PROCESSORS):
+        os.sched_setaffinity(thread, [processor])
+    expect_shares(jobs, [3.2, 0.8])
