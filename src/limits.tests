@@ -1,6 +1,7 @@
 import ./examples { Work, hundredths, machine_with, sessions }
 import ./machine { Group }
 import ./model
+import ./priority { Nice, nice_weight }
 
 fn predicted(processors: Size, groups: [Group], work: [Work]) -> List<Int> {
   hundredths(model.job_shares(machine_with(processors, groups, work)))
@@ -57,5 +58,50 @@ test "no set of processors is given more work than it can do" (masks: List<Mask>
     }
 
     expect confined <= allowed.size * 1_000_000
+  }
+}
+
+type ProcessorNumber = Int where 0 <= it <= 2
+
+table Place | groups: List<Size> {
+  top       | []
+  first     | [0]
+  second    | [1]
+  nested    | [1, 2]
+}
+
+// Returns a thread's part of the whole machine's load, as task_h_load does in the kernel's fair.c.
+// At each level, that's its weight or its group's, over that of all that competes there.
+fn load_of(thread: Thread, groups: [Group], threads: [Thread]) -> F64 {
+  var load = 1.0
+  for depth in 0..=thread.groups.size {
+    within = threads.filter(other => other.groups.first_items(depth) == thread.groups[..depth])
+    subgroups = Set.of(within.filter_map(other => other.groups.get(depth))).keys()
+    total = subgroups.sum(group => groups[group].priority.weight())
+      + within.filter(other => other.groups.size == depth).sum(other => nice_weight(other.nice))
+    own = thread.groups.get(depth).map(group => groups[group].priority.weight())
+      else nice_weight(thread.nice)
+    load *= F64(own) / F64(total)
+  }
+
+  load
+}
+
+test "pinned threads divide their processor by their loads, as in the kernel" (
+  group_nices: [Nice; 3],
+  threads: [(ProcessorNumber, Place, Nice); 7],
+) {
+  work = threads.map(((number, place, nice)) => {
+    Work { job: none, pinned: [number], groups: place.groups, nice }
+  })
+
+  pinned = machine_with(3, sessions(group_nices), work)
+  for at, share in model.thread_shares(pinned) {
+    thread = pinned.threads[at]
+    total = pinned.threads
+      .filter(other => other.affinity == thread.affinity)
+      .sum(other => load_of(other, pinned.groups, pinned.threads))
+    expected = load_of(thread, pinned.groups, pinned.threads) / total
+    expect (F64(share) / 1_000_000.0 - expected).abs() < 0.005
   }
 }
