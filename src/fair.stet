@@ -8,8 +8,13 @@ pub const one_processor = 1_000_000
 // How strongly the scheduler favors something over its siblings. Nice 0 is 1024.
 pub type Weight = Int where 1 <= it <= 1 << 30
 
+// A weight in smaller units, which can express a small part of the least weight.
+pub type FineWeight = Int where 1 <= it <= 1 << 48
+
+pub fn fine(weight: Weight) -> FineWeight { weight << 18 }
+
 // A thread or a group, and the most that it could use.
-pub data Bid { weight: Weight, want: Share }
+pub data Bid { weight: FineWeight, want: Share }
 
 // Divides the capacity in proportion to the weights. What a bid can't use goes to the others.
 // Shares are rounded down, so equal bids get equal shares, and a few millionths may be left over.

@@ -26,6 +26,16 @@ test "a session with a thread on each of four processors has a quarter of its we
   expect predicted(4, sessions([0, 0]), work) == [320, 80]
 }
 
+test "free threads take their part of a session's weight away from its pinned one, while awake" {
+  (want, expected) = each((1_000_000, [306, 94]), (0, [50, 50]))
+  work = [
+    Work { job: 0, groups: [0], pinned: [0] },
+    Work { job: 0, groups: [0], threads: 15, want },
+    Work { job: 1, groups: [1], pinned: [0] },
+  ]
+  expect predicted(4, sessions([0, 0]), work) == expected
+}
+
 test "a chain of overlapping affinities has only the processors that it covers" {
   work = List.filled_by(3, at => Work { job: at, threads: 4, pinned: [at, at + 1] })
   expect predicted(8, [], work) == [133, 133, 133]

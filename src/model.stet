@@ -1,6 +1,6 @@
 // Predicts how Linux divides processor time: among the outermost groups first, then among what each
 // of them holds, and so on down to the threads.
-import ./fair { Bid, Share, one_processor }
+import ./fair { Bid, FineWeight, Share, one_processor }
 import ./limits { Limit, is_covered, total_of }
 import ./machine { Group, Job, Machine, Processor, Thread }
 import ./priority
@@ -31,7 +31,7 @@ pub fn thread_shares(machine: Machine) -> List<Share> {
     shares = confine(machine, limit, shares)
   }
 
-  share_out(machine.capacity(), machine.groups, machine.threads, shares, 0)
+  share_out(machine.capacity(), group_weights(machine), machine.threads, shares, 0)
 }
 
 spec fn is_within(limit: Limit, shares: [Share]) -> Bool {
@@ -67,8 +67,54 @@ fn confine(machine: Machine, limit: Limit, shares: [Share]) -> List<Share> {
   claim every at, share in result { share <= shares[at] }
   claim is_within(limit, result)
 
-  inside = share_out(limit.capacity, machine.groups, machine.threads, limit.select(shares), 0)
+  weights = weights_within(machine, limit)
+  inside = share_out(limit.capacity, weights, machine.threads, limit.select(shares), 0)
   List.filled_by(shares.size, at => if limit.members[at] { inside[at] } else { shares[at] })
+}
+
+fn group_weights(machine: Machine) -> List<FineWeight> {
+  machine.groups.map(group => fair.fine(group.priority.weight()))
+}
+
+// Linux spreads a group's weight over the processors in proportion to its load on each. So among a
+// limit's members, a group only has the part of its weight that's theirs.
+fn weights_within(machine: Machine, limit: Limit) -> List<FineWeight> {
+  var weights = group_weights(machine)
+  wants = machine.threads.map(thread => Share(thread.want))
+  _ = scale_to_members(edit weights, machine.threads, wants, limit.members, 0)
+  weights
+}
+
+// Takes threads whose first `depth` groups are the same, and returns the part of their load that's
+// the members'. Scales the weight of each group further in by its own such part.
+fn scale_to_members(
+  edit weights: [FineWeight],
+  threads: [Thread],
+  wants: [Share],
+  members: [Bool],
+  depth: Size,
+) -> F64 {
+  var total_load = 0.0, members_load = 0.0
+  for Contender { start, end, bid, .. } in contenders_at(depth, weights, threads, wants) {
+    var part = if members[start] { 1.0 } else { 0.0 }
+    if threads[start].groups.get(depth) is some(group) {
+      part = scale_to_members(
+        edit weights,
+        threads[start..end],
+        wants[start..end],
+        members[start..end],
+        depth + 1,
+      )
+      weights[group] = (F64(bid.weight) * part).round().to_int_clamped(1, bid.weight)
+    }
+
+    // Something is only a load while it's awake.
+    load = F64(bid.weight) * F64(min(bid.want, one_processor))
+    total_load += load
+    members_load += load * part
+  }
+
+  if total_load == 0.0 { 0.0 } else { members_load / total_load }
 }
 
 // Returns a share for each of the machine's jobs.
@@ -128,7 +174,7 @@ data Contender { start: Size, end: Size, bid: Bid, is_group: Bool }
 // Divides the capacity among threads whose first `depth` groups are the same.
 fn share_out(
   capacity: Share,
-  groups: [Group],
+  weights: [FineWeight],  // one for each group
   threads: [Thread],
   wants: [Share],
   depth: Size,
@@ -141,7 +187,7 @@ fn share_out(
 
   if wants.sum() <= capacity { return copy wants }
 
-  contenders = contenders_at(depth, groups, threads, wants)
+  contenders = contenders_at(depth, weights, threads, wants)
   portions = fair.divide(capacity, contenders.map(contender => contender.bid))
   var shares = List<Share>()
   for at, contender in contenders {
@@ -154,7 +200,7 @@ fn share_out(
     if is_group {
       prove rounding(threads[start..end], depth) >= rounding(threads[start..end], depth + 1) + 1
       shares.append(
-        share_out(portions[at], groups, threads[start..end], wants[start..end], depth + 1)
+        share_out(portions[at], weights, threads[start..end], wants[start..end], depth + 1)
       )
     } else {
       shares.push(portions[at])
@@ -166,7 +212,7 @@ fn share_out(
 
 fn contenders_at(
   depth: Size,
-  groups: [Group],
+  weights: [FineWeight],
   threads: [Thread],
   wants: [Share],
 ) -> List<Contender> {
@@ -195,9 +241,9 @@ fn contenders_at(
     var end = start + 1
     weight = if group is some(position) {
       while end < threads.size and threads[end].groups.get(depth) == group { end += 1 }
-      groups[position].priority.weight()
+      weights[position]
     } else {
-      priority.thread_weight(first.policy, first.nice)
+      fair.fine(priority.thread_weight(first.policy, first.nice))
     }
 
     bid = Bid { weight, want: wants[start..end].sum() }
