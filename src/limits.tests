@@ -47,6 +47,19 @@ test "a quota limits a group, and the rest goes to others" {
   expect predicted(2, groups, work) == [50, 150]
 }
 
+test "what a quota keeps from a group's pinned threads goes to their neighbor" {
+  groups = [Group { ..sessions([0])[0], quota: 100_000 }]
+  work = [
+    Work { job: 0, groups: [0], pinned: [0] },
+    Work { job: 0, groups: [0], pinned: [1] },
+    Work { job: 1, pinned: [0] },
+  ]
+  expect predicted(2, groups, work) == [10, 95]
+
+  // The neighbor gets it before free work does, as that has had more than its part already.
+  expect predicted(4, groups, work + [Work { job: 2, threads: 8, nice: 10 }]) == [10, 95, 295]
+}
+
 test "affinities that combine in too many ways are refused" {
   work = List.filled_by(16, at => Work { job: 0, pinned: [0, at + 1] })
   expect machine_with(17, [], work) fails TangledAffinities {}
