@@ -1,5 +1,5 @@
 import ./examples { Work, hundredths, machine_with, sessions }
-import ./machine { Group }
+import ./machine { Group, ThreadShare }
 import ./model
 import ./priority { Nice, nice_weight }
 
@@ -127,4 +127,48 @@ test "pinned threads divide their processor by their loads, as in the kernel" (
     expected = load_of(thread, pinned.groups, pinned.threads) / total
     expect (F64(share) / 1_000_000.0 - expected).abs() < 0.005
   }
+}
+
+type Quota = Int where 10_000 <= it <= 1_500_000
+type ThreeBitMask = Int where 1 <= it < 8
+
+// This tries every set of processors, and so also checks that each limit that's found is real.
+test "a thread only goes short if its processors or a quota are used up" (
+  quotas: [Quota?; 3],
+  batches: [(ThreeBitMask, Place, Nice, ThreadShare?); 5],
+) {
+  groups = List.filled_by(3, at => Group {
+    ..sessions([0])[0],
+    quota: quotas[at].map(quota => Share(quota)),
+  })
+
+  work = batches.map(((mask, place, nice, light_want)) => {
+    want = light_want else 1_000_000
+    Work { job: none, threads: 2, pinned: numbers_in(mask), groups: place.groups, nice, want }
+  })
+
+  limited = machine_with(3, groups, work)
+  shares = model.thread_shares(limited)
+  given = List.filled_by(shares.size, at => (limited.threads[at], shares[at]))
+  for (thread, share) in given {
+    has_no_processor = any mask in 1..8 {
+      is_confined(thread, mask)
+        and is_used_up(given, numbers_in(mask).size * 1_000_000, other => is_confined(other, mask))
+    }
+
+    has_no_quota = any group in thread.groups {
+      quotas[group] is some(quota) and is_used_up(given, quota, other => other.groups.has(group))
+    }
+
+    expect share == thread.want or has_no_processor or has_no_quota
+  }
+}
+
+fn is_confined(thread: Thread, mask: Int) -> Bool {
+  thread.affinity.all(number => numbers_in(mask).has(number))
+}
+
+// Allows a ten-thousandth of a processor for rounding.
+fn is_used_up(given: [(Thread, Share)], capacity: Int, counts: fn(Thread) -> Bool) -> Bool {
+  given.sum(((thread, share)) => if counts(thread) { share } else { 0 }) + 100 >= capacity
 }

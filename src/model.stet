@@ -17,7 +17,13 @@ pub fn thread_shares(machine: Machine) -> List<Share> {
   claim result.sum() <= machine.capacity()
   claim every limit in machine.limits { is_within(limit, result) }
 
-  // Unless an affinity or a quota is in the way, what one thread can't use goes to the others.
+  // A thread only gets less than it wants if the machine is used up, or a limit that it's under is.
+  claim result.sum() + rounding(machine.threads, 0) >= machine.capacity()
+    or every at, share in result {
+      share == machine.threads[at].want or is_held_back(machine, result, at)
+    }
+
+  // So if no affinity or quota is in the way, what one thread can't use goes to the others.
   claim if machine.limits.is_empty() {
     result.sum() + rounding(machine.threads, 0)
       >= min(machine.capacity(), machine.threads.sum(thread => thread.want))
@@ -36,6 +42,13 @@ pub fn thread_shares(machine: Machine) -> List<Share> {
 
 spec fn is_within(limit: Limit, shares: [Share]) -> Bool {
   total_of(limit.members, shares) <= limit.capacity
+}
+
+spec fn is_held_back(machine: Machine, shares: [Share], thread: Int) -> Bool {
+  any limit in machine.limits {
+    limit.members.get(thread) == true
+      and total_of(limit.members, shares) + rounding(machine.threads, 0) >= limit.capacity
+  }
 }
 
 // Rounding may lose a millionth of a processor for each thread, at each level from `depth` inward.
