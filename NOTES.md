@@ -43,5 +43,5 @@
 - Commands set absolute values, which suit the priorities at the time of the report.
 - If a control group's path can't safely be shown, its command spells it with `printf` escapes.
 - Control groups are looked for in /sys/fs/cgroup, or /sys/fs/cgroup/cpu for version 1.
-- Affinities that partly overlap are shared out only roughly, and are refused if they combine in
-  more than 10,000 ways.
+- Where an affinity partly overlaps another or a quota, no time is left unused, but who gets it is
+  only worked out roughly. Affinities are refused if they combine in more than 10,000 ways.

@@ -53,6 +53,7 @@ shows the gap and gives no advice. 2 means that it couldn't measure, and 3 that 
 Time is divided by weight among sessions (autogroups), or among control groups where those replace
 them, and then within each. What a thread or a group can't use goes to the others. Processor
 affinities, quotas, scheduling policies and all other visible work on the machine are counted too.
+Where threads are pinned, a group only has the part of its weight that belongs to its threads there.
 
 It assumes steady work that Linux spreads evenly. Jobs whose threads come and go within the
 measurement, or a few threads of very different weights on several processors, often won't match.
@@ -70,8 +71,8 @@ panic.
   they're no more than the machine's capacity.
 - A group's threads are never predicted more than its quota. They also stay within each affinity
   limit that was found, though finding those is only tested.
-- Where no affinity or quota is in the way, all of the capacity that's wanted is handed out, apart
-  from rounding. That it's handed out fairly is only tested.
+- A thread is only predicted less than it would use if the machine is used up, or one of its quotas
+  or affinity limits is, apart from rounding. That time is handed out fairly is only tested.
 
 **The suggestions**
 

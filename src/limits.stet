@@ -24,6 +24,9 @@ pub fn crowded(processors: [Processor], groups: [Group], threads: [Thread]) -> L
 
   var limits = List<Limit>()
   for allowed in processor_sets(threads) {
+    // The whole machine is shared out last, once the limits have settled what each thread can use.
+    if processors.all(each => allowed.has(each.number)) { continue }
+
     limits.push(Limit {
       members: threads.map(thread => is_subset(thread.affinity, allowed)),
       capacity: processors.filter(each => allowed.has(each.number)).sum(each => each.capacity),

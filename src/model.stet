@@ -29,15 +29,7 @@ pub fn thread_shares(machine: Machine) -> List<Share> {
       >= min(machine.capacity(), machine.threads.sum(thread => thread.want))
   }
 
-  var shares = machine.threads.map(thread => Share(thread.want))
-  for done, limit in machine.limits {
-    invariant every at, share in shares { share <= machine.threads[at].want }
-    invariant every earlier in machine.limits[..done] { is_within(earlier, shares) }
-
-    shares = confine(machine, limit, shares)
-  }
-
-  share_out(machine.capacity(), group_weights(machine), machine.threads, shares, 0)
+  share_out(machine.capacity(), group_weights(machine), machine.threads, ceilings(machine), 0)
 }
 
 spec fn is_within(limit: Limit, shares: [Share]) -> Bool {
@@ -74,14 +66,77 @@ pub proof fn quotas_are_kept(
   }
 }
 
-// Cuts the shares of a limit's members to fit it, and leaves the others as they are.
-fn confine(machine: Machine, limit: Limit, shares: [Share]) -> List<Share> {
+// Returns what each thread would get if only the limits were in its way.
+fn ceilings(machine: Machine) -> List<Share> {
+  claim result.size == machine.threads.size
+  claim every at, share in result { share <= machine.threads[at].want }
+  claim every limit in machine.limits { is_within(limit, result) }
+  claim every at, share in result {
+    share == machine.threads[at].want or is_held_back(machine, result, at)
+  }
+
+  var shares = List.filled(machine.threads.size, Share(0))
+  var asked = machine.threads.map(thread => Share(thread.want))
+
+  // One limit may cut threads that another had made room for, so that room is offered again. Each
+  // round but the last uses up another limit.
+  loop {
+    invariant shares.size == machine.threads.size and asked.size == machine.threads.size
+    invariant every at, share in shares { share + asked[at] <= machine.threads[at].want }
+    invariant every limit in machine.limits { is_within(limit, shares) }
+
+    shares = topped_up(machine, shares, asked)
+    asked = still_asked(machine, shares)
+    if asked.all(more => more == 0) { return shares }
+  }
+}
+
+// Adds as much of what's asked as each of the limits, in turn, has room for.
+fn topped_up(machine: Machine, shares: [Share], asked: [Share]) -> List<Share> {
+  require asked.size == shares.size
+  claim result.size == shares.size
+  claim every at, share in result { share <= shares[at] + asked[at] }
+  claim every limit in machine.limits { is_within(limit, result) }
+
+  var extra = copy asked
+  for done, limit in machine.limits {
+    invariant extra.size == asked.size
+    invariant every at, more in extra { more <= asked[at] }
+    invariant every earlier in machine.limits[..done] {
+      total_of(earlier.members, shares) + total_of(earlier.members, extra) <= earlier.capacity
+    }
+
+    extra = confine(machine, limit, limit.capacity - limit.select(shares).sum(), extra)
+  }
+
+  List.filled_by(shares.size, at => Share(shares[at] + extra[at]))
+}
+
+// Returns how much more each thread wants, or 0 if it's under a limit that's used up.
+fn still_asked(machine: Machine, shares: [Share]) -> List<Share> {
+  require shares.size == machine.threads.size
+  claim result.size == shares.size
+  claim every at, more in result {
+    more == machine.threads[at].want - shares[at]
+      or (more == 0 and is_held_back(machine, shares, at))
+  }
+
+  lost_to_rounding = machine.threads.sum(thread => thread.groups.size + 1)
+  used_up =
+    machine.limits.filter(limit => limit.select(shares).sum() + lost_to_rounding >= limit.capacity)
+  List.filled_by(shares.size, at => {
+    if used_up.any(limit => limit.members[at]) { 0 } else { machine.threads[at].want - shares[at] }
+  })
+}
+
+// Cuts the shares of a limit's members to fit its room, and leaves the others as they are.
+fn confine(machine: Machine, limit: Limit, room: Share, shares: [Share]) -> List<Share> {
   claim result.size == shares.size
   claim every at, share in result { share <= shares[at] }
-  claim is_within(limit, result)
+  claim total_of(limit.members, result) <= room
 
   weights = weights_within(machine, limit)
-  inside = share_out(limit.capacity, weights, machine.threads, limit.select(shares), 0)
+  inside = share_out(room, weights, machine.threads, limit.select(shares), 0)
   List.filled_by(shares.size, at => if limit.members[at] { inside[at] } else { shares[at] })
 }
 
@@ -197,6 +252,7 @@ fn share_out(
   claim every at, share in result { share <= wants[at] }
   claim result.sum() <= capacity
   claim result.sum() + rounding(threads, depth) >= min(capacity, wants.sum())
+  claim if wants.sum() <= capacity { result == wants }
 
   if wants.sum() <= capacity { return copy wants }
 
