@@ -28,6 +28,11 @@ test "a shell in the same session that wakes now and then is no rival" {
   expect reason_on(1, work) is :alone_in_group
 }
 
+test "a job's real-time helper doesn't rank it against other sessions" {
+  helper = Work { job: 0, policy: :real_time, want: 50_000 }
+  expect reason_on(1, [Work { job: 0, groups: [0], nice: 19 }, helper, rival]) is :alone_in_group
+}
+
 test "nothing helps while there are processors to spare" {
   work = [Work { job: 0, groups: [0], nice: 19 }, neighbor]
   expect reason_on(2, work) is :no_rival
@@ -67,6 +72,11 @@ test "a sleeping helper with a low priority isn't taken for the job's" {
 
 test "lowering both jobs cancels out" {
   expect reason_on(1, [Work { job: 0, nice: 10 }, Work { job: 1, nice: 10 }]) is :matched
+}
+
+test "a neighbor whose policy ignores its nice value doesn't cancel anything" {
+  work = [Work { job: 0, nice: 19 }, Work { job: 1, nice: 19, threads: 2, policy: :idle }]
+  expect reason_on(1, work) == :worked(994_174)
 }
 
 test "nice 19 still outweighs the idle policy" {
