@@ -106,3 +106,55 @@ test "a job with many threads that each do a little isn't asleep" {
 test "a job that gets nothing isn't said to outweigh anything" {
   expect reason_on(1, [Work { job: 0, nice: 19 }, Work { job: 1, policy: :real_time }]) is :starved
 }
+
+type Session = Int where 0 <= it <= 1
+
+// With few nice values to choose from, threads often have the same one.
+table Lowering | nice: Nice {
+  untouched    | 0
+  lowered      | 10
+  lowest       | 19
+}
+
+data Batch { session: Session, policy: Policy, lowering: Lowering }
+
+// Returns job 0's share after its threads, and perhaps all others, are put at one nice value.
+fn share_at(take example: Machine, nice: Nice, includes_others: Bool) -> Share {
+  for edit thread in example.threads {
+    if thread.job == 0 or includes_others { thread.nice = nice }
+  }
+
+  model.job_shares(example)[0]
+}
+
+test "a reason that's about the job's neighbors is true of them" (
+  own: [(Session, Policy); 2],
+  lowering: Lowering,
+  others: [Batch; 2],
+) {
+  batches = own.map(((session, policy)) => Batch { session, policy, lowering }) + others
+  work = List.filled_by(4, at => Work {
+    job: at / 2,
+    groups: if batches[at].policy is :real_time { [] } else { [batches[at].session] },
+    policy: batches[at].policy,
+    nice: batches[at].lowering.nice,
+    want: if batches[at].policy is :real_time { 50_000 } else { 1_000_000 },
+  })
+
+  example = machine_with(1, sessions([0, 0]), work)
+  beside = work[2..].filter(other => {
+    not other.groups.is_empty() and work[..2].any(mine => mine.groups == other.groups)
+  })
+
+  share = model.job_shares(example)[0]
+  match explain(example, 0).reason {
+    :outweighs => expect not beside.is_empty()
+    :matched => {
+      // If the lowerings cancel out, then undoing them all changes nothing.
+      expect not beside.is_empty() and beside.all(other => other.nice == lowering.nice)
+      undone = share_at(example, 0, includes_others: true)
+      expect (undone - share).abs() * 20 <= undone
+    }
+    else => {}
+  }
+}
