@@ -95,9 +95,13 @@ fn would_gain(take machine: Machine, job: Size, is_chosen: fn(Thread) -> Bool) -
   gain * 20 >= share
 }
 
-// A thread's nice value ranks it against all that's inside its innermost group.
+// A thread's nice value ranks it against all that's inside its innermost group. Real-time threads
+// are in no group, but that's because they aren't ranked with the others at all.
 fn is_ranked_against(threads: [Thread], other: Thread) -> Bool {
-  threads.any(thread => other.groups.first_items(thread.groups.size) == thread.groups)
+  other.policy is not :real_time and threads.any(thread => {
+    thread.policy is not :real_time
+      and other.groups.first_items(thread.groups.size) == thread.groups
+  })
 }
 
 // Returns the other busy threads that the job's nice value ranks it against.
@@ -108,10 +112,12 @@ pub fn neighbors(machine: Machine, job: Size) -> List<Thread> {
   )
 }
 
+// An idle thread's weight stays as it is, so lowerings only cancel out where there's none.
 fn is_matched(machine: Machine, job: Size, nice: Nice) -> Bool {
   others = neighbors(machine, job)
   busy = machine.busy_threads(job)
   not others.is_empty()
+    and (busy + others).all(thread => thread.policy is not :idle)
     and others.all(
       other => other.nice == nice and busy.any(thread => thread.groups == other.groups)
     )
