@@ -244,6 +244,21 @@ test "a split that needs more threads than a job has is out of reach" with scena
   })
 }
 
+test "a script whose short children used time isn't said to be asleep" with scenarios {
+  processes = [Running { id: 100, session: 7, percent: 0, name: "script" }, two_sessions[1]]
+  with_tool(() => {
+    // Its children used 0.09 of a processor, and had all ended by the second sample.
+    stat = "100 (script) S 1 0 7 0 -1 0 0 0 0 0 0 0 27 0 20 0 1 0 77{" 0".repeat(30)}\n"
+    result = measure_while(processes, "100 200 --split 1:1 --margin 50", () => {
+      write_file("/proc/100/stat", stat)
+    })
+
+    expect result.exit_code == 0 and row(result, 100).ends_with(" 0.00 0.09 +0.09")
+    expect not result.stdout.contains("hardly using")
+    expect not result.stdout.contains("too few busy threads")
+  })
+}
+
 test "a name can't send control characters to the terminal" with scenarios {
   with_tool(() => {
     result = measure([Running { id: 100, percent: 100, name: "a\u{1b}[2J" }], "100")
