@@ -1,4 +1,5 @@
 import ./examples { Work, machine_with }
+import ./machine { ThreadShare }
 
 // Explains job 0, on one processor with no groups.
 fn explained(work: [Work]) -> Text {
@@ -41,3 +42,26 @@ expect explained([Work { job: 0, nice: 1 }, Work { job: 1, nice: 19 }])
 
 expect explained([Work { job: 0, nice: 19, want: 500_000 }, Work { job: 1, policy: :idle }])
   == "Nice 19 did nothing, because even at nice 19 the job outweighs what's waiting beside it."
+
+// A measurement may be a twentieth or two ticks too high.
+fn is_plausible(ceiling: F64, measured: Int) -> Bool {
+  F64(measured) / 1_000_000.0 * 0.95 <= ceiling + 0.025
+}
+
+test "the advice never puts a job's use below what was measured" (
+  want: ThreadShare?,
+  measured: ThreadShare,
+) {
+  var example = machine_with(2, [], [Work { job: 0, want: want else 0 }, Work { job: 1 }])
+  example.jobs[0].measured = measured
+  :agrees(advice) = verdict.judge(example, 1_000_000, verdict.Request {
+    split: [9, 1],
+    max_changes: 1,
+  }) else panic("the margin is a whole processor")
+
+  text = render(example, advice).words().list().join(" ")
+  if text.contains("hardly using a processor") { expect is_plausible(0.01, measured) }
+  if text.cut_text("to use more than ").1 is some(rest) {
+    expect is_plausible(rest[..4].to_float() else panic("{text}"), measured)
+  }
+}
