@@ -29,6 +29,8 @@
 - Real-time threads are predicted what they got, and are never reniced. Nor are SCHED_IDLE ones.
 - Time that a hypervisor takes isn't part of the capacity.
 - A job's measured share includes its threads and children that ended during the measurement.
+- A job with no busy thread that still got more than 0.02 beyond its threads' use is told that
+  there's no telling what nice does for it, and not that it's asleep.
 - It's an error if a job's own process ends during the measurement, or is named twice.
 - Processes that are hidden from the user are left out, and so is this program.
 - Explanations are withheld along with the advice, since they come from the same model.

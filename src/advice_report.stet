@@ -33,6 +33,9 @@ fn explanation_text(machine: Machine, job: Size, explanation: Explanation) -> Te
   nothing = if nice > 0 { "Nice {nice} did nothing" } else { "Nice would do nothing" }
   match explanation.reason {
     :sleeping => "{nothing}, because the job is hardly using a processor."
+    :short_lived =>
+      "There's no telling what nice does for this job, because its time went to threads or "
+        + "children that ended during the measurement."
     :ignores_nice(policy) => {
       name = if policy is :idle { "the idle" } else { "a real-time" }
       "{nothing}, because the job runs under {name} scheduling policy, which ignores it."
@@ -127,9 +130,9 @@ fn split_table(before: Machine, after: Machine, split: Split) -> Text {
 // Says so if a job is short of its part because it has all that it can use.
 fn ceiling_note(after: Machine, split: Split, job: Size) -> Text {
   shares = model.job_shares(after)
-  want = after.threads.filter(thread => thread.job == job).sum(thread => thread.want)
+  want = after.want_of(job)
   is_short = search.percentages(shares)[job] < search.requested(split)[job]
-  if not is_short or want - shares[job] > noticeable { return "" }
+  if not is_short or want - shares[job] > noticeable or after.has_unseen_work(job) { return "" }
 
   "\n" + paragraph(
     "{job_label(after.jobs[job])} has too few busy threads to use more than {processors(want)}."

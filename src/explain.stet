@@ -8,6 +8,7 @@ import ./priority { Nice, Policy, lowest_nice }
 
 pub type Reason =
   | sleeping
+  | short_lived  // Its time went to threads that have ended.
   | ignores_nice(Policy)
   | missed_threads(count: Size, share_if_reniced: Share)
   | matched  // The threads beside it were lowered as far.
@@ -38,7 +39,10 @@ fn intended_nice(machine: Machine, job: Size) -> Nice {
 
 fn reason(machine: Machine, job: Size, nice: Nice) -> Reason {
   busy = machine.busy_threads(job)
-  if busy.is_empty() { return :sleeping }
+  if busy.is_empty() {
+    return if machine.has_unseen_work(job) { :short_lived } else { :sleeping }
+  }
+
   if busy.all(thread => thread.policy is not :normal) { return :ignores_nice(busy[0].policy) }
 
   share = model.job_shares(machine)[job]

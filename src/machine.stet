@@ -67,6 +67,21 @@ pub fn Machine.busy_threads(self, job: Size) -> List<Thread> {
   if busy.is_empty() and awake.sum(thread => thread.want) >= noticeable { awake } else { busy }
 }
 
+// Returns what a job's threads would use if they never had to wait.
+pub fn Machine.want_of(self, job: Size) -> Share {
+  @threads.filter(thread => thread.job == job).sum(thread => thread.want)
+}
+
+// The kernel's counters are too coarse to measure more finely than this.
+pub const resolution = 20_000
+
+// Says whether a job got clearly more than its threads account for. The model only has those that
+// were there at the end of the measurement.
+pub fn Machine.has_unseen_work(self, job: Size) -> Bool {
+  measured = @jobs[job].measured
+  measured - @want_of(job) > max(resolution, measured / 20)
+}
+
 // Returns the threads that characterize a job, which are its busy ones if it has any.
 pub fn Machine.main_threads(self, job: Size) -> List<Thread> {
   busy = @busy_threads(job)

@@ -254,6 +254,7 @@ test "a script whose short children used time isn't said to be asleep" with scen
     })
 
     expect result.exit_code == 0 and row(result, 100).ends_with(" 0.00 0.09 +0.09")
+    expect result.stdout.contains("100 script\n  There's no telling what nice does for this job")
     expect not result.stdout.contains("hardly using")
     expect not result.stdout.contains("too few busy threads")
   })

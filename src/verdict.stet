@@ -2,14 +2,11 @@
 import ./changes { Change, concerns, is_safe_plan, only_lowers }
 import ./explain { Explanation }
 import ./fair { Share }
-import ./machine { Machine }
+import ./machine { Machine, resolution }
 import ./model
 import ./search { Split }
 
 pub type Percent = Int where 0 <= it <= 100, "has to be from 0 to 100"
-
-// The kernel's counters are too coarse to measure more finely than this.
-const least_margin = 20_000
 
 // Returns the largest gap that's accepted for any one job.
 pub fn margin(machine: Machine, percent: Percent) -> Share {
@@ -18,7 +15,7 @@ pub fn margin(machine: Machine, percent: Percent) -> Share {
   claim (result + 1) * 100 > model.job_shares(machine).sum() * percent
   claim result == 20_000 or result * 100 <= model.job_shares(machine).sum() * percent
 
-  max(model.job_shares(machine).sum() * percent / 100, least_margin)
+  max(model.job_shares(machine).sum() * percent / 100, resolution)
 }
 
 pub data Request { split: Split, max_changes: Int }
