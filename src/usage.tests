@@ -64,6 +64,11 @@ test "a real-time thread wants what it got" {
   expect usage_until(later) == Usage { used: 950_000, want: 950_000 }
 }
 
+test "so does one that started after the first sample" {
+  later = reading(1000, Stat { ..runnable, started: 8, policy: :real_time }, 250, 500, 0)
+  expect usage_until(later) == Usage { used: 250_000, want: 250_000 }
+}
+
 test "a new thread with an old ID is counted from nothing" {
   later = reading(1000, Stat { ..runnable, started: each(7, 8) }, 200, 100, 0)
   expect usage_until(later) == Usage { used: 200_000, want: 300_000 }
