@@ -8,6 +8,9 @@ pub data Usage { used: ThreadShare, want: ThreadShare }
 
 // `reading` is the thread's in the later sample.
 pub fn of_thread(before: Sample, id: Int, reading: ThreadReading) -> Usage {
+  // Real-time threads have an order of their own, which the model takes as it finds it.
+  claim if reading.stat.policy is :real_time { result.want == result.used }
+
   if before.threads.get(id) is some(earlier) and is_same_thread(earlier, reading) {
     return between(earlier, reading)
   }
