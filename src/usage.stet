@@ -11,11 +11,17 @@ pub fn of_thread(before: Sample, id: Int, reading: ThreadReading) -> Usage {
   // Real-time threads have an order of their own, which the model takes as it finds it.
   claim if reading.stat.policy is :real_time { result.want == result.used }
 
-  if before.threads.get(id) is some(earlier) and is_same_thread(earlier, reading) {
-    return between(earlier, reading)
+  usage = if before.threads.get(id) is some(earlier) and is_same_thread(earlier, reading) {
+    between(earlier, reading)
+  } else {
+    since_start(before, reading)
   }
 
-  // It started after the first sample, and so wanted nothing for part of the time.
+  if reading.stat.policy is :real_time { Usage { ..usage, want: usage.used } } else { usage }
+}
+
+// A thread that started after the first sample wanted nothing for part of the time.
+fn since_start(before: Sample, reading: ThreadReading) -> Usage {
   Times { ran, waited } = reading.times
   elapsed = reading.at - before.at
   Usage { used: fraction(ran, elapsed), want: fraction(ran + waited, elapsed) }
@@ -31,9 +37,6 @@ fn between(earlier: ThreadReading, later: ThreadReading) -> Usage {
   ran = later.times.ran - earlier.times.ran
   waited = later.times.waited - earlier.times.waited
   used = fraction(ran, elapsed)
-
-  // Real-time threads have an order of their own, which the model takes as it finds it.
-  if later.stat.policy is :real_time { return Usage { used, want: used } }
 
   // A wait is only counted when it ends, so the times alone would miss a thread that's starved.
   never_slept = earlier.stat.is_runnable
