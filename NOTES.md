@@ -8,6 +8,18 @@
   whole machine.
 - **Who states the margin?** The user may, and the report always does. It's 5% of the jobs' combined
   predicted share unless the user says otherwise.
+- **Should a small job have a smaller margin?** Taken to be no. So beside a job that uses 60
+  processors, one that's predicted 1.00 and gets 0.20 is within the margin, and gets advice. The
+  alternative is a percentage of each job's own share, which would withhold advice more often.
+- **What about a script that starts a renderer for each frame?** Only the threads that are there at
+  the end are modeled. With frames of a second there's a gap and no advice, and the longer `--over`
+  that the report suggests doesn't help. The alternative is to sample many times.
+- **What if a job's control group is out of sight,** as when the tool runs in a container and the job
+  doesn't? It's taken to be in the outermost group that can be read, or in none. If the shares
+  happen to match, the advice may be a renice that does nothing. The alternative is to refuse.
+- **Must a command still lower when it's run later?** Taken to be no. Commands set absolute values,
+  so one that's run after somebody else has lowered the same thing further will raise it. The
+  alternative is a longer command that checks the value first.
 - **Should it apply its suggestions?** Taken to be no. It prints commands.
 - **Do rounded figures have to fit the capacity too?** Taken to be no. Each is rounded to the
   nearest hundredth, so that equal jobs look equal, and three jobs on two processors show 0.67
@@ -42,7 +54,6 @@
 - Only the named jobs' threads are reniced, and only groups that hold their work are lowered. The
   report warns if such a group also holds other busy threads.
 - A session is never given a negative nice value, as that needs root.
-- Commands set absolute values, which suit the priorities at the time of the report.
 - If a control group's path can't safely be shown, its command spells it with `printf` escapes.
 - Control groups are looked for in /sys/fs/cgroup, or /sys/fs/cgroup/cpu for version 1.
 - Where an affinity partly overlaps another or a quota, no time is left unused, but who gets it is

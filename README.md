@@ -34,6 +34,9 @@ The measurements are within the margin of 0.05.
 …
 ```
 
+Each job's command is an alternative to the others'. Run it soon, since it sets a value that's only
+lower than the one that was read.
+
 To get commands that divide the jobs' time one to three:
 
     out/why-nice $jobs --split 1:3
@@ -99,10 +102,10 @@ The compiler also checks that the program writes no file and starts no other pro
 
 ## What's only tested
 
-- That the shares are the fair ones: against the definition, against a simulated scheduler, and on
-  one and on four processors of the real kernel, where tests run the suggested commands and measure
-  again. The test on four uses the default margin. It's skipped, and says so, if its jobs can't get
-  four processors to themselves.
+- That the shares are the fair ones: against the definition, against a simulated scheduler, against
+  the kernel's rule for pinned threads, and on one and on four processors of the real kernel, where
+  tests run the suggested commands and measure again. The test on four uses the default margin. It's
+  skipped, and says so, if its jobs can't get four processors to themselves.
 - The printed report, on generated machines. A fake shell runs each command, checks that it lowers
   the right work, and compares the new prediction with what the report promised.
 - The explanations, and reading /proc, which includes odd names and threads that end meanwhile.
