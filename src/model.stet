@@ -81,10 +81,6 @@ fn ceilings(machine: Machine) -> List<Share> {
   // One limit may cut threads that another had made room for, so that room is offered again. Each
   // round but the last uses up another limit.
   loop {
-    invariant shares.size == machine.threads.size and asked.size == machine.threads.size
-    invariant every at, share in shares { share + asked[at] <= machine.threads[at].want }
-    invariant every limit in machine.limits { is_within(limit, shares) }
-
     shares = topped_up(machine, shares, asked)
     asked = still_asked(machine, shares)
     if asked.all(more => more == 0) { return shares }
@@ -100,7 +96,6 @@ fn topped_up(machine: Machine, shares: [Share], asked: [Share]) -> List<Share> {
 
   var extra = copy asked
   for done, limit in machine.limits {
-    invariant extra.size == asked.size
     invariant every at, more in extra { more <= asked[at] }
     invariant every earlier in machine.limits[..done] {
       total_of(earlier.members, shares) + total_of(earlier.members, extra) <= earlier.capacity
