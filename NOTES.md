@@ -2,39 +2,59 @@
 
 ## Open questions about the spec
 
-- **What is a job?** Taken to be a process, its threads and its descendants, since renderers are
-  often started by a script. A descendant that's named too is a job of its own.
-- **A split of what?** Taken to be of the time that the named jobs get between them, and not of the
-  whole machine.
-- **Who states the margin?** The user may, and the report always does. It's 5% of the jobs' combined
-  predicted share unless the user says otherwise.
-- **Should a small job have a smaller margin?** Taken to be no. So beside a job that uses 60
-  processors, one that's predicted 1.00 and gets 0.20 is within the margin, and gets advice. The
-  alternative is a percentage of each job's own share, which would withhold advice more often.
-- **What about a script that starts a renderer for each frame?** Only the threads that are there at
-  the end are modeled. With frames of a second there's a gap and no advice, and the longer `--over`
-  that the report suggests doesn't help. The alternative is to sample many times.
-- **What if a job's control group is out of sight,** as when the tool runs in a container and the job
-  doesn't? It's taken to be in the outermost group that can be read, or in none. If the shares
-  happen to match, the advice may be a renice that does nothing. The alternative is to refuse.
-- **Must a command still lower when it's run later?** Taken to be no. Commands set absolute values,
-  so one that's run after somebody else has lowered the same thing further will raise it. The
-  alternative is a longer command that checks the value first.
-- **Should it apply its suggestions?** Taken to be no. It prints commands.
-- **Do rounded figures have to fit the capacity too?** Taken to be no. Each is rounded to the
-  nearest hundredth, so that equal jobs look equal, and three jobs on two processors show 0.67
-  each.
+None. The owner has settled the earlier ones, which are under "Other rules".
 
 ## Rules that must always hold
 
-1. No thread is predicted more than one processor.
+1. No thread is predicted more than one processor for the time it was there.
 2. The predicted shares never add up to more than the capacity available.
-3. A suggestion never raises anyone's priority.
+3. No command raises a priority from what was read, in the current frame or a later one.
 4. When a job's measured share is further from its prediction than the margin, I see the gap and get
    no advice.
 5. Asking changes nothing on the machine.
+6. A change suggested for a job that was seen working frame by frame still gives the promised share
+   in later frames.
 
 ## Other rules
+
+### Settled by the owner
+
+- A job is a process, its threads and its descendants. A descendant that's named too is a job of its
+  own.
+- A split is of the time that the named jobs get between them, and not of the whole machine.
+- The user may state the margin, and the report always does. It's 5% of the jobs' combined predicted
+  share unless the user says otherwise.
+- A small job has the same margin as a large one beside it.
+- A job whose control group is out of sight is taken to be in the outermost group that can be read,
+  or in none.
+- Commands set absolute values, so one that's run after somebody else has lowered the same thing
+  further will raise it.
+- It prints commands, and doesn't apply them.
+- Each figure is rounded to the nearest hundredth, so the rounded ones needn't fit the capacity.
+
+### Frames
+
+- Threads that start or end during the measurement compete for just the time they were there, in
+  other work too. A prediction is the average over the measurement, pauses included.
+- Work that lives half a second or longer is followed. Missed work is never filled in from the
+  measured share. If it puts a job beyond the margin, the report says how much of it there was, and
+  doesn't suggest a longer `--over`.
+- A job works frame by frame if something busy was seen to start or end in it. "Busy threads" is then
+  the average number at once, to one decimal, and the advice names its starter: the nearest process,
+  the frame's own or an ancestor, that was there throughout.
+- Advice is for later frames. They're taken to have the measured mix of work and pauses, and to add
+  as much to their starter's nice value as the latest frame did, stopping at 19.
+- All the renicing of one job is one change.
+- Commands name nothing that had ended by the end of the measurement, and still do their job if the
+  current frame ends first. The report says which may then complain of a missing thread.
+- A session that a frame made for itself is never lowered. If nothing lasting would lower a job, the
+  report says so and why, and has no command for it.
+- A steady job whose busy threads have a higher nice value than the process of the job that started
+  their process gets a warning that the figures only hold for the current frame.
+- Watching mustn't push steady jobs beyond the margin, and eight jobs with 2,600 threads between them
+  are answered within ten seconds.
+
+### The rest
 
 - A thread is busy if it would use a hundredth of a processor or more. One that sleeps at times is
   taken to want what it would use if it never had to wait.
