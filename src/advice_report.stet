@@ -68,8 +68,8 @@ fn explanation_text(machine: Machine, job: Size, explanation: Explanation) -> Te
 }
 
 fn thread_count_note(machine: Machine, job: Size) -> Text {
-  own = machine.busy_threads(job).size
-  others = explain.neighbors(machine, job).size
+  own = machine.whole_count(machine.busy_threads(job))
+  others = machine.whole_count(explain.neighbors(machine, job))
   if not 0 < others < own { return "" }
   " Each busy thread counts, and it has {own} against {others}."
 }
@@ -145,10 +145,10 @@ fn command_lines(machine: Machine, change: Change, intended: [Size]) -> Text {
   var lines = List<Text>()
   if change is :regroup(position, lowered) {
     name = group_name(machine.groups[position])
-    bystanders = machine.threads.count(thread => {
+    bystanders = machine.whole_count(machine.threads.filter(thread => {
       is_intended = thread.job is some(job) and intended.has(job)
       thread.is_busy() and thread.groups.has(position) and not is_intended
-    })
+    }))
 
     lines.push("# Lowers all of {name}, including what starts there later.")
     if bystanders > 0 {

@@ -1,7 +1,7 @@
 // The changes of priority that may be suggested. Every suggestion comes from `levers`.
 import shlex
 import system
-import ./machine { Machine }
+import ./machine { Machine, Thread }
 import ./priority { GroupPriority, Nice, lowest_nice, thread_weight }
 
 // Jobs, threads and groups are given by their positions in the machine.
@@ -19,6 +19,7 @@ pub spec fn only_lowers(machine: Machine, change: Change) -> Bool {
     :renice(job, threads, nice) => threads.size > 0 and every at in threads {
       at < machine.threads.size
         and machine.threads[at].job == job
+        and machine.threads[at].ids.size > 0
         and machine.threads[at].policy is :normal
         and machine.threads[at].nice < nice
     }
@@ -114,25 +115,27 @@ pub fn job_lever(machine: Machine, job: Size) -> Lever {
   busy = machine.busy_threads(job)
   var lever = Lever()
   for nice in -19..=lowest_nice {
-    if not busy.any(thread => thread.policy is :normal and thread.nice < nice) { continue }
+    if not busy.any(thread => can_renice(thread, nice)) { continue }
 
     // renice sets a value, and so would raise a thread that's already below it.
     threads = List.filled_by(machine.threads.size, at => Size(at)).filter(at => {
       thread = machine.threads[at]
-      thread.job == job and thread.policy is :normal and thread.nice < nice
+      thread.job == job and can_renice(thread, nice)
     })
 
     // The busy thread that was found above is one of these, so the command names a thread.
     prove any at in 0..machine.threads.size {
-      machine.threads[at].job == job
-        and machine.threads[at].policy is :normal
-        and machine.threads[at].nice < nice
+      machine.threads[at].job == job and can_renice(machine.threads[at], nice)
     }
 
     lever.push(:renice(job, threads, nice))
   }
 
   lever
+}
+
+fn can_renice(thread: Thread, nice: Nice) -> Bool {
+  thread.ids.size > 0 and thread.policy is :normal and thread.nice < nice
 }
 
 // A group that holds none of the jobs' work is somebody else's business.
@@ -195,7 +198,9 @@ pub fn command(machine: Machine, change: Change) -> Text {
       == "renice ".bytes
         + signed_decimal(nice)
         + " -p".bytes
-        + threads.flat_map(at => " ".bytes + signed_decimal(machine.threads[at].id))
+        + threads
+          .flat_map(at => machine.threads[at].ids)
+          .flat_map(id => " ".bytes + signed_decimal(id))
   }
 
   // A group's new value is written to its own file.
@@ -210,7 +215,7 @@ pub fn command(machine: Machine, change: Change) -> Text {
   match change {
     :renice(_, threads, nice) => {
       var text = "renice {nice} -p"
-      for at in threads { text.add(" {machine.threads[at].id}") }
+      for id in threads.flat_map(at => copy machine.threads[at].ids[..]) { text.add(" {id}") }
       text
     }
     :regroup(group, lowered) => "echo {lowered.value()} > {shell_word(machine.groups[group].file)}"

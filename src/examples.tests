@@ -1,6 +1,6 @@
 // Builds small machines for the tests.
 import ./fair { Share, one_processor }
-import ./machine { Group, Job, Machine, Processor, Thread, ThreadShare }
+import ./machine { Group, Job, Machine, Phases, Processor, Thread, ThreadShare }
 import ./priority { Nice, Policy }
 
 // Some threads that are alike.
@@ -12,6 +12,7 @@ pub data Work {
   nice: Nice = 0,
   policy: Policy = :normal,
   want: ThreadShare = one_processor,
+  counts: List<Size> = [1],  // how many each of them stands for, in each phase
 }
 
 // Returns sessions with these nice values.
@@ -24,9 +25,14 @@ pub fn sessions(nices: [Nice]) -> List<Group> {
 }
 
 // Job 0 is process 100, and its threads are 100, 101 and so on. Job 1 is process 200.
-pub fn machine_with(processors: Size, groups: [Group], work: [Work]) -> Machine {
+pub fn machine_with(
+  processors: Size,
+  groups: [Group],
+  work: [Work],
+  phases: Phases = [1],
+) -> Machine {
   var jobs = List<Job>(), threads = List<Thread>()
-  for Work { job, threads: count, groups: within, pinned, nice, policy, want } in work {
+  for Work { job, threads: count, groups: within, pinned, nice, policy, want, counts } in work {
     affinity = Frozen.of(pinned else List.filled_by(processors, number => number))
     if job is some(position) {
       while jobs.size <= position {
@@ -37,12 +43,21 @@ pub fn machine_with(processors: Size, groups: [Group], work: [Work]) -> Machine 
     first_id = if job is some(position) { jobs[position].process } else { 9000 }
     for _ in 0..count {
       id = first_id + threads.count(thread => thread.job == job)
-      threads.push(Thread { id, job, groups: within, affinity, nice, policy, want })
+      threads.push(Thread {
+        ids: Frozen.of([id]),
+        counts: Frozen.of(counts),
+        job,
+        groups: within,
+        affinity,
+        nice,
+        policy,
+        want,
+      })
     }
   }
 
   online = List.filled_by(processors, number => Processor { number, capacity: one_processor })
-  Machine.new(online, jobs, groups, threads)
+  Machine.new(online, jobs, groups, threads, phases)
 }
 
 // Rounds shares to hundredths of a processor.

@@ -32,7 +32,7 @@ pub fn explain(machine: Machine, job: Size) -> Explanation {
 // `renice -p` sets the first thread, even if it's asleep. Other sleeping threads are left out,
 // since some libraries lower their own helpers.
 fn intended_nice(machine: Machine, job: Size) -> Nice {
-  first = machine.threads.filter(thread => thread.id == machine.jobs[job].process)
+  first = machine.threads.filter(thread => thread.ids.has(machine.jobs[job].process))
   (first + machine.main_threads(job)).map(thread => thread.nice).max()
     else panic("a job has a thread")
 }
@@ -47,7 +47,8 @@ fn reason(machine: Machine, job: Size, nice: Nice) -> Reason {
 
   share = model.job_shares(machine)[job]
   if nice > 0 {
-    missed = busy.count(thread => thread.policy is :normal and thread.nice < nice)
+    missed =
+      machine.whole_count(busy.filter(thread => thread.policy is :normal and thread.nice < nice))
     share_if_reniced = share_with(machine, job, _ => nice)
     if is_clearly_less(share_if_reniced, share) { return :missed_threads(missed, share_if_reniced) }
 

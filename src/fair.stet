@@ -13,6 +13,12 @@ pub type FineWeight = Int where 1 <= it <= 1 << 48
 
 pub fn fine(weight: Weight) -> FineWeight { weight << 18 }
 
+// Equal threads get between them what one would with the sum of their weights and of their wants.
+// Only the stand-in weight of real-time threads is near the limit, and it needs no adding up.
+pub fn combined(weight: Weight, count: Size) -> FineWeight {
+  fine((weight * count).clamp(1, 1 << 30))
+}
+
 // A thread or a group, and the most that it could use.
 pub data Bid { weight: FineWeight, want: Share }
 

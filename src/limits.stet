@@ -11,7 +11,7 @@ const max_combinations = 10_000
 // The threads' affinities overlap in too many ways to work out which of them are crowded.
 pub type TangledAffinities {}
 
-// Returns the limits that the threads want more than, with each before any that includes it.
+// Returns the limits that the threads may want more than, with each before any that includes it.
 pub fn crowded(processors: [Processor], groups: [Group], threads: [Thread]) -> List<Limit> {
   // No quota is overlooked.
   claim if succeeds {
@@ -44,7 +44,7 @@ pub fn crowded(processors: [Processor], groups: [Group], threads: [Thread]) -> L
     limits.push(Limit { members: threads.map(thread => thread.groups.has(position)), capacity })
   }
 
-  wants = threads.map(thread => Share(thread.want))
+  wants = threads.map(thread => thread.peak_want())
   limits.retain(limit => limit.select(wants).sum() > limit.capacity)
   limits.sort_by(limit => limit.members.count(is_member => is_member))
   limits
@@ -53,7 +53,7 @@ pub fn crowded(processors: [Processor], groups: [Group], threads: [Thread]) -> L
 // Says that some threads either can't use more than a capacity, or have a limit that holds them to
 // it.
 pub spec fn is_covered(threads: [Thread], limits: [Limit], members: [Bool], capacity: Int) -> Bool {
-  total_of(members, threads.map(thread => Share(thread.want))) <= capacity
+  total_of(members, threads.map(thread => thread.peak_want())) <= capacity
     or is_listed(limits, members, capacity)
 }
 

@@ -8,15 +8,27 @@ pub type ThreadShare = Int where 0 <= it <= one_processor
 // A processor has less than its full capacity if a hypervisor takes some of its time.
 pub data Processor { number: Int, capacity: ThreadShare }
 
+// One thread, or several that are alike, such as the threads of one frame after another.
 pub data Thread {
-  id: Int,
+  ids: Frozen<List<Int>>,       // of those that were there at the end of the measurement
+  counts: Frozen<List<Size>>,   // how many were there in each of the machine's phases
   job: Size?,                   // its position in the machine's jobs, or none if it's other work
   groups: List<Size>,           // positions in the machine's groups, from the outermost inward
   affinity: Frozen<List<Int>>,  // the numbers of the processors that it may run on
   policy: Policy,
   nice: Nice,
-  want: ThreadShare,  // what it would use if it never had to wait for a processor
+  want: ThreadShare,  // what each would use while it's there, if it never had to wait
 }
+
+pub fn Thread.want_in(self, phase: Size) -> Share { @want * @counts[phase] }
+
+pub fn Thread.peak_want(self) -> Share { @want * (@counts.max() else 0) }
+
+// A phase is all of the time for which the same threads were there. This is how long each lasted,
+// in any unit. Steady work has just one.
+pub type Phases = List<PhaseLength> where it.size > 0
+
+pub type PhaseLength = Int where it > 0
 
 // A session or a control group, which competes for time as one.
 pub data Group {
@@ -34,6 +46,7 @@ pub data Machine {
   jobs: List<Job>,
   groups: List<Group>,
   threads: List<Thread>,  // `Machine.new` puts the threads of each group next to each other.
+  phases: Phases,
   limits: List<Limit>,
 }
 
@@ -42,15 +55,40 @@ pub fn Machine.new(
   take jobs: List<Job>,
   take groups: List<Group>,
   take threads: List<Thread>,
+  take phases: Phases = [1],
 ) -> Machine {
   threads.sort_with((a, b) => a.groups < b.groups)
-  Machine { limits: limits.crowded(processors, groups, threads), processors, jobs, groups, threads }
+  crowded = limits.crowded(processors, groups, threads)
+  Machine { processors, jobs, groups, threads, phases, limits: crowded }
 }
 
 pub fn Machine.capacity(self) -> Share {
   claim result <= @processors.size * one_processor
 
   @processors.sum(processor => processor.capacity)
+}
+
+// Adds up how long each of these threads was there, in the units of the phases.
+pub fn Machine.time_there(self, thread: Thread) -> Size {
+  var time = 0
+  for phase, length in @phases { time += length * thread.counts[phase] }
+  time
+}
+
+// Returns how many of the threads were there at once, on average.
+pub fn Machine.average_count(self, threads: [Thread]) -> F64 {
+  F64(threads.sum(thread => @time_there(thread))) / F64(@phases.sum())
+}
+
+// Rounds that average, but not to 0 if there were any.
+pub fn Machine.whole_count(self, threads: [Thread]) -> Size {
+  if threads.is_empty() { return 0 }
+  max(@average_count(threads).round().to_int() else panic("an average is finite"), 1)
+}
+
+// Returns what they would use, on average over the whole measurement.
+pub fn Machine.average_want(self, thread: Thread) -> Share {
+  thread.want * @time_there(thread) / @phases.sum()
 }
 
 // A hundredth of a processor, which is the least that a report shows.
@@ -64,12 +102,12 @@ pub fn Machine.busy_threads(self, job: Size) -> List<Thread> {
 
   awake = @threads.filter(thread => thread.job == job and thread.want > 0)
   busy = awake.filter(thread => thread.is_busy())
-  if busy.is_empty() and awake.sum(thread => thread.want) >= noticeable { awake } else { busy }
+  if busy.is_empty() and @want_of(job) >= noticeable { awake } else { busy }
 }
 
 // Returns what a job's threads would use if they never had to wait.
 pub fn Machine.want_of(self, job: Size) -> Share {
-  @threads.filter(thread => thread.job == job).sum(thread => thread.want)
+  @threads.filter(thread => thread.job == job).sum(thread => @average_want(thread))
 }
 
 // The kernel's counters are too coarse to measure more finely than this.

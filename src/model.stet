@@ -2,16 +2,46 @@
 // of them holds, and so on down to the threads.
 import ./fair { Bid, FineWeight, Share, one_processor }
 import ./limits { Limit, is_covered, total_of }
-import ./machine { Group, Job, Machine, Processor, Thread }
+import ./machine { Group, Job, Machine, Phases, Processor, Thread }
 import ./priority
 
-// Returns a share for each of the machine's threads.
+// Returns a share for each of the machine's threads, on average over the whole measurement.
 pub fn thread_shares(machine: Machine) -> List<Share> {
   claim result.size == machine.threads.size
 
+  // No thread is predicted more than one processor for the time it was there, or more than it would
+  // use.
+  claim every at, share in result {
+    share * machine.phases.sum() <= one_processor * machine.time_there(machine.threads[at])
+  }
+
+  claim every at, share in result { share <= machine.average_want(machine.threads[at]) }
+  claim every at, share in result { share <= machine.threads[at].peak_want() }
+
+  // The shares never exceed the capacity of the machine, or of a limited part of it.
+  claim result.sum() <= machine.capacity()
+  claim every limit in machine.limits { is_within(limit, result) }
+
+  claim if machine.phases.size == 1 { result == phase_shares(machine, 0) }
+
+  if machine.phases.size == 1 { return phase_shares(machine, 0) }
+
+  var totals = List.filled(machine.threads.size, Share(0))
+  for phase, length in machine.phases {
+    for at, share in phase_shares(machine, phase) { totals[at] += share * length }
+  }
+
+  whole = machine.phases.sum()
+  totals.map(total => total / whole)
+}
+
+// Returns what each of the machine's threads gets during one phase.
+fn phase_shares(machine: Machine, phase: Size) -> List<Share> {
+  claim result.size == machine.threads.size
+
   // No thread is predicted more than one processor, or more than it would use.
-  claim every share in result { share <= one_processor }
-  claim every at, share in result { share <= machine.threads[at].want }
+  claim every at, share in result { share <= one_processor * machine.threads[at].counts[phase] }
+  claim every at, share in result { share <= machine.threads[at].want_in(phase) }
 
   // The shares never exceed the capacity of the machine, or of a limited part of it.
   claim result.sum() <= machine.capacity()
@@ -20,16 +50,17 @@ pub fn thread_shares(machine: Machine) -> List<Share> {
   // A thread only gets less than it wants if the machine is used up, or a limit that it's under is.
   claim result.sum() + rounding(machine.threads, 0) >= machine.capacity()
     or every at, share in result {
-      share == machine.threads[at].want or is_held_back(machine, result, at)
+      share == machine.threads[at].want_in(phase) or is_held_back(machine, result, at)
     }
 
   // So if no affinity or quota is in the way, what one thread can't use goes to the others.
   claim if machine.limits.is_empty() {
     result.sum() + rounding(machine.threads, 0)
-      >= min(machine.capacity(), machine.threads.sum(thread => thread.want))
+      >= min(machine.capacity(), machine.threads.sum(thread => thread.want_in(phase)))
   }
 
-  share_out(machine.capacity(), group_weights(machine), machine.threads, ceilings(machine), 0)
+  wants = ceilings(machine, phase)
+  share_out(machine.capacity(), group_weights(machine), machine.threads, phase, wants, 0)
 }
 
 spec fn is_within(limit: Limit, shares: [Share]) -> Bool {
@@ -55,8 +86,9 @@ pub proof fn quotas_are_kept(
   jobs: List<Job>,
   groups: List<Group>,
   threads: List<Thread>,
+  phases: Phases,
 ) {
-  claim if Machine.new(processors, jobs, groups, threads) returns machine {
+  claim if Machine.new(processors, jobs, groups, threads, phases) returns machine {
     every position, group in groups {
       if group.quota is some(quota) {
         total_of(machine.threads.map(thread => thread.groups.has(position)), thread_shares(machine))
@@ -67,28 +99,28 @@ pub proof fn quotas_are_kept(
 }
 
 // Returns what each thread would get if only the limits were in its way.
-fn ceilings(machine: Machine) -> List<Share> {
+fn ceilings(machine: Machine, phase: Size) -> List<Share> {
   claim result.size == machine.threads.size
-  claim every at, share in result { share <= machine.threads[at].want }
+  claim every at, share in result { share <= machine.threads[at].want_in(phase) }
   claim every limit in machine.limits { is_within(limit, result) }
   claim every at, share in result {
-    share == machine.threads[at].want or is_held_back(machine, result, at)
+    share == machine.threads[at].want_in(phase) or is_held_back(machine, result, at)
   }
 
   var shares = List.filled(machine.threads.size, Share(0))
-  var asked = machine.threads.map(thread => Share(thread.want))
+  var asked = machine.threads.map(thread => thread.want_in(phase))
 
   // One limit may cut threads that another had made room for, so that room is offered again. Each
   // round but the last uses up another limit.
   loop {
-    shares = topped_up(machine, shares, asked)
-    asked = still_asked(machine, shares)
+    shares = topped_up(machine, phase, shares, asked)
+    asked = still_asked(machine, phase, shares)
     if asked.all(more => more == 0) { return shares }
   }
 }
 
 // Adds as much of what's asked as each of the limits, in turn, has room for.
-fn topped_up(machine: Machine, shares: [Share], asked: [Share]) -> List<Share> {
+fn topped_up(machine: Machine, phase: Size, shares: [Share], asked: [Share]) -> List<Share> {
   require asked.size == shares.size
   claim result.size == shares.size
   claim every at, share in result { share <= shares[at] + asked[at] }
@@ -101,18 +133,18 @@ fn topped_up(machine: Machine, shares: [Share], asked: [Share]) -> List<Share> {
       total_of(earlier.members, shares) + total_of(earlier.members, extra) <= earlier.capacity
     }
 
-    extra = confine(machine, limit, limit.capacity - limit.select(shares).sum(), extra)
+    extra = confine(machine, phase, limit, limit.capacity - limit.select(shares).sum(), extra)
   }
 
   List.filled_by(shares.size, at => Share(shares[at] + extra[at]))
 }
 
 // Returns how much more each thread wants, or 0 if it's under a limit that's used up.
-fn still_asked(machine: Machine, shares: [Share]) -> List<Share> {
+fn still_asked(machine: Machine, phase: Size, shares: [Share]) -> List<Share> {
   require shares.size == machine.threads.size
   claim result.size == shares.size
   claim every at, more in result {
-    more == machine.threads[at].want - shares[at]
+    more == machine.threads[at].want_in(phase) - shares[at]
       or (more == 0 and is_held_back(machine, shares, at))
   }
 
@@ -120,18 +152,28 @@ fn still_asked(machine: Machine, shares: [Share]) -> List<Share> {
   used_up =
     machine.limits.filter(limit => limit.select(shares).sum() + lost_to_rounding >= limit.capacity)
   List.filled_by(shares.size, at => {
-    if used_up.any(limit => limit.members[at]) { 0 } else { machine.threads[at].want - shares[at] }
+    if used_up.any(limit => limit.members[at]) {
+      0
+    } else {
+      machine.threads[at].want_in(phase) - shares[at]
+    }
   })
 }
 
 // Cuts the shares of a limit's members to fit its room, and leaves the others as they are.
-fn confine(machine: Machine, limit: Limit, room: Share, shares: [Share]) -> List<Share> {
+fn confine(
+  machine: Machine,
+  phase: Size,
+  limit: Limit,
+  room: Share,
+  shares: [Share],
+) -> List<Share> {
   claim result.size == shares.size
   claim every at, share in result { share <= shares[at] }
   claim total_of(limit.members, result) <= room
 
-  weights = weights_within(machine, limit)
-  inside = share_out(room, weights, machine.threads, limit.select(shares), 0)
+  weights = weights_within(machine, phase, limit)
+  inside = share_out(room, weights, machine.threads, phase, limit.select(shares), 0)
   List.filled_by(shares.size, at => if limit.members[at] { inside[at] } else { shares[at] })
 }
 
@@ -141,10 +183,10 @@ fn group_weights(machine: Machine) -> List<FineWeight> {
 
 // Linux spreads a group's weight over the processors in proportion to its load on each. So among a
 // limit's members, a group only has the part of its weight that's theirs.
-fn weights_within(machine: Machine, limit: Limit) -> List<FineWeight> {
+fn weights_within(machine: Machine, phase: Size, limit: Limit) -> List<FineWeight> {
   var weights = group_weights(machine)
-  wants = machine.threads.map(thread => Share(thread.want))
-  _ = scale_to_members(edit weights, machine.threads, wants, limit.members, 0)
+  wants = machine.threads.map(thread => thread.want_in(phase))
+  _ = scale_to_members(edit weights, machine.threads, phase, wants, limit.members, 0)
   weights
 }
 
@@ -153,26 +195,30 @@ fn weights_within(machine: Machine, limit: Limit) -> List<FineWeight> {
 fn scale_to_members(
   edit weights: [FineWeight],
   threads: [Thread],
+  phase: Size,
   wants: [Share],
   members: [Bool],
   depth: Size,
 ) -> F64 {
   var total_load = 0.0, members_load = 0.0
-  for Contender { start, end, bid, .. } in contenders_at(depth, weights, threads, wants) {
+  for Contender { start, end, bid, .. } in contenders_at(depth, weights, threads, phase, wants) {
     var part = if members[start] { 1.0 } else { 0.0 }
+    var awake = min(bid.want, threads[start].want)
     if threads[start].groups.get(depth) is some(group) {
       part = scale_to_members(
         edit weights,
         threads[start..end],
+        phase,
         wants[start..end],
         members[start..end],
         depth + 1,
       )
       weights[group] = (F64(bid.weight) * part).round().to_int_clamped(1, bid.weight)
+      awake = min(bid.want, one_processor)
     }
 
     // Something is only a load while it's awake.
-    load = F64(bid.weight) * F64(min(bid.want, one_processor))
+    load = F64(bid.weight) * F64(awake)
     total_load += load
     members_load += load * part
   }
@@ -190,13 +236,23 @@ pub fn job_shares(machine: Machine) -> List<Share> {
     share == credited(machine.threads, thread_shares(machine), job)
   }
 
-  // So it's never predicted more than one processor for each thread, or more than they would use.
+  // So it's never predicted more than one processor for the time that each thread was there, or
+  // more than they would use.
   claim every job, share in result {
-    share <= one_processor * machine.threads.count(thread => thread.job == job)
+    share * machine.phases.sum()
+      <= one_processor * machine.threads.sum(thread => if thread.job == job {
+        machine.time_there(thread)
+      } else {
+        0
+      })
   }
 
   claim every job, share in result {
-    share <= machine.threads.sum(thread => if thread.job == job { thread.want } else { 0 })
+    share <= machine.threads.sum(thread => if thread.job == job {
+      machine.average_want(thread)
+    } else {
+      0
+    })
   }
 
   // All of the remaining time belongs to other work.
@@ -231,7 +287,7 @@ spec fn credited(threads: [Thread], shares: [Share], job: Int?) -> Int {
     .sum(at => if at < threads.size and threads[at].job == job { shares[at] } else { 0 })
 }
 
-// A run of threads that competes as one. It's either a group or a single thread.
+// A run of threads that competes as one. It's either a group or a single `Thread`.
 data Contender { start: Size, end: Size, bid: Bid, is_group: Bool }
 
 // Divides the capacity among threads whose first `depth` groups are the same.
@@ -239,6 +295,7 @@ fn share_out(
   capacity: Share,
   weights: [FineWeight],  // one for each group
   threads: [Thread],
+  phase: Size,
   wants: [Share],
   depth: Size,
 ) -> List<Share> {
@@ -251,7 +308,7 @@ fn share_out(
 
   if wants.sum() <= capacity { return copy wants }
 
-  contenders = contenders_at(depth, weights, threads, wants)
+  contenders = contenders_at(depth, weights, threads, phase, wants)
   portions = fair.divide(capacity, contenders.map(contender => contender.bid))
   var shares = List<Share>()
   for at, contender in contenders {
@@ -264,7 +321,7 @@ fn share_out(
     if is_group {
       prove rounding(threads[start..end], depth) >= rounding(threads[start..end], depth + 1) + 1
       shares.append(
-        share_out(portions[at], weights, threads[start..end], wants[start..end], depth + 1)
+        share_out(portions[at], weights, threads[start..end], phase, wants[start..end], depth + 1)
       )
     } else {
       shares.push(portions[at])
@@ -278,6 +335,7 @@ fn contenders_at(
   depth: Size,
   weights: [FineWeight],
   threads: [Thread],
+  phase: Size,
   wants: [Share],
 ) -> List<Contender> {
   require wants.size == threads.size
@@ -307,7 +365,7 @@ fn contenders_at(
       while end < threads.size and threads[end].groups.get(depth) == group { end += 1 }
       weights[position]
     } else {
-      fair.fine(priority.thread_weight(first.policy, first.nice))
+      fair.combined(priority.thread_weight(first.policy, first.nice), first.counts[phase])
     }
 
     bid = Bid { weight, want: wants[start..end].sum() }

@@ -1,3 +1,4 @@
+import ./machine { PhaseLength, ThreadShare }
 import ./priority { Nice }
 import ./examples { Work, hundredths, machine_with, sessions }
 
@@ -123,4 +124,48 @@ test "matches a scheduler that hands out slices" (
 
 test "a thread gets what its capped neighbors leave" {
   expect_like_simulation(4, [4, 0, 9], [(0, 0), (0, 0), (2, 0), (2, 0), (1, 0), (0, 7)])
+}
+
+test "a share is the average over the phases, pauses included" {
+  work = [Work { job: 0, counts: [3, 0] }, Work { job: 1, counts: [1, 1] }]
+  expect hundredths(job_shares(machine_with(1, [], work, [1, 3]))) == [19, 81]
+  expect hundredths(job_shares(machine_with(8, [], work, [1, 3]))) == [75, 100]
+}
+
+type Count = Int where 0 <= it <= 3
+type Length = Int where 1 <= it <= 100
+
+data Batch { session: Session, nice: Nice, want: ThreadShare?, is_pinned: Bool, counts: [Count; 3] }
+
+fn Batch.work(self, job: Size) -> Work {
+  pinned: List<Int>? = if @is_pinned { [0] } else { none }
+  Work { job, groups: [@session], nice: @nice, want: @want else 1_000_000, pinned }
+}
+
+test "threads that come and go get what steady ones would, for the time that they're there" (
+  processors: Processors,
+  lengths: [Length; 3],
+  batches: [Batch; 4],
+) {
+  groups = sessions([0, 0, 5])
+  var expected = [0; 4]
+  for phase, length in lengths {
+    steady = List.filled_by(4, job => Work {
+      ..batches[job].work(job),
+      threads: batches[job].counts[phase],
+    })
+
+    for job, share in job_shares(machine_with(processors, groups, steady)) {
+      expected[job] += share * length
+    }
+  }
+
+  work = List.filled_by(4, job => {
+    Work { ..batches[job].work(job), counts: batches[job].counts.map(count => Size(count)) }
+  })
+
+  phases: Phases = lengths.map(length => PhaseLength(length))
+  for job, share in job_shares(machine_with(processors, groups, work, phases)) {
+    expect (share - expected[job] / lengths.sum()).abs() <= 100  // This allows for rounding.
+  }
 }

@@ -60,7 +60,8 @@ fn competing_threads(
 
     within = catalog.locate(id, reading) else continue
     threads.push(Thread {
-      id,
+      ids: Frozen.of([id]),
+      counts: Frozen.of([1]),
       job,
       groups: within,
       affinity: Frozen.of(reading.status.affinity),

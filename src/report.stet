@@ -72,7 +72,7 @@ fn shares_table(machine: Machine, duration: Duration) -> Text {
     rows.push([
       job_label(job),
       group_labels(machine, position),
-      "{machine.busy_threads(position).size}",
+      "{machine.whole_count(machine.busy_threads(position))}",
       nice_range(machine, position),
       processors(predicted),
       processors(job.measured),
