@@ -1,0 +1,90 @@
+// Turns threads that were there for part of the measurement into the model's phases.
+//
+// The model is run for each phase of each change that's tried. So threads that are alike become one
+// entry with a count, and times with the same counts become one phase.
+import ./machine { PhaseLength, Phases, Thread, noticeable }
+
+// A time since the machine started, or a length of time.
+pub type Millis = Size
+
+pub data Span { from: Millis, to: Millis } where from <= to
+
+pub fn Span.length(self) -> Millis { @to - @from }
+
+// Returns the part that's inside `whole`, which may have no length.
+pub fn Span.within(self, whole: Span) -> Span {
+  Span { from: @from.clamp(whole.from, whole.to), to: @to.clamp(whole.from, whole.to) }
+}
+
+// A single thread, and a part of the measurement in which it wanted the same.
+pub data Stint { thread: Thread, span: Span }
+
+pub data Timeline { threads: List<Thread>, phases: Phases }
+
+pub fn Timeline.new(stints: [Stint], whole: Span) -> Timeline {
+  if stints.all(stint => stint.span == whole) {
+    return Timeline { threads: stints.map(stint => copy stint.thread), phases: [1] }
+  }
+
+  var by_kind = Map<Thread, List<Stint>>()
+  for stint in stints { by_kind.get_or_insert(kind(stint.thread), []).push(stint) }
+
+  cohorts = by_kind.values()
+  lengths = phase_lengths(cohorts, whole)
+  mixes = lengths.keys()
+  threads = List.filled_by(cohorts.size, at => merged(cohorts[at], mixes.map(counts => counts[at])))
+  Timeline { threads, phases: lengths.values().map(length => PhaseLength(length)) }
+}
+
+// Threads are alike if only their IDs differ, and their wants by less than a quarter. A busy thread
+// is never like one that isn't.
+fn kind(thread: Thread) -> Thread {
+  var want = 0
+  if thread.is_busy() {
+    want = noticeable
+    while want * 5 / 4 <= thread.want { want = want * 5 / 4 }
+  } else if thread.want > 0 {
+    want = 1
+  }
+
+  Thread { ..thread, ids: Frozen.of([]), want }
+}
+
+// Returns how long each list of counts lasted. A list has a count for each cohort.
+fn phase_lengths(cohorts: [List<Stint>], whole: Span) -> Map<List<Size>, Int> {
+  var events = List<(Millis, Size, Int)>()
+  for cohort, stints in cohorts {
+    for Stint { span, .. } in stints {
+      events.push((span.from, cohort, 1))
+      events.push((span.to, cohort, -1))
+    }
+  }
+
+  events.sort_by_int(event => event.0)
+  var lengths = Map<List<Size>, Int>(), counts = List.filled(cohorts.size, Size(0))
+  var since = whole.from
+  for (time, cohort, change) in events {
+    if time > since { lengths.get_or_insert(counts, 0) += time - since }
+    counts[cohort] += change
+    since = time
+  }
+
+  if whole.to > since { lengths.get_or_insert(counts, 0) += whole.to - since }
+  lengths
+}
+
+// Between them, the threads want just what they did apart.
+fn merged(stints: [Stint], take counts: List<Size>) -> Thread {
+  var time = 0, wanted = 0
+  for Stint { thread, span } in stints {
+    time += span.length()
+    wanted += thread.want * span.length()
+  }
+
+  Thread {
+    ..stints[0].thread,
+    ids: Frozen.of(stints.flat_map(stint => copy stint.thread.ids[..])),
+    counts: Frozen.of(counts),
+    want: if time == 0 { 0 } else { wanted / time },
+  }
+}
