@@ -11,12 +11,21 @@ pub fn of_thread(before: Sample, id: Int, reading: ThreadReading) -> Usage {
   // Real-time threads have an order of their own, which the model takes as it finds it.
   claim if reading.stat.policy is :real_time { result.want == result.used }
 
-  usage = if before.threads.get(id) is some(earlier) and is_same_thread(earlier, reading) {
-    between(earlier, reading)
+  if before.threads.get(id) is some(earlier) and is_same_thread(earlier, reading) {
+    of_interval(earlier, reading)
   } else {
-    since_start(before, reading)
+    under_policy(reading, since_start(before, reading))
   }
+}
 
+// Takes two readings of one thread.
+pub fn of_interval(earlier: ThreadReading, later: ThreadReading) -> Usage {
+  claim if later.stat.policy is :real_time { result.want == result.used }
+
+  under_policy(later, between(earlier, later))
+}
+
+fn under_policy(reading: ThreadReading, usage: Usage) -> Usage {
   if reading.stat.policy is :real_time { Usage { ..usage, want: usage.used } } else { usage }
 }
 
@@ -28,7 +37,7 @@ fn since_start(before: Sample, reading: ThreadReading) -> Usage {
 }
 
 // An ID can be reused. A thread that calls exec also takes over the first one's ID and start time.
-fn is_same_thread(earlier: ThreadReading, later: ThreadReading) -> Bool {
+pub fn is_same_thread(earlier: ThreadReading, later: ThreadReading) -> Bool {
   earlier.stat.started == later.stat.started and earlier.times.ran <= later.times.ran
 }
 
