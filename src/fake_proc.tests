@@ -28,6 +28,7 @@ pub data Running {
 // Writes the files of a machine with two processors, whose processes have run for `seconds`.
 pub fn write_proc(processes: [Running], seconds: Int) {
   write_file("/proc/self/schedstat", "0 0 1\n")
+  write_file("/proc/loadavg", "0.00 0.00 0.00 1/80 999\n")
   write_file("/proc/stat", "cpu0 0 0 0 0 0 0 0 0 0 0\ncpu1 0 0 0 0 0 0 0 0 0 0\n")
   for process in processes {
     folder = "/proc/{process.id}"

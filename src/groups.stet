@@ -6,9 +6,13 @@ import ./machine { Group }
 import ./procfs
 import ./sample { ThreadReading }
 
+// What tells a group from the others, even in another catalog.
+type Identity = autogroup(Int) | control_group(Membership)
+
 // The groups found so far.
 pub type Catalog {
   pub readonly groups: List<Group> = [],
+  identities: List<Identity> = [],  // one for each group
   groups_sessions: Bool,
   by_autogroup: Map<Int, Size> = Map(),
   by_path: Map<List<Text>, Size?> = Map(),  // none for a control group that the scheduler ignores
@@ -48,7 +52,7 @@ pub fn Catalog.locate(edit self, id: Int, thread: ThreadReading) -> List<Size>? 
 fn Catalog.control_group(edit self, version: cgroups.Version, names: [Text]) -> Size? {
   if not @by_path.has(names) {
     position = if cgroups.read_group(version, names) is some(group) {
-      some(@add(group))
+      some(@add(:control_group(Membership { version, names }), group))
     } else {
       none
     }
@@ -65,7 +69,7 @@ fn Catalog.session(edit self, thread: ThreadReading) -> Size? {
   autogroup = try read_as("/proc/{thread.process}/autogroup", procfs.parse_autogroup)
   :group(number, nice) = autogroup else return none
   if not @by_autogroup.has(number) {
-    position = @add(Group {
+    position = @add(:autogroup(number), Group {
       name: "session {thread.stat.session}",
       file: "/proc/{thread.process}/autogroup",
       priority: :session_nice(nice),
@@ -77,7 +81,19 @@ fn Catalog.session(edit self, thread: ThreadReading) -> Size? {
   @by_autogroup[number]
 }
 
-fn Catalog.add(edit self, take group: Group) -> Size {
+// Returns the position here of a group in an earlier catalog. If it has gone, it's added as it was.
+pub fn Catalog.adopt(edit self, earlier: Catalog, position: Size) -> Size {
+  identity = earlier.identities[position]
+  found = match identity {
+    :autogroup(number) => @by_autogroup.get(number)
+    :control_group(membership) => @control_group(membership.version, membership.names)
+  }
+
+  found else @identities.find(identity) else @add(identity, earlier.groups[position])
+}
+
+fn Catalog.add(edit self, take identity: Identity, take group: Group) -> Size {
+  @identities.push(identity)
   @groups.push(group)
   @groups.size - 1
 }

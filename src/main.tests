@@ -3,6 +3,7 @@ import sim
 import server/scenarios { CommandResult, run_command, write_file }
 import ./fake_proc { Running, SchedulingPolicy, group_sessions, measure, measure_while }
 import ./fake_shell { World }
+import ./fake_studio { Script, Studio, rival }
 import ./priority { CpuWeight, Nice }
 
 fn with_tool(scene: fn()) {
@@ -483,5 +484,43 @@ test "version 1's remedy is its shares, and a quota that can't be read is an err
     write_file("/sys/fs/cgroup/cpu/a/cpu.cfs_period_us", "100000\n")
     expect measure(processes, "100")
       == refusal("/sys/fs/cgroup/cpu/a/cpu.cfs_quota_us isn't in the expected format")
+  })
+}
+
+// Checks that the jobs are within the margin, and that these rows are predicted these hundredths.
+fn expect_predicted(result: CommandResult, rows: [(Str, Int)]) {
+  if result.exit_code != 0 { panic("{result.stdout}{result.stderr}") }
+
+  for (label, expected) in rows {
+    line = result.stdout.lines().first_where(each => each.starts_with("{label} "))
+      else panic("{result.stdout}")
+    cells = line.words().list()
+    predicted = hundredths(cells[cells.size - if label == "other" { 1 } else { 3 }])
+    expect (predicted - expected).abs() <= 1
+  }
+}
+
+test "frames of two seconds get half of four processors" with scenarios {
+  with_tool(() => {
+    var studio = Studio.open(
+      [Script { nice: 19, threads: 4, frame: 200 }, rival(8, threads: 4)],
+      processors: 4,
+    )
+    expect_predicted(studio.measure("100 200"), [("100", 200), ("200", 200)])
+  })
+}
+
+test "other work only competes during its frames" with scenarios {
+  with_tool(() => {
+    var studio = Studio.open([Script { pause: 100 }, rival(8)])
+    expect_predicted(studio.measure("200 --over 6s"), [("200", 75), ("other", 25)])
+  })
+}
+
+test "a starter's own work between frames is counted when it's done" with scenarios {
+  with_tool(() => {
+    script = Script { kind: :threads, threads: 3, pause: 50, works_in_pauses: true }
+    var studio = Studio.open([script, rival(8)], head_start: 137)
+    expect_predicted(studio.measure("100 200"), [("100", 50), ("200", 50)])
   })
 }

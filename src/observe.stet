@@ -1,9 +1,12 @@
 // Watches the real machine for a while, and describes it for the model.
-import tasks
+import ./frames { Visit }
 import ./groups { Catalog }
-import ./machine { Job, Machine, Thread }
-import ./sample { Sample }
-import ./usage
+import ./lives { Stretch, in_millis }
+import ./machine { Job, Machine, Thread, noticeable }
+import ./sample { Sample, ThreadReading }
+import ./timeline { Span, Stint, Timeline }
+import ./usage { Usage }
+import ./watch { Watch }
 
 pub type ObserveError = no_such_process(Int) | job_ended(Int) | interrupted
 
@@ -14,62 +17,134 @@ pub fn observe(roots: [Int], duration: Duration) -> Machine {
     if not before.is_running(root) { fail ObserveError.no_such_process(root) }
   }
 
-  if tasks.sleep(duration) is not :woke { fail ObserveError.interrupted }
+  var watch = Watch.begin(before, roots)
+  if not watch.run(duration) { fail ObserveError.interrupted }
 
-  after = Sample.read()
-  var catalog = Catalog.open()
-  threads = competing_threads(before, after, roots, edit catalog)
-  jobs = List.filled_by(roots.size, position => {
-    process = roots[position]
-    if not threads.any(thread => thread.job == position) or not survived(before, after, process) {
-      fail ObserveError.job_ended(process)
-    }
-
-    name = after.processes[process].stat.name
-    Job { process, name, measured: usage.of_job(before, after, roots, position) }
-  })
-
-  Machine.new(usage.processors(before, after), jobs, catalog.groups, threads)
+  var after = Sample.read()
+  watch.finish(edit after)
+  Measurement(roots, before, after, watch).machine()
 }
 
-fn survived(before: Sample, after: Sample, process: Int) -> Bool {
-  after.is_running(process)
-    and after.processes[process].stat.started == before.processes[process].stat.started
+type Measurement {
+  roots: [Int],
+  before: read Sample,
+  after: read Sample,
+  watch: read Watch,
+  whole: Span,
+  lasting: Set<Int>,    // the processes that were there throughout
+  visits: List<Visit>,  // only those of work that goes frame by frame
+}
+
+fn Measurement.new(roots: [Int], before: Sample, after: Sample, watch: Watch) -> Measurement {
+  whole = Span { from: in_millis(before.at), to: in_millis(after.at) }
+  var has_steady_work = Set<Size?>()
+  for id, reading in after.threads {
+    if not watch.live[id].is_new and usage.of_thread(before, id, reading).want >= noticeable {
+      has_steady_work.add(after.job_of(reading.process, roots))
+    }
+  }
+
+  var visits = List<Visit>()
+  seen = frames.visits(watch.ended + watch.live.values(), before, after, roots, whole)
+  for job, own in seen.group_by(visit => visit.job) {
+    if frames.are_frames(own, has_steady_work.has(job), whole) { visits.extend(own) }
+  }
+
+  lasting = sample.lasting_processes(before, after)
+  Measurement { roots, before, after, watch, whole, lasting, visits }
+}
+
+fn Measurement.machine(self) -> Machine {
+  var catalog = Catalog.open()
+  Timeline { threads, phases } = Timeline(@stints(edit catalog), @whole)
+  jobs = List.filled_by(@roots.size, position => {
+    process = @roots[position]
+    is_there = threads.any(thread => thread.job == position and thread.ids.size > 0)
+    if not is_there or not @lasting.has(process) { fail ObserveError.job_ended(process) }
+
+    name = @after.processes[process].stat.name
+    Job { process, name, measured: usage.of_job(@before, @after, @roots, position) }
+  })
+
+  Machine.new(usage.processors(@before, @after), jobs, catalog.groups, threads, phases)
 }
 
 // Returns all of the jobs' threads, and any others that wanted some time.
-fn competing_threads(
-  before: Sample,
-  after: Sample,
-  roots: [Int],
-  edit catalog: Catalog,
-) -> List<Thread> {
+fn Measurement.stints(self, edit catalog: Catalog) -> List<Stint> {
   // A session's file is that of the first process seen in it. A job's root is the best one, since
   // the others may soon end, or belong to another user.
-  ids = after.threads.keys().sorted_by(id => {
-    process = after.threads[id].process
-    (not roots.has(process), after.job_of(process, roots) is none)
+  ids = @after.threads.keys().sorted_by(id => {
+    process = @after.threads[id].process
+    (not @roots.has(process), @after.job_of(process, @roots) is none, not @lasting.has(process))
   })
 
-  var threads = List<Thread>()
-  for id in ids {
-    reading = after.threads[id]
-    job = after.job_of(reading.process, roots)
-    want = usage.of_thread(before, id, reading).want
-    if job is none and want == 0 { continue }
-
-    within = catalog.locate(id, reading) else continue
-    threads.push(Thread {
-      ids: Frozen.of([id]),
-      counts: Frozen.of([1]),
-      job,
-      groups: within,
-      affinity: Frozen.of(reading.status.affinity),
-      policy: reading.stat.policy,
-      nice: reading.stat.nice,
-      want,
-    })
+  var unplaced = Map<Int, Visit>(), gone = List<Visit>()
+  for visit in @visits {
+    if visit.life.ending is none { unplaced[visit.life.id] = visit } else { gone.push(visit) }
   }
 
-  threads
+  starters = Set.of(@visits.filter_map(visit => visit.starter))
+  var stints = List<Stint>()
+  for id in ids {
+    reading = @after.threads[id]
+    job = @after.job_of(reading.process, @roots)
+    steady = usage.of_thread(@before, id, reading)
+    stretches: List<Stretch> = if unplaced.get(id) is some(visit) {
+      visit.stretches
+    } else if starters.has(reading.process) and lives.is_busy(steady) {
+      @watch.live[id].stretches  // A starter may do its own work between the frames.
+    } else {
+      [Stretch { span: @whole, usage: steady }]
+    }
+
+    if job is none and stretches.all(stretch => stretch.usage.want == 0) { continue }
+
+    within = catalog.locate(id, reading) else continue
+    _ = unplaced.swap_remove(id)
+    stints.append(@stints_of(sleeping_thread([id], reading, job, within), stretches))
+  }
+
+  // Some may have ended as the second sample was read.
+  for visit in gone + unplaced.values() {
+    seen_in = visit.life.groups else continue
+    within = seen_in.map(group => catalog.adopt(@watch.catalog, group))
+    thread = sleeping_thread([], visit.life.latest, visit.job, within)
+    stints.append(@stints_of(thread, visit.stretches))
+  }
+
+  stints
+}
+
+fn sleeping_thread(
+  take ids: List<Int>,
+  reading: ThreadReading,
+  job: Size?,
+  take groups: List<Size>,
+) -> Thread {
+  Thread {
+    ids: Frozen.of(ids),
+    counts: Frozen.of([1]),
+    job,
+    groups,
+    affinity: Frozen.of(reading.status.affinity),
+    policy: reading.stat.policy,
+    nice: reading.stat.nice,
+    want: 0,
+  }
+}
+
+// Returns a stint for each stretch in which a thread wanted time. Only the last has its ID.
+fn Measurement.stints_of(self, thread: Thread, stretches: [Stretch]) -> List<Stint> {
+  var stints = stretches.filter(stretch => stretch.usage.want > 0).map(stretch => Stint {
+    thread: Thread { ..thread, ids: Frozen.of([]), want: stretch.usage.want },
+    span: stretch.span.within(@whole),
+  })
+
+  if edit stints.last() is some(last) {
+    last.thread.ids = thread.ids
+  } else if thread.ids.size > 0 {
+    stints.push(Stint { thread, span: @whole })
+  }
+
+  stints
 }

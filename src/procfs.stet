@@ -4,6 +4,9 @@ import ./priority { Nice, Policy }
 // /proc counts times in hundredths of a second, whatever the kernel's own tick rate is.
 pub const nanos_per_tick = 10_000_000
 
+// PF_EXITING. A thread with this flag may already show the top control group in place of its own.
+const exiting_flag = 4
+
 // The file `stat` of a process or a thread.
 pub data Stat {
   name: Text,
@@ -30,7 +33,7 @@ pub fn parse_stat(text: Str) -> Stat? {
   Stat {
     name,
     is_runnable: state == "R",
-    has_exited: state is "Z" | "X",
+    has_exited: state is "Z" | "X" or ((try stat_field(fields, 9)) & exiting_flag) != 0,
     parent: try stat_field(fields, 4),
     session: try stat_field(fields, 6),
     ticks: try Size.of(ticks),
@@ -99,6 +102,14 @@ pub fn parse_autogroup(text: Str) -> Autogroup? {
   if text.is_blank() { return :no_group }
   [name, "nice", nice] = text.words().list() else return none
   :group(try (try name.strip_prefix("/autogroup-")).to_int(), try Nice.of(try nice.to_int()))
+}
+
+// From /proc/loadavg. It changes whenever a thread starts, or ends and is waited for.
+pub data Census { threads: Int, latest_id: Int }
+
+pub fn parse_census(text: Str) -> Census? {
+  [_, _, _, counts, latest_id] = text.words().list() else return none
+  Census { threads: try (try counts.cut('/').1).to_int(), latest_id: try latest_id.to_int() }
 }
 
 // Reads /proc/stat, and returns the ticks that a hypervisor has taken from each online processor.

@@ -35,6 +35,11 @@ expect parse_autogroup("/autogroup-5 nice -3\n") == Autogroup.group(5, -3)
 expect parse_autogroup("") == Autogroup.no_group
 expect parse_autogroup("/autogroup-5 nice 20\n") is none
 
+expect parse_census("0.20 0.18 0.12 1/80 11206\n") == Census { threads: 80, latest_id: 11206 }
+expect parse_census("0.20 0.18 0.12 80 11206\n") is none
+
+expect parse_stat("1 (a){stat_after_name.replace(" 4194304 ", " 4194308 ")}")?.has_exited == true
+
 test "/proc/stat lists the online processors" {
   text =
     "cpu  9 0 9 9 9 0 9 105 0 0\ncpu0 1 0 1 5 5 0 8 46 0 0\ncpu2 6 0 1 4 1 0 3 59 0 0\nintr 1 0\n"

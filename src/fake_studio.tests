@@ -1,0 +1,237 @@
+// Runs the program beside scripts that render frame by frame, under a scheduler that keeps a fake
+// /proc up to date. It shares no code with the program.
+import tasks
+import unix
+import server/scenarios { CommandResult, main_host, start_command, write_file }
+import ./fake_proc
+
+pub type FrameKind = process | threads | session  // The last is a process in a session of its own.
+
+// Times are in ticks, which are hundredths of a second.
+pub data Script {
+  id: Int = 100,
+  session: Int = 7,
+  nice: Int = 0,
+  adds: Int = 0,  // as with `nice -n`
+  kind: FrameKind = :process,
+  threads: Int = 1,
+  frame: Int = 100,
+  pause: Int = 0,
+  works_in_pauses: Bool = false,
+}
+
+// One thread that never sleeps or ends.
+pub fn rival(session: Int, threads: Int = 1) -> Script {
+  Script { id: 200, session, threads, frame: 0, pause: 1_000_000, works_in_pauses: true }
+}
+
+pub data Task {
+  id: Int,
+  process: Int,
+  script: Int,
+  session: Int,
+  nice: Int,
+  started: Int,
+  is_frame: Bool,
+  is_busy: Bool = true,
+  sleeps: Int = 0,
+  ran: F64 = 0.0,  // in ticks
+  waited: F64 = 0.0,
+}
+
+pub data Studio {
+  scripts: List<Script>,
+  processors: Int,
+  began: Int,
+  now: Int,
+  tasks: List<Task> = [],
+  session_nices: Map<Int, Int> = Map(),
+  ended_ticks: Map<Int, F64> = Map(),  // of each script's frames
+  next_id: Int = 1000,
+}
+
+// The scripts have been running for `head_start` ticks by the time that this returns.
+pub fn Studio.open(
+  take scripts: List<Script>,
+  processors: Int = 1,
+  head_start: Int = 37,
+) -> Studio {
+  fake_proc.group_sessions(true)
+  write_file("/proc/self/schedstat", "0 0 1\n")
+  write_file(
+    "/proc/stat",
+    List.filled_by(processors, at => "cpu{at} 0 0 0 0 0 0 0 0 0 0\n").join(""),
+  )
+  _ = tasks.sleep(20s)
+
+  now = main_host().run_function(() => Process.read_clock(:since_boot)) / 10_000_000
+  var studio = Studio { scripts, processors, began: now, now }
+  for Script { id, session, nice, threads, frame, .. } in copy studio.scripts {
+    for at in 0..if frame == 0 { threads } else { 1 } {
+      studio.tasks.push(Task {
+        id: id + at,
+        process: id,
+        script: id,
+        session,
+        nice,
+        started: now,
+        is_frame: false,
+      })
+    }
+  }
+
+  studio.pass(head_start)
+  studio
+}
+
+pub fn Studio.measure(edit self, arguments: Str) -> CommandResult {
+  @measure_while(arguments, (_, edit _studio) => {})
+}
+
+// `meanwhile` is called at each tick, counting from 0.
+pub fn Studio.measure_while(
+  edit self,
+  arguments: Str,
+  meanwhile: fn(Int, edit Studio),
+) -> CommandResult {
+  @write_proc()
+  command = start_command(arguments)
+  for tick in 0..10_000 {
+    if command.exit_code() is some(exit_code) {
+      return CommandResult { exit_code, stdout: command.stdout(), stderr: command.stderr() }
+    }
+
+    meanwhile(tick, edit self)
+    @pass(1)
+    @write_proc()
+  }
+
+  panic("the program ends")
+}
+
+pub fn Studio.pass(edit self, ticks: Int) {
+  _ = tasks.sleep(10ms * ticks)
+  for _ in 0..ticks {
+    for script in copy @scripts { @run_script(script) }
+    @schedule()
+    @now += 1
+  }
+}
+
+// Returns the share of a processor that a script and its frames get over the coming ticks.
+pub fn Studio.share_over(edit self, ticks: Int, script: Int) -> F64 {
+  before = @ticks_of(script)
+  @pass(ticks)
+  (@ticks_of(script) - before) / F64(ticks)
+}
+
+fn Studio.ticks_of(self, script: Int) -> F64 {
+  var total = @ended_ticks.get(script) else 0.0
+  for task in @tasks {
+    if task.script == script { total += task.ran }
+  }
+
+  total
+}
+
+fn Studio.run_script(edit self, script: Script) {
+  position = (@now - @began) % (script.frame + script.pause)
+  if position == 0 or position == script.frame {
+    for task in @tasks {
+      if task.script == script.id and task.is_frame {
+        @ended_ticks.get_or_insert(script.id, 0.0) += task.ran
+      }
+    }
+
+    @tasks.retain(task => task.script != script.id or not task.is_frame)
+  }
+
+  edit starter = @tasks.first_where(task => task.id == script.id) else panic("a script lasts")
+  is_busy = script.works_in_pauses and position >= script.frame
+  if starter.is_busy and not is_busy { starter.sleeps += 1 }
+  starter.is_busy = is_busy
+  if position != 0 or script.frame == 0 { return }
+
+  nice = min(starter.nice + script.adds, 19)
+  process = if script.kind is :threads { script.id } else { @next_id }
+  session = if script.kind is :session { process } else { script.session }
+  for _ in 0..script.threads {
+    @tasks.push(Task {
+      id: @next_id,
+      process,
+      script: script.id,
+      session,
+      nice,
+      started: @now,
+      is_frame: true,
+    })
+
+    @next_id += 1
+  }
+}
+
+fn weight(nice: Int) -> F64 { 0.8.powi(nice) }
+
+// Divides a tick among the sessions, and then among their threads. This is only right on several
+// processors if no thread's part comes to more than one while another's is less.
+fn Studio.schedule(edit self) {
+  var loads = Map<Int, F64>(), total = 0.0
+  for task in @tasks {
+    if task.is_busy { loads.get_or_insert(task.session, 0.0) += weight(task.nice) }
+  }
+
+  for session, _ in loads { total += weight(@session_nices.get(session) else 0) }
+  for edit task in @tasks {
+    if not task.is_busy { continue }
+    part = weight(@session_nices.get(task.session) else 0) / total * weight(task.nice)
+      / loads[task.session]
+    share = min(part * F64(@processors), 1.0)
+    task.ran += share
+    task.waited += 1.0 - share
+  }
+}
+
+fn whole(number: F64) -> Int { number.floor().to_int() else panic("it's finite") }
+
+fn Studio.write_proc(self) {
+  var files = Map<Text, Text>()
+  files["/proc/loadavg"] = "0.00 0.00 0.00 1/{@tasks.size} {@next_id - 1}\n"
+  for task in @tasks {
+    folder = "/proc/{task.process}/task/{task.id}"
+    files["{folder}/stat"] = stat_line(task, task.ran)
+    files["{folder}/cgroup"] = "0::/\n"
+    files["{folder}/schedstat"] = "{whole(task.ran * 1e7)} {whole(task.waited * 1e7)} 1\n"
+    files["{folder}/status"] =
+      "Cpus_allowed_list:\t0-{@processors - 1}\nvoluntary_ctxt_switches:\t{task.sleeps}\n"
+    if task.id != task.process { continue }
+
+    var ticks = @ended_ticks.get(task.id) else 0.0
+    for sibling in @tasks {
+      if sibling.process == task.id { ticks += sibling.ran }
+    }
+
+    files["/proc/{task.id}/stat"] = stat_line(task, ticks)
+    files["/proc/{task.id}/autogroup"] =
+      "/autogroup-{task.session} nice {@session_nices.get(task.session) else 0}\n"
+  }
+
+  main_host().edit_disk(disk => {
+    is_kept = Set.of(@tasks.flat_map(task => [
+      "/proc/{task.process}/task/{task.id}",
+      "/proc/{task.process}/task",
+      "/proc/{task.process}",
+    ]))
+    disk.files.retain((path, _) => not is_of_a_process(path))
+    disk.folders.retain((path, _) => not is_of_a_process(path) or is_kept.has(path))
+    for path, text in files { disk.files[path] = copy text.bytes }
+  })
+}
+
+fn is_of_a_process(path: Str) -> Bool { path.strip_prefix("/proc/")?.get(0)?.is_digit() == true }
+
+fn stat_line(task: Task, ticks: F64) -> Text {
+  is_script = task.process == task.script
+  "{task.id} ({if is_script { "script" } else { "render" }}) {if task.is_busy { "R" } else { "S" }} "
+    + "{if is_script { 1 } else { task.script }} 0 {task.session} 0 -1 0 0 0 0 0 {whole(ticks)} 0 0 0 20 "
+    + "{task.nice} 1 0 {task.started}{" 0".repeat(30)}\n"
+}
