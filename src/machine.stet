@@ -39,7 +39,12 @@ pub data Group {
 }
 
 // A process that the user named, with its descendants.
-pub data Job { process: Int, name: Text, measured: Share }
+pub data Job {
+  process: Int,
+  name: Text,
+  measured: Share,
+  missed: Share = 0,  // the part of that which went to work too brief to follow
+}
 
 pub data Machine {
   processors: List<Processor>,
@@ -48,6 +53,7 @@ pub data Machine {
   threads: List<Thread>,  // `Machine.new` puts the threads of each group next to each other.
   phases: Phases,
   limits: List<Limit>,
+  other_missed: Share = 0,  // what went to other work that was too brief to follow
 }
 
 pub fn Machine.new(
@@ -113,11 +119,15 @@ pub fn Machine.want_of(self, job: Size) -> Share {
 // The kernel's counters are too coarse to measure more finely than this.
 pub const resolution = 20_000
 
-// Says whether a job got clearly more than its threads account for. The model only has those that
-// were there at the end of the measurement.
+// Returns the part of a measurement that's not accounted for, or 0 if that may be an error in it.
+pub fn clear_excess(measured: Share, accounted_for: Share) -> Share {
+  excess = measured - accounted_for
+  if excess > max(resolution, measured / 20) { excess } else { 0 }
+}
+
+// Says whether a job got clearly more than the threads that were followed could have used.
 pub fn Machine.has_unseen_work(self, job: Size) -> Bool {
-  measured = @jobs[job].measured
-  measured - @want_of(job) > max(resolution, measured / 20)
+  clear_excess(@jobs[job].measured, @want_of(job)) > 0
 }
 
 // Returns the threads that characterize a job, which are its busy ones if it has any.

@@ -524,3 +524,38 @@ test "a starter's own work between frames is counted when it's done" with scenar
     expect_predicted(studio.measure("100 200"), [("100", 50), ("200", 50)])
   })
 }
+
+// Returns the report on one line, since its paragraphs may be wrapped anywhere.
+fn prose(result: CommandResult) -> Text { result.stdout.words().list().join(" ") }
+
+test "work that's too brief to follow isn't filled in, and a longer --over isn't suggested"
+    with scenarios {
+  with_tool(() => {
+    var studio = Studio.open([Script { frame: 1 }, rival(8)])
+    result = studio.measure("100 200")
+    expect result.exit_code == 1 and row(result, 100).ends_with(" 0.00 0.50 +0.49")
+    expect result.stdout.ends_with("""
+        200 script got 0.50 less than predicted.
+
+      Of the 0.50 that 100 script got, 0.49 went to work too brief to follow.
+      The model may miss threads and processes that live under half a second.
+
+      """)
+
+    alone = studio.measure("200")
+    expect alone.exit_code == 1 and not alone.stdout.contains("--over")
+    expect prose(alone).contains("Outside the jobs, 0.49 went to work too brief to follow.")
+  })
+}
+
+test "frames that were followed aren't blamed for a gap" with scenarios {
+  with_tool(() => {
+    var studio = Studio.open([Script { frame: 50, threads: 2 }, rival(8)])
+    result = studio.measure_while("100 200", (tick, edit changed) => {
+      if tick == 250 { changed.session_nices[8] = 10 }
+    })
+
+    expect result.exit_code == 1 and not prose(result).contains("too brief")
+    expect prose(result).contains("Try a longer --over")
+  })
+}

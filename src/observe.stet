@@ -1,8 +1,9 @@
 // Watches the real machine for a while, and describes it for the model.
+import ./fair { Share }
 import ./frames { Visit }
 import ./groups { Catalog }
 import ./lives { Stretch, in_millis }
-import ./machine { Job, Machine, Thread, noticeable }
+import ./machine { Job, Machine, Thread, clear_excess, noticeable }
 import ./sample { Sample, ThreadReading }
 import ./timeline { Span, Stint, Timeline }
 import ./usage { Usage }
@@ -63,10 +64,27 @@ fn Measurement.machine(self) -> Machine {
     if not is_there or not @lasting.has(process) { fail ObserveError.job_ended(process) }
 
     name = @after.processes[process].stat.name
-    Job { process, name, measured: usage.of_job(@before, @after, @roots, position) }
+    Spent { measured, missed } = @spent(position)
+    Job { process, name, measured, missed }
   })
 
-  Machine.new(usage.processors(@before, @after), jobs, catalog.groups, threads, phases)
+  modeled = Machine.new(usage.processors(@before, @after), jobs, catalog.groups, threads, phases)
+  Machine { ..modeled, other_missed: @spent(none).missed }
+}
+
+data Spent { measured: Share, missed: Share }
+
+fn Measurement.spent(self, job: Size?) -> Spent {
+  var seen = 0, estimated = 0
+  for visit in @visits {
+    if visit.job != job or visit.life.ending is none { continue }
+    seen += lives.average(visit.life.stretches, @whole).used
+    estimated += lives.average(visit.stretches, @whole).used
+  }
+
+  measured = usage.of_job(@before, @after, @roots, job, by_ended: seen)
+  followed = usage.of_remaining_threads(@before, @after, @roots, job) + estimated
+  Spent { measured, missed: clear_excess(measured, followed) }
 }
 
 // Returns all of the jobs' threads, and any others that wanted some time.

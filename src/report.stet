@@ -48,13 +48,54 @@ fn disagreement(machine: Machine, margin: Share, jobs: [Size]) -> Text {
     text.add(gap_line(machine.jobs[position], predicted[position]))
   }
 
-  text
-    + "\n"
-    + paragraph(
-      "Work may have started, stopped or changed priority meanwhile, or be hidden from this user. "
-        + "Linux also can't always spread a few threads evenly over the processors. Try a longer "
-        + "--over, or accept a wider --margin."
+  text + "\n" + causes(machine, margin, jobs)
+}
+
+fn causes(machine: Machine, margin: Share, jobs: [Size]) -> Text {
+  usual =
+    "Work may have started, stopped or changed priority meanwhile, or be hidden from this user. "
+      + "Linux also can't always spread a few threads evenly over the processors."
+  explained = jobs.count(job => is_due_to_missed_work(machine, margin, job))
+  if explained == 0 {
+    return paragraph("{usual} Try a longer --over, or accept a wider --margin.")
+  }
+
+  var text = ""
+  for job in machine.jobs {
+    if job.missed == 0 { continue }
+    text.add(
+      paragraph(
+        "Of the {processors(job.measured)} that {job_label(job)} got, {processors(job.missed)} went to work too brief to follow."
+      )
     )
+  }
+
+  if machine.other_missed > 0 {
+    text.add(
+      paragraph(
+        "Outside the jobs, {processors(machine.other_missed)} went to work too brief to follow."
+      )
+    )
+  }
+
+  text.add(paragraph("The model may miss threads and processes that live under half a second."))
+  if explained < jobs.size {
+    text.add(paragraph("That isn't enough for every gap. {usual}"))
+  }
+
+  text
+}
+
+// A job's own missed work gives it more than was predicted, and anyone's may leave it less.
+fn is_due_to_missed_work(machine: Machine, margin: Share, job: Size) -> Bool {
+  gap = machine.jobs[job].measured - model.job_shares(machine)[job]
+  missed = if gap > 0 {
+    machine.jobs[job].missed
+  } else {
+    machine.jobs.sum(each => each.missed) + machine.other_missed
+  }
+
+  missed >= gap.abs() - margin
 }
 
 fn gap_line(job: Job, predicted: Share) -> Text {

@@ -65,23 +65,40 @@ fn rate(time: Int, elapsed: Int) -> Share {
   time.mul_div(one_processor, elapsed, :floor) else panic("the samples are some time apart")
 }
 
-// Returns what the job at `position` got. Its root has to be in both samples.
-pub fn of_job(before: Sample, after: Sample, jobs: [Int], position: Size) -> Share {
-  var by_thread = 0
-  for id, reading in after.threads {
-    if after.job_of(reading.process, jobs) == position {
-      by_thread += of_thread(before, id, reading).used
-    }
-  }
+// Returns what the job at `position` got, or with none, the other work. A job's root has to be in
+// both samples. `by_ended` is what its threads that ended were seen to use.
+pub fn of_job(
+  before: Sample,
+  after: Sample,
+  jobs: [Int],
+  position: Size?,
+  by_ended: Share = 0,
+) -> Share {
+  by_thread = of_remaining_threads(before, after, jobs, position) + by_ended
 
   // The processes' totals are coarser, but include threads and children that have ended. They drop
   // if a child leaves the job, and then the threads give the better count.
   ticks = job_ticks(after, jobs, position) - job_ticks(before, jobs, position)
   if ticks <= 0 { return by_thread }
 
-  root = jobs[position]
-  elapsed = after.processes[root].at - before.processes[root].at
+  elapsed = if position is some(job) {
+    after.processes[jobs[job]].at - before.processes[jobs[job]].at
+  } else {
+    after.at - before.at
+  }
+
   max(by_thread, rate(in_nanos(ticks), elapsed))
+}
+
+pub fn of_remaining_threads(before: Sample, after: Sample, jobs: [Int], position: Size?) -> Share {
+  var used = 0
+  for id, reading in after.threads {
+    if after.job_of(reading.process, jobs) == position {
+      used += of_thread(before, id, reading).used
+    }
+  }
+
+  used
 }
 
 // A counter advanced by decades between the samples.
@@ -92,7 +109,7 @@ fn in_nanos(ticks: Int) -> Nanos {
   Nanos.of(nanos) else fail CounterJumped {}
 }
 
-fn job_ticks(sample: Sample, jobs: [Int], position: Size) -> Int {
+fn job_ticks(sample: Sample, jobs: [Int], position: Size?) -> Int {
   var ticks = 0
   for process, reading in sample.processes {
     if sample.job_of(process, jobs) == position { ticks += reading.stat.ticks }

@@ -92,6 +92,11 @@ test "a job that loses a child is still charged for its threads" {
   expect of_job(before, after, [10], 0) == 300_000
 }
 
+test "a job is charged for what its frames were seen to use, even if nobody waited for them" {
+  before = sample_at(0, [(10, 1, 5), (11, 10, 40)])
+  expect of_job(before, sample_at(1000, [(10, 1, 5)]), [10], 0, by_ended: 450_000) == 450_000
+}
+
 test "stolen time isn't on offer, and nor is a processor that came or went" {
   before = Sample { ..sample_at(0, []), stolen_ticks: Map.of_pairs([(0, Size(5)), (1, Size(0))]) }
   after = Sample {
