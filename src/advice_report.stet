@@ -6,7 +6,7 @@ import ./machine { Machine, noticeable }
 import ./model
 import ./search { Split }
 import ./verdict { Advice }
-import ./wording { group_name, job_label, paragraph, processors }
+import ./wording { group_name, job_label, paragraph, processors, starter_label }
 
 const indent = "  "
 
@@ -17,6 +17,7 @@ pub fn render(machine: Machine, advice: Advice) -> Text {
   var text = ""
   for job, explanation in advice.explanations {
     text.add("\n{job_label(machine.jobs[job])}\n")
+    if machine.works_in_frames(job) { text.add(paragraph(frames_text(machine, job), indent)) }
     text.add(paragraph(explanation_text(machine, job, explanation), indent))
     if advice.suggestion is :remedies(remedies) and remedies[job] is some(change) {
       text.add(remedy_text(machine, job, change))
@@ -26,6 +27,12 @@ pub fn render(machine: Machine, advice: Advice) -> Text {
   if advice.suggestion is :plan(split, plan) { text.add("\n" + plan_text(machine, split, plan)) }
 
   text
+}
+
+fn frames_text(machine: Machine, job: Size) -> Text {
+  labels = machine.starters(job).map(starter_label)
+  subject = if labels.size == 1 { "starter is" } else { "starters are" }
+  "It works frame by frame. Its {subject} {labels.join(" and ")}."
 }
 
 fn explanation_text(machine: Machine, job: Size, explanation: Explanation) -> Text {

@@ -1,7 +1,7 @@
 // Finds the work whose busy threads came and went during the measurement.
 import ./fair { Share }
 import ./lives { Life, Stretch, average, in_millis, is_busy }
-import ./machine { noticeable }
+import ./machine { Frame, Starter, noticeable }
 import ./sample { Sample }
 import ./timeline { Millis, Span }
 
@@ -12,6 +12,12 @@ pub data Visit {
   starter: Int?,  // the nearest process that was there throughout, unless that's hidden
   stretches: List<Stretch>,
   is_busy: Bool,  // on average, while it was there
+}
+
+// Other work gets no advice, so nothing more needs to be known of it.
+pub fn Visit.frame(self, starters: Map<Int, Frozen<Starter>>) -> Frame? {
+  if @job is none { return none }
+  Frame { starter: starters[try @starter] }
 }
 
 pub fn visits(
@@ -48,7 +54,11 @@ pub fn visits(
 
     // A wrapper or a `sleep` is only ever busy for the moment that it takes to start.
     modeled: List<Stretch> = if is_busy(usage) { stretches } else { [Stretch { span, usage }] }
-    Visit { life, job, starter, stretches: modeled, is_busy: is_busy(usage) }
+
+    // If a job's thread had lost its ancestors when it was found, the job's own process stands in.
+    is_outside = starter.map(process => after.job_of(process, roots) != job) else true
+    nearest = if job is some(position) and is_outside { some(roots[position]) } else { starter }
+    Visit { life, job, starter: nearest, stretches: modeled, is_busy: is_busy(usage) }
   })
 }
 

@@ -8,6 +8,12 @@ pub type ThreadShare = Int where 0 <= it <= one_processor
 // A processor has less than its full capacity if a hypervisor takes some of its time.
 pub data Processor { number: Int, capacity: ThreadShare }
 
+// A process that starts a job's frames, and was there throughout the measurement.
+pub data Starter { process: Int, name: Text }
+
+// What's known of a job's thread that started or ended, if the job works frame by frame.
+pub data Frame { starter: Frozen<Starter> }
+
 // One thread, or several that are alike, such as the threads of one frame after another.
 pub data Thread {
   ids: Frozen<List<Int>>,       // of those that were there at the end of the measurement
@@ -18,6 +24,7 @@ pub data Thread {
   policy: Policy,
   nice: Nice,
   want: ThreadShare,  // what each would use while it's there, if it never had to wait
+  frame: Frame? = none,
 }
 
 pub fn Thread.want_in(self, phase: Size) -> Share { @want * @counts[phase] }
@@ -109,6 +116,20 @@ pub fn Machine.busy_threads(self, job: Size) -> List<Thread> {
   awake = @threads.filter(thread => thread.job == job and thread.want > 0)
   busy = awake.filter(thread => thread.is_busy())
   if busy.is_empty() and @want_of(job) >= noticeable { awake } else { busy }
+}
+
+pub fn Machine.works_in_frames(self, job: Size) -> Bool {
+  @threads.any(thread => thread.job == job and thread.frame is not none)
+}
+
+// Returns the processes that start a job's frames, leaving out any that only start idle helpers.
+pub fn Machine.starters(self, job: Size) -> List<Starter> {
+  var frames = @busy_threads(job).filter_map(thread => thread.frame)
+  if frames.is_empty() {
+    frames = @threads.filter(thread => thread.job == job).filter_map(thread => thread.frame)
+  }
+
+  Set.of(frames.map(frame => copy frame.starter.value)).keys()
 }
 
 // Returns what a job's threads would use if they never had to wait.

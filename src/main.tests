@@ -559,3 +559,47 @@ test "frames that were followed aren't blamed for a gap" with scenarios {
     expect prose(result).contains("Try a longer --over")
   })
 }
+
+test "a script that starts a renderer for each frame is told why nice did nothing" with scenarios {
+  with_tool(() => {
+    var studio = Studio.open([Script { nice: 19, threads: 2, frame: 50 }, rival(8)])
+    expect studio.measure("100 200") == CommandResult {
+      stdout: """
+        Measured for 3s, with 1.00 processors available. Shares are in processors.
+
+        Job         Competes in         Busy threads  Nice  Predicted  Measured   Gap
+        100 script  session 7 (nice 0)           2.0    19       0.50      0.50  0.00
+        200 script  session 8 (nice 0)             1     0       0.50      0.50  0.00
+        other work                                               0.00
+
+        The measurements are within the margin of 0.05.
+
+        100 script
+          It works frame by frame. Its starter is 100 script.
+          Nice 19 did nothing. Linux divides time among groups first, and nice only
+          ranks the threads within session 7, where nothing else is waiting for time.
+          This would bring it down to 0.25:
+            # Lowers all of session 7, including what starts there later.
+            echo 5 > /proc/100/autogroup
+
+        200 script
+          Nice would do nothing. Linux divides time among groups first, and nice only
+          ranks the threads within session 8, where nothing else is waiting for time.
+          This would bring it down to 0.25:
+            # Lowers all of session 8, including what starts there later.
+            echo 5 > /proc/200/autogroup
+
+        """,
+    }
+  })
+}
+
+test "busy threads are averaged over the pauses too" with scenarios {
+  with_tool(() => {
+    var studio =
+      Studio.open([Script { kind: each(:process, :threads), threads: 3, pause: 50 }, rival(8)])
+    result = studio.measure("100 200")
+    expect cell(result.stdout, 100, 5) == "2.0"
+    expect prose(result).contains("frame by frame. Its starter is 100 script.")
+  })
+}

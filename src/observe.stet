@@ -3,7 +3,7 @@ import ./fair { Share }
 import ./frames { Visit }
 import ./groups { Catalog }
 import ./lives { Stretch, in_millis }
-import ./machine { Job, Machine, Thread, clear_excess, noticeable }
+import ./machine { Frame, Job, Machine, Starter, Thread, clear_excess, noticeable }
 import ./sample { Sample, ThreadReading }
 import ./timeline { Span, Stint, Timeline }
 import ./usage { Usage }
@@ -101,7 +101,10 @@ fn Measurement.stints(self, edit catalog: Catalog) -> List<Stint> {
     if visit.life.ending is none { unplaced[visit.life.id] = visit } else { gone.push(visit) }
   }
 
-  starters = Set.of(@visits.filter_map(visit => visit.starter))
+  starters = Map.of(Set.of(@visits.filter_map(visit => visit.starter)).keys(), process => {
+    (process, Frozen.of(@starter(process)))
+  })
+
   var stints = List<Stint>()
   for id in ids {
     reading = @after.threads[id]
@@ -118,19 +121,23 @@ fn Measurement.stints(self, edit catalog: Catalog) -> List<Stint> {
     if job is none and stretches.all(stretch => stretch.usage.want == 0) { continue }
 
     within = catalog.locate(id, reading) else continue
-    _ = unplaced.swap_remove(id)
-    stints.append(@stints_of(sleeping_thread([id], reading, job, within), stretches))
+    frame = unplaced.swap_remove(id)?.frame(starters)
+    stints.append(@stints_of(sleeping_thread([id], reading, job, within, frame), stretches))
   }
 
   // Some may have ended as the second sample was read.
   for visit in gone + unplaced.values() {
     seen_in = visit.life.groups else continue
     within = seen_in.map(group => catalog.adopt(@watch.catalog, group))
-    thread = sleeping_thread([], visit.life.latest, visit.job, within)
+    thread = sleeping_thread([], visit.life.latest, visit.job, within, visit.frame(starters))
     stints.append(@stints_of(thread, visit.stretches))
   }
 
   stints
+}
+
+fn Measurement.starter(self, process: Int) -> Starter {
+  Starter { process, name: @after.processes[process].stat.name }
 }
 
 fn sleeping_thread(
@@ -138,6 +145,7 @@ fn sleeping_thread(
   reading: ThreadReading,
   job: Size?,
   take groups: List<Size>,
+  take frame: Frame?,
 ) -> Thread {
   Thread {
     ids: Frozen.of(ids),
@@ -148,6 +156,7 @@ fn sleeping_thread(
     policy: reading.stat.policy,
     nice: reading.stat.nice,
     want: 0,
+    frame,
   }
 }
 

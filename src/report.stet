@@ -113,7 +113,7 @@ fn shares_table(machine: Machine, duration: Duration) -> Text {
     rows.push([
       job_label(job),
       group_labels(machine, position),
-      "{machine.whole_count(machine.busy_threads(position))}",
+      busy_count(machine, position),
       nice_range(machine, position),
       processors(predicted),
       processors(job.measured),
@@ -127,6 +127,11 @@ fn shares_table(machine: Machine, duration: Duration) -> Text {
   text.add("Shares are in processors.\n\n")
   text.add(unicode.format_table(rows, [:left, :left, :right, :right, :right, :right, :right]))
   text
+}
+
+fn busy_count(machine: Machine, job: Size) -> Text {
+  places = if machine.works_in_frames(job) { 1 } else { 0 }
+  machine.average_count(machine.busy_threads(job)).to_fixed(places)
 }
 
 fn group_labels(machine: Machine, job: Size) -> Text {

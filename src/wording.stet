@@ -2,7 +2,7 @@
 import printf
 import unicode/wrapping
 import ./fair { one_processor }
-import ./machine { Group, Job }
+import ./machine { Group, Job, Starter }
 
 const line_width = 80
 
@@ -13,7 +13,13 @@ pub fn paragraph(text: Str, indent: Str = "") -> Text {
 }
 
 // Whoever starts a process or makes a control group chooses its name, so neither is trusted.
-pub fn job_label(job: Job) -> Text { "{job.process} {printf.replace_control_chars(job.name)}" }
+pub fn job_label(job: Job) -> Text { process_label(job.process, job.name) }
+
+pub fn starter_label(starter: Starter) -> Text { process_label(starter.process, starter.name) }
+
+fn process_label(process: Int, name: Str) -> Text {
+  "{process} {printf.replace_control_chars(name)}"
+}
 
 pub fn group_name(group: Group) -> Text { printf.replace_control_chars(group.name) }
 
