@@ -176,9 +176,9 @@ fn next_lower(current: GroupPriority) -> GroupPriority? {
   }
 }
 
-// Returns the machine as it would be after the changes.
+// Returns the machine as it would be after the changes, in later frames.
 pub fn applied(original: Machine, changes: [Change]) -> Machine {
-  var machine = original
+  var machine = original.later()
   for change in changes {
     match change {
       :renice(_, threads, nice) => for at in threads { machine.threads[at].nice = nice }

@@ -25,8 +25,9 @@ pub data Explanation {
 }
 
 pub fn explain(machine: Machine, job: Size) -> Explanation {
-  nice = intended_nice(machine, job)
-  Explanation { nice, reason: reason(machine, job, nice) }
+  later = machine.later()
+  nice = intended_nice(later, job)
+  Explanation { nice, reason: reason(later, job, nice) }
 }
 
 // `renice -p` sets the first thread, even if it's asleep. Other sleeping threads are left out,
@@ -144,7 +145,7 @@ pub fn remedy(machine: Machine, job: Size) -> Change? {
     candidates.append(changes.group_lever(machine, group))
   }
 
-  share = model.job_shares(machine)[job]
+  share = model.job_shares(machine.later())[job]
   after = candidates.map(change => model.job_shares(changes.applied(machine, [change]))[job])
   best = try (after.find_where(left => left * 2 <= share) else after.find_min_by(left => left))
   if is_clearly_less(after[best], share) { candidates[best] } else { none }

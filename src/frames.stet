@@ -1,7 +1,9 @@
 // Finds the work whose busy threads came and went during the measurement.
 import ./fair { Share }
 import ./lives { Life, Stretch, average, in_millis, is_busy }
-import ./machine { Frame, Starter, noticeable }
+import ./machine { Added, Frame, Starter, noticeable }
+import ./priority { Nice }
+import ./procfs { nanos_per_tick }
 import ./sample { Sample }
 import ./timeline { Millis, Span }
 
@@ -11,13 +13,8 @@ pub data Visit {
   job: Size?,
   starter: Int?,  // the nearest process that was there throughout, unless that's hidden
   stretches: List<Stretch>,
-  is_busy: Bool,  // on average, while it was there
-}
-
-// Other work gets no advice, so nothing more needs to be known of it.
-pub fn Visit.frame(self, starters: Map<Int, Frozen<Starter>>) -> Frame? {
-  if @job is none { return none }
-  Frame { starter: starters[try @starter] }
+  is_busy: Bool,         // on average, while it was there
+  frame: Frame? = none,  // set by `describe`
 }
 
 pub fn visits(
@@ -79,4 +76,82 @@ pub fn are_frames(visits: [Visit], has_steady_work: Bool, whole: Span) -> Bool {
 fn certain_want(visit: Visit, whole: Span) -> Share {
   usage = average(visit.stretches, whole)
   if visit.life.is_brief() { usage.used } else { usage.want }
+}
+
+// Takes the visits of one job, and works out how each will be started in later frames.
+pub fn describe(take own: List<Visit>, live: Map<Int, Life>, after: Sample) -> List<Visit> {
+  var described = List<Visit>()
+  for process, started in own.group_by(visit => visit.starter else panic("a job's visit has one")) {
+    starter = Frozen.of(read_starter(process, live, after))
+    nice_now = after.processes[process].stat.nice
+    additions = later_additions(started, started.map(visit => addition(visit, starter, nice_now)))
+    for at, visit in started {
+      described.push(Visit { ..visit, frame: Frame { starter, added: additions[at] } })
+    }
+  }
+
+  described
+}
+
+fn read_starter(process: Int, live: Map<Int, Life>, after: Sample) -> Starter {
+  stat = after.processes[process].stat
+  nices = live.filter_map((_, life) => {
+    is_lasting = life.latest.process == process and not life.is_new
+    if is_lasting and life.latest.stat.policy is :normal {
+      some(life.latest.stat.nice)
+    } else {
+      none
+    }
+  })
+
+  Starter {
+    process,
+    name: stat.name,
+    nice: nices.min() else stat.nice,
+    can_be_reniced: not nices.is_empty(),
+  }
+}
+
+// Returns what a thread added to its starter's nice value, which may have changed since.
+fn addition(visit: Visit, starter: Starter, nice_now: Nice) -> Added {
+  then =
+    visit.life.ancestors.first_where(each => each.process == starter.process)?.nice else nice_now
+  added = visit.life.latest.stat.nice + (nice_now - then) - starter.nice
+
+  // If it's older than the measurement, it's far likelier that its starter was reniced since.
+  if visit.life.is_new { added } else { max(added, 0) }
+}
+
+// Takes the visits of one starter, and what each added. Later ones add what the latest frame did.
+// A frame may run several programs, each with a nice value of its own, so they're told apart by
+// name.
+fn later_additions(started: [Visit], additions: [Added]) -> List<Added> {
+  has_busy = started.any(visit => visit.is_busy and not visit.life.is_brief())
+  working = List
+    .filled_by(started.size, at => at)
+    .filter(at => started[at].is_busy == has_busy and not started[at].life.is_brief())
+    .sorted_by(at => started[at].life.born)
+
+  var later = copy additions
+  for _, positions in working.group_by(at => copy started[at].life.latest.stat.name) {
+    latest = positions[positions.size - 1]
+
+    // The threads that were there with the latest one are of the same frame. A start is only known
+    // to a tick.
+    since = started[latest].life.born + in_millis(nanos_per_tick)
+    in_latest =
+      Set.of(positions.filter(at => started[at].life.last_seen() > since).map(at => additions[at]))
+    for at in positions {
+      if not in_latest.has(additions[at]) { later[at] = additions[latest] }
+    }
+  }
+
+  // One that has only just started may not have set its nice value yet.
+  for at, visit in started {
+    if visit.life.is_brief() and working.last() is some(latest) {
+      later[at] = max(later[at], additions[latest])
+    }
+  }
+
+  later
 }

@@ -1,7 +1,7 @@
 // What the model knows about a machine: its threads, how they're grouped, and the time on offer.
 import ./fair { Share, one_processor }
 import ./limits { Limit }
-import ./priority { GroupPriority, Nice, Policy }
+import ./priority { GroupPriority, Nice, Policy, lowest_nice }
 
 pub type ThreadShare = Int where 0 <= it <= one_processor
 
@@ -9,10 +9,25 @@ pub type ThreadShare = Int where 0 <= it <= one_processor
 pub data Processor { number: Int, capacity: ThreadShare }
 
 // A process that starts a job's frames, and was there throughout the measurement.
-pub data Starter { process: Int, name: Text }
+pub data Starter {
+  process: Int,
+  name: Text,
+  nice: Nice,  // the least of its threads', since any of them may be the one that starts frames
+  can_be_reniced: Bool = true,
+}
 
 // What's known of a job's thread that started or ended, if the job works frame by frame.
-pub data Frame { starter: Frozen<Starter> }
+pub data Frame {
+  starter: Frozen<Starter>,
+  added: Added,  // what later frames are taken to add to the starter's nice value
+}
+
+pub type Added = Int where -80 <= it <= 80
+
+// Returns the nice value of a later frame whose starter has this one.
+pub fn Frame.later_nice(self, starter_nice: Nice) -> Nice {
+  (starter_nice + @added).clamp(-20, lowest_nice)
+}
 
 // One thread, or several that are alike, such as the threads of one frame after another.
 pub data Thread {
@@ -120,6 +135,15 @@ pub fn Machine.busy_threads(self, job: Size) -> List<Thread> {
 
 pub fn Machine.works_in_frames(self, job: Size) -> Bool {
   @threads.any(thread => thread.job == job and thread.frame is not none)
+}
+
+// Returns the machine as it will be in later frames, if nothing is changed.
+pub fn Machine.later(take self) -> Machine {
+  for edit thread in @threads {
+    if thread.frame is some(frame) { thread.nice = frame.later_nice(frame.starter.nice) }
+  }
+
+  self
 }
 
 // Returns the processes that start a job's frames, leaving out any that only start idle helpers.

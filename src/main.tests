@@ -603,3 +603,25 @@ test "busy threads are averaged over the pauses too" with scenarios {
     expect prose(result).contains("frame by frame. Its starter is 100 script.")
   })
 }
+
+test "the explanation is of what later frames will do" with scenarios {
+  with_tool(() => {
+    var studio = Studio.open([Script { adds: 5 }, rival(7)])
+    expect prose(studio.measure("100 200"))
+      .contains("Nice 5 is working. At nice 0 the job would get 0.50.")
+
+    // From its next frame on, the script adds less.
+    changed = studio.measure_while("100 200", (tick, edit meanwhile) => {
+      if tick == 100 { meanwhile.scripts[0].adds = 2 }
+    })
+
+    expect prose(changed).contains("Nice 2 is working.")
+
+    // It's reniced after the last frame that's seen has started.
+    reniced = studio.measure_while("100 200", (tick, edit meanwhile) => {
+      if tick == 290 { meanwhile.tasks[0].nice = 7 }
+    })
+
+    expect prose(reniced).contains("Nice 9 is working.")
+  })
+}

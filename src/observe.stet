@@ -3,7 +3,7 @@ import ./fair { Share }
 import ./frames { Visit }
 import ./groups { Catalog }
 import ./lives { Stretch, in_millis }
-import ./machine { Frame, Job, Machine, Starter, Thread, clear_excess, noticeable }
+import ./machine { Frame, Job, Machine, Thread, clear_excess, noticeable }
 import ./sample { Sample, ThreadReading }
 import ./timeline { Span, Stint, Timeline }
 import ./usage { Usage }
@@ -48,7 +48,10 @@ fn Measurement.new(roots: [Int], before: Sample, after: Sample, watch: Watch) ->
   var visits = List<Visit>()
   seen = frames.visits(watch.ended + watch.live.values(), before, after, roots, whole)
   for job, own in seen.group_by(visit => visit.job) {
-    if frames.are_frames(own, has_steady_work.has(job), whole) { visits.extend(own) }
+    if not frames.are_frames(own, has_steady_work.has(job), whole) { continue }
+
+    // Other work gets no advice, so nothing more needs to be known of it.
+    visits.append(if job is none { own } else { frames.describe(own, watch.live, after) })
   }
 
   lasting = sample.lasting_processes(before, after)
@@ -101,10 +104,7 @@ fn Measurement.stints(self, edit catalog: Catalog) -> List<Stint> {
     if visit.life.ending is none { unplaced[visit.life.id] = visit } else { gone.push(visit) }
   }
 
-  starters = Map.of(Set.of(@visits.filter_map(visit => visit.starter)).keys(), process => {
-    (process, Frozen.of(@starter(process)))
-  })
-
+  starters = Set.of(@visits.filter_map(visit => visit.starter))
   var stints = List<Stint>()
   for id in ids {
     reading = @after.threads[id]
@@ -121,7 +121,7 @@ fn Measurement.stints(self, edit catalog: Catalog) -> List<Stint> {
     if job is none and stretches.all(stretch => stretch.usage.want == 0) { continue }
 
     within = catalog.locate(id, reading) else continue
-    frame = unplaced.swap_remove(id)?.frame(starters)
+    frame = unplaced.swap_remove(id)?.frame
     stints.append(@stints_of(sleeping_thread([id], reading, job, within, frame), stretches))
   }
 
@@ -129,15 +129,11 @@ fn Measurement.stints(self, edit catalog: Catalog) -> List<Stint> {
   for visit in gone + unplaced.values() {
     seen_in = visit.life.groups else continue
     within = seen_in.map(group => catalog.adopt(@watch.catalog, group))
-    thread = sleeping_thread([], visit.life.latest, visit.job, within, visit.frame(starters))
+    thread = sleeping_thread([], visit.life.latest, visit.job, within, visit.frame)
     stints.append(@stints_of(thread, visit.stretches))
   }
 
   stints
-}
-
-fn Measurement.starter(self, process: Int) -> Starter {
-  Starter { process, name: @after.processes[process].stat.name }
 }
 
 fn sleeping_thread(
