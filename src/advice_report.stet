@@ -85,6 +85,7 @@ fn remedy_text(machine: Machine, job: Size, change: Change) -> Text {
   share = model.job_shares(changes.applied(machine, [change]))[job]
   paragraph("This would bring it down to {processors(share)}:", indent)
     + command_lines(machine, change, [job])
+    + current_frame_lines(machine, [change])
 }
 
 fn plan_text(machine: Machine, split: Split, plan: [Change]) -> Text {
@@ -103,6 +104,7 @@ fn plan_text(machine: Machine, split: Split, plan: [Change]) -> Text {
     text.add(command_lines(machine, change, all_jobs))
   }
 
+  text.add(current_frame_lines(machine, plan))
   text.add("\n" + split_table(machine, after, split))
   for job in all_jobs {
     if misses[job] > close_points { text.add(ceiling_note(after, split, job)) }
@@ -167,6 +169,36 @@ fn command_lines(machine: Machine, change: Change, intended: [Size]) -> Text {
     if lowered is not :session_nice(_) { lines.push("# It may need root.") }
   }
 
-  lines.push(changes.command(machine, change))
-  lines.map(line => "{indent}{indent}{line}\n").join("")
+  if change is :shift(job, steps) {
+    lines.push(
+      "# Lowers what starts the frames of {job_label(machine.jobs[job])}, and so its later frames."
+    )
+    for renice in changes.renices(machine, job, steps, leads_to_frames: true) {
+      lines.push(changes.command(machine, renice))
+    }
+  } else {
+    lines.push(changes.command(machine, change))
+  }
+
+  indented(lines)
 }
+
+// These come after all other commands, so that a shell which stops at an error has run those.
+fn current_frame_lines(machine: Machine, plan: [Change]) -> Text {
+  var lines = List<Text>()
+  for change in plan {
+    :shift(job, steps) = change else continue
+    for renice in changes.renices(machine, job, steps, leads_to_frames: false) {
+      lines.push(changes.command(machine, renice))
+    }
+  }
+
+  if lines.is_empty() { return "" }
+
+  indented([
+    "# Lowers the current frame too. If that has ended, renice may complain of a",
+    "# missing thread, which does no harm.",
+  ]) + indented(lines)
+}
+
+fn indented(lines: [Text]) -> Text { lines.map(line => "{indent}{indent}{line}\n").join("") }

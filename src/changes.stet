@@ -7,7 +7,11 @@ import ./priority { GroupPriority, Nice, lowest_nice, thread_weight }
 // Jobs, threads and groups are given by their positions in the machine.
 pub type Change =
   | renice(job: Size, threads: List<Size>, nice: Nice)
+  // Lowers all of a job's threads, and so its later frames, alike.
+  | shift(job: Size, steps: Steps)
   | regroup(group: Size, priority: GroupPriority)
+
+pub type Steps = Int where 1 <= it <= 39
 
 // The settings that one job or one group could be lowered to, gentlest first.
 pub type Lever = List<Change>
@@ -22,6 +26,9 @@ pub spec fn only_lowers(machine: Machine, change: Change) -> Bool {
         and machine.threads[at].ids.size > 0
         and machine.threads[at].policy is :normal
         and machine.threads[at].nice < nice
+    }
+    :shift(job, _) => any thread in machine.threads {
+      thread.job == job and thread.frame is none and can_renice(thread, lowest_nice)
     }
     :regroup(group, lowered) => group < machine.groups.size
       and is_below(lowered, machine.groups[group].priority)
@@ -57,6 +64,7 @@ pub proof fn lowering_takes_weight_away(machine: Machine, change: Change) {
       thread_weight(machine.threads[at].policy, nice)
         < thread_weight(machine.threads[at].policy, machine.threads[at].nice)
     }
+    :shift(_, _) => true  // It's made by renices, which `renices` says only lower.
     :regroup(group, lowered) => lowered.weight() < machine.groups[group].priority.weight()
   }
 }
@@ -71,8 +79,15 @@ pub spec fn is_safe_plan(machine: Machine, plan: [Change]) -> Bool {
 
 spec fn overlap(first: Change, second: Change) -> Bool {
   match first {
-    :renice(job, threads, _) =>
-      second is :renice(other, others, _) and (job == other or threads.any(at => others.has(at)))
+    :renice(job, threads, _) => match second {
+      :renice(other, others, _) => job == other or threads.any(at => others.has(at))
+      :shift(other, _) => job == other
+      :regroup(_, _) => false
+    }
+    :shift(job, _) => match second {
+      :renice(other, _, _) | :shift(other, _) => job == other
+      :regroup(_, _) => false
+    }
     :regroup(group, _) => second is :regroup(other, _) and group == other
   }
 }
@@ -80,7 +95,7 @@ spec fn overlap(first: Change, second: Change) -> Bool {
 // Says that a change is to this job, or to a group that holds one of its threads.
 pub spec fn concerns(machine: Machine, change: Change, job: Int) -> Bool {
   match change {
-    :renice(reniced, _, _) => reniced == job
+    :renice(reniced, _, _) | :shift(reniced, _) => reniced == job
     :regroup(group, _) =>
       machine.threads.any(thread => thread.job == job and thread.groups.has(group))
   }
@@ -89,7 +104,7 @@ pub spec fn concerns(machine: Machine, change: Change, job: Int) -> Bool {
 // Numbers the things that can be changed, with the jobs first and then the groups.
 pub spec fn target(machine: Machine, change: Change) -> Int {
   match change {
-    :renice(job, _, _) => job
+    :renice(job, _, _) | :shift(job, _) => job
     :regroup(group, _) => machine.jobs.size + group
   }
 }
@@ -107,10 +122,12 @@ pub fn levers(machine: Machine) -> List<Lever> {
 }
 
 pub fn job_lever(machine: Machine, job: Size) -> Lever {
-  claim every change in result { change is :renice(_, _, _) }
+  claim every change in result { change is not :regroup(_, _) }
   claim every change in result {
     only_lowers(machine, change) and target(machine, change) == job
   }
+
+  if machine.works_in_frames(job) { return shift_lever(machine, job) }
 
   busy = machine.busy_threads(job)
   var lever = Lever()
@@ -132,6 +149,62 @@ pub fn job_lever(machine: Machine, job: Size) -> Lever {
   }
 
   lever
+}
+
+// Frames inherit their nice value from whichever thread starts them, and may add to it. If every
+// thread goes down by the same steps, so does every frame, however it's started.
+fn shift_lever(machine: Machine, job: Size) -> Lever {
+  claim every change in result {
+    change is :shift(shifted, _) and shifted == job and only_lowers(machine, change)
+  }
+
+  has_lasting_thread = machine.threads.any(thread => {
+    thread.job == job and thread.frame is none and can_renice(thread, lowest_nice)
+  })
+
+  if not has_lasting_thread { return [] }
+
+  busy = machine.busy_threads(job).filter(thread => thread.policy is :normal)
+  var lever = Lever()
+  for steps in 1..=39 {
+    if busy.any(thread => shifted_nice(thread, steps) > shifted_nice(thread, steps - 1)) {
+      lever.push(:shift(job, steps))
+    }
+  }
+
+  lever
+}
+
+// Returns a thread's nice value after a shift, or for a frame's, that of the later ones.
+fn shifted_nice(thread: Thread, steps: Size) -> Nice {
+  some(frame) = thread.frame else return min(thread.nice + steps, lowest_nice)
+  starter = frame.starter
+  frame.later_nice(
+    if starter.can_be_reniced { min(starter.nice + steps, lowest_nice) } else { starter.nice }
+  )
+}
+
+// Returns the renices that make a shift, either of the threads that lead to frames or of the rest.
+// The first make it last, and don't depend on the rest, whose threads may end at any time.
+pub fn renices(machine: Machine, job: Size, steps: Steps, leads_to_frames: Bool) -> List<Change> {
+  claim every change in result {
+    change is :renice(reniced, _, _) and reniced == job and only_lowers(machine, change)
+  }
+
+  var found = List<Change>()
+  for nice in -19..=lowest_nice {
+    threads = List.filled_by(machine.threads.size, at => Size(at)).filter(at => {
+      thread = machine.threads[at]
+      thread.job == job
+        and thread.leads_to_frames == leads_to_frames
+        and shifted_nice(thread, steps) == nice
+        and can_renice(thread, nice)
+    })
+
+    if not threads.is_empty() { found.push(:renice(job, threads, nice)) }
+  }
+
+  found
 }
 
 fn can_renice(thread: Thread, nice: Nice) -> Bool {
@@ -182,6 +255,11 @@ pub fn applied(original: Machine, changes: [Change]) -> Machine {
   for change in changes {
     match change {
       :renice(_, threads, nice) => for at in threads { machine.threads[at].nice = nice }
+      :shift(job, steps) => for edit thread in machine.threads {
+        if thread.job == job and thread.policy is :normal {
+          thread.nice = shifted_nice(thread, steps)
+        }
+      }
       :regroup(group, lowered) => machine.groups[group].priority = lowered
     }
   }
@@ -192,6 +270,8 @@ pub fn applied(original: Machine, changes: [Change]) -> Machine {
 // Returns the shell command that makes a change. Nice belongs to each thread, so renice needs every
 // thread's ID. Given only the process's, it changes only the first thread.
 pub fn command(machine: Machine, change: Change) -> Text {
+  require change is not :shift(_, _)  // That takes several, which `renices` finds.
+
   // renice is given the new value, and then the IDs of the change's threads and no others.
   claim if change is :renice(_, threads, nice) {
     result.bytes
@@ -218,6 +298,7 @@ pub fn command(machine: Machine, change: Change) -> Text {
       for id in threads.flat_map(at => copy machine.threads[at].ids[..]) { text.add(" {id}") }
       text
     }
+    :shift(_, _) => panic("that's required not to happen")
     :regroup(group, lowered) => "echo {lowered.value()} > {shell_word(machine.groups[group].file)}"
   }
 }

@@ -1,5 +1,6 @@
 // Runs the program beside scripts that render frame by frame, under a scheduler that keeps a fake
 // /proc up to date. It shares no code with the program.
+import shlex
 import tasks
 import unix
 import server/scenarios { CommandResult, main_host, start_command, write_file }
@@ -123,6 +124,39 @@ pub fn Studio.share_over(edit self, ticks: Int, script: Int) -> F64 {
   before = @ticks_of(script)
   @pass(ticks)
   (@ticks_of(script) - before) / F64(ticks)
+}
+
+// Runs each line that's indented as a command, as a shell and the kernel would, and returns how
+// many threads were missing. It fails the test at a command that doesn't lower all that it finds.
+pub fn Studio.follow(edit self, advice: Str) -> Int {
+  var missing = 0
+  for line in advice.lines().filter(line => line.starts_with("    ")) {
+    words = shlex.split(line, skip_comments: true) else panic("a quote is left open in {line}")
+    numbers =
+      words.filter_map(word => word.trim_prefix("/proc/").trim_suffix("/autogroup").to_int())
+    match words {
+      [] | ["sleep", "0.2"] => {}
+      ["renice", _, "-p", _, ..] => for id in numbers[1..] {
+        if edit @tasks.first_where(task => task.id == id) is some(task) {
+          expect task.nice < numbers[0] <= 19
+          task.nice = numbers[0]
+        } else {
+          missing += 1
+        }
+      }
+      ["echo", _, ">", _] => {
+        // A shell that stops at the first error has to have got this far.
+        expect missing == 0
+        session =
+          @tasks.first_where(task => task.id == numbers[1])?.session else panic("{line} fails")
+        expect (@session_nices.get(session) else 0) < numbers[0] <= 19
+        @session_nices[session] = numbers[0]
+      }
+      else => panic("{line} isn't a command that was expected")
+    }
+  }
+
+  missing
 }
 
 fn Studio.ticks_of(self, script: Int) -> F64 {

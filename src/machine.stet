@@ -40,6 +40,7 @@ pub data Thread {
   nice: Nice,
   want: ThreadShare,  // what each would use while it's there, if it never had to wait
   frame: Frame? = none,
+  leads_to_frames: Bool = false,  // whether it lasted, in a starter or in an ancestor of one
 }
 
 pub fn Thread.want_in(self, phase: Size) -> Share { @want * @counts[phase] }

@@ -625,3 +625,48 @@ test "the explanation is of what later frames will do" with scenarios {
     expect prose(reniced).contains("Nice 9 is working.")
   })
 }
+
+fn is_about(share: F64, hundredths: Int) -> Bool { (share * 100.0 - F64(hundredths)).abs() <= 1.0 }
+
+test "a session's remedy works five frames later" with scenarios {
+  with_tool(() => {
+    var studio = Studio.open([Script { nice: 19, threads: 2, frame: 50 }, rival(8)])
+    advice = studio.measure("100 200").stdout.cut_text("\n200 script\n").0
+    studio.pass(250)
+    expect studio.follow(advice) == 0 and is_about(studio.share_over(300, 100), 25)
+  })
+}
+
+test "a plan for threads that are started for each frame works after they've ended" with scenarios {
+  with_tool(() => {
+    var studio = Studio.open([Script { kind: :threads, threads: 3 }, rival(7)])
+    result = studio.measure("100 200 --split 1:1")
+    expect_predicted(result, [("100", 75), ("200", 25)])
+    expect result.stdout.contains("""
+      To come close to the requested split, run:
+          # Lowers what starts the frames of 100 script, and so its later frames.
+          renice 5 -p 100
+          # Lowers the current frame too. If that has ended, renice may complain of a
+          # missing thread, which does no harm.
+          renice 5 -p 1009 1010 1011
+
+      Job
+      """)
+
+    studio.pass(100)
+    expect studio.follow(result.stdout) == 3
+    studio.pass(100)
+    expect is_about(studio.share_over(300, 100), 50)
+  })
+}
+
+test "a script that adds to its nice value is lowered by less than its frames" with scenarios {
+  with_tool(() => {
+    var studio = Studio.open([Script { adds: 5 }, rival(7)])
+    result = studio.measure("100 200 --split 1:9 --changes 1")
+    expect_predicted(result, [("100", 25), ("200", 75)])
+    expect studio.follow(result.stdout) == 0
+    expect studio.tasks.map(task => (task.id, task.nice)) == [(100, 5), (200, 0), (1003, 10)]
+    expect is_about(studio.share_over(300, 100), 10)
+  })
+}

@@ -105,6 +105,7 @@ fn Measurement.stints(self, edit catalog: Catalog) -> List<Stint> {
   }
 
   starters = Set.of(@visits.filter_map(visit => visit.starter))
+  leading = Set.of(starters.keys().flat_map(starter => @after.lineage(starter, @roots)))
   var stints = List<Stint>()
   for id in ids {
     reading = @after.threads[id]
@@ -122,7 +123,9 @@ fn Measurement.stints(self, edit catalog: Catalog) -> List<Stint> {
 
     within = catalog.locate(id, reading) else continue
     frame = unplaced.swap_remove(id)?.frame
-    stints.append(@stints_of(sleeping_thread([id], reading, job, within, frame), stretches))
+    leads_to_frames = job is not none and frame is none and leading.has(reading.process)
+    thread = Thread { ..sleeping_thread([id], reading, job, within, frame), leads_to_frames }
+    stints.append(@stints_of(thread, stretches))
   }
 
   // Some may have ended as the second sample was read.

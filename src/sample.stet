@@ -88,3 +88,14 @@ pub fn Sample.job_of(self, process: Int, jobs: [Int]) -> Size? {
 
   none
 }
+
+// Returns a process and its ancestors, as far as the first that's in `jobs`.
+pub fn Sample.lineage(self, process: Int, jobs: [Int]) -> List<Int> {
+  var lineage: List<Int> = [process], current = process
+  while not jobs.has(current) and lineage.size < @processes.size {
+    current = @processes.get(current)?.stat.parent else break
+    lineage.push(current)
+  }
+
+  lineage
+}
