@@ -1,7 +1,7 @@
 // Words the explanations and the suggestions.
 import unicode
 import ./changes { Change }
-import ./explain { Explanation }
+import ./explain { Explanation, Obstacle }
 import ./machine { Machine, noticeable }
 import ./model
 import ./search { Split }
@@ -22,11 +22,32 @@ pub fn render(machine: Machine, advice: Advice) -> Text {
     if advice.suggestion is :remedies(remedies) and remedies[job] is some(change) {
       text.add(remedy_text(machine, job, change))
     }
+
+    // A plan may still find a use for a change that does little by itself.
+    is_planned =
+      advice.suggestion is :plan(_, plan) and plan.any(change => affects(machine, change, job))
+    if explanation.obstacle is some(obstacle) and not is_planned {
+      text.add(paragraph(obstacle_text(obstacle), indent))
+    }
   }
 
   if advice.suggestion is :plan(split, plan) { text.add("\n" + plan_text(machine, split, plan)) }
 
   text
+}
+
+fn affects(machine: Machine, change: Change, job: Size) -> Bool {
+  match change {
+    :renice(reniced, _, _) | :shift(reniced, _) => reniced == job
+    :regroup(group, _) => machine.busy_threads(job).any(thread => thread.groups.has(group))
+  }
+}
+
+table obstacle_text(obstacle: Obstacle) -> Str {
+  :own_sessions       => "Each frame starts a session of its own, so no change would last."
+  :own_control_groups => "Each frame seems to get a control group of its own, so no change would last."
+  :fixed_starter      => "No lasting change would lower it, because its starter can't be reniced far enough."
+  :no_effect          => "No lasting change would lower it, because it would get about as much at the lowest priorities."
 }
 
 fn frames_text(machine: Machine, job: Size) -> Text {

@@ -72,9 +72,10 @@ pub proof fn lowering_takes_weight_away(machine: Machine, change: Change) {
 // Says that changes can be made together. They set absolute values, so a second change to a job, a
 // thread or a group could raise it again.
 pub spec fn is_safe_plan(machine: Machine, plan: [Change]) -> Bool {
-  (every change in plan { only_lowers(machine, change) }) and every later in 0..plan.size {
-    every earlier in 0..later { not overlap(plan[earlier], plan[later]) }
-  }
+  (every change in plan { only_lowers(machine, change) and lasts(machine, change) })
+    and every later in 0..plan.size {
+      every earlier in 0..later { not overlap(plan[earlier], plan[later]) }
+    }
 }
 
 spec fn overlap(first: Change, second: Change) -> Bool {
@@ -89,6 +90,18 @@ spec fn overlap(first: Change, second: Change) -> Bool {
       :regroup(_, _) => false
     }
     :regroup(group, _) => second is :regroup(other, _) and group == other
+  }
+}
+
+// Says that a change will still be in force in later frames. A plain renice would miss what they
+// add to their starter's nice value, and a group that a frame made for itself ends with it.
+pub spec fn lasts(machine: Machine, change: Change) -> Bool {
+  match change {
+    :renice(job, _, _) => every thread in machine.threads {
+      thread.job != job or thread.frame is none
+    }
+    :shift(_, _) => true
+    :regroup(group, _) => group < machine.groups.size and machine.groups[group].is_lasting
   }
 }
 
@@ -113,7 +126,7 @@ pub spec fn target(machine: Machine, change: Change) -> Int {
 pub fn levers(machine: Machine) -> List<Lever> {
   claim every at, lever in result {
     every change in lever {
-      only_lowers(machine, change) and target(machine, change) == at
+      only_lowers(machine, change) and lasts(machine, change) and target(machine, change) == at
     }
   }
 
@@ -124,7 +137,7 @@ pub fn levers(machine: Machine) -> List<Lever> {
 pub fn job_lever(machine: Machine, job: Size) -> Lever {
   claim every change in result { change is not :regroup(_, _) }
   claim every change in result {
-    only_lowers(machine, change) and target(machine, change) == job
+    only_lowers(machine, change) and lasts(machine, change) and target(machine, change) == job
   }
 
   if machine.works_in_frames(job) { return shift_lever(machine, job) }
@@ -215,14 +228,16 @@ fn can_renice(thread: Thread, nice: Nice) -> Bool {
 pub fn group_lever(machine: Machine, group: Size) -> Lever {
   claim every change in result { change is :regroup(_, _) }
   claim every change in result {
-    only_lowers(machine, change) and target(machine, change) == machine.jobs.size + group
+    only_lowers(machine, change)
+      and lasts(machine, change)
+      and target(machine, change) == machine.jobs.size + group
   }
 
   holds_a_job = any job in 0..machine.jobs.size {
     machine.busy_threads(job).any(thread => thread.groups.has(group))
   }
 
-  if not holds_a_job { return [] }
+  if not holds_a_job or not machine.groups[group].is_lasting { return [] }
 
   var lever = Lever(), current = machine.groups[group].priority
   while next_lower(current) is some(lowered) {

@@ -1,6 +1,6 @@
 // Explains what nice does for a job, by asking the model what would happen if things were
 // otherwise.
-import ./changes { Change, Lever, concerns, only_lowers }
+import ./changes { Change, Lever, concerns, lasts, only_lowers }
 import ./fair { Share }
 import ./machine { Machine, Thread, noticeable }
 import ./model
@@ -19,15 +19,36 @@ pub type Reason =
   | alone_in_group  // Its rivals are all in other groups.
   | outweighs       // Even nice 19 leaves it all that it can use.
 
+// Why no lasting change would lower a job that works frame by frame.
+pub type Obstacle =
+  | own_sessions
+  | own_control_groups
+  | fixed_starter  // Its frames could go lower, but not what starts them.
+  | no_effect
+
 pub data Explanation {
   nice: Nice,  // what the job's owner seems to have asked for
   reason: Reason,
+  obstacle: Obstacle?,
 }
 
 pub fn explain(machine: Machine, job: Size) -> Explanation {
   later = machine.later()
   nice = intended_nice(later, job)
-  Explanation { nice, reason: reason(later, job, nice) }
+  Explanation { nice, reason: reason(later, job, nice), obstacle: obstacle(machine, job) }
+}
+
+fn obstacle(machine: Machine, job: Size) -> Obstacle? {
+  if not machine.works_in_frames(job) or remedy(machine, job) is not none { return none }
+
+  passing = enclosing_groups(machine, job).filter(group => not machine.groups[group].is_lasting)
+  if passing.any(group => machine.groups[group].is_session()) { return :own_sessions }
+  if not passing.is_empty() { return :own_control_groups }
+
+  later = machine.later()
+  would_work =
+    is_clearly_less(share_with(later, job, _ => lowest_nice), model.job_shares(later)[job])
+  if would_work { :fixed_starter } else { :no_effect }
 }
 
 // `renice -p` sets the first thread, even if it's asleep. Other sleeping threads are left out,
@@ -133,13 +154,13 @@ fn is_matched(machine: Machine, job: Size, nice: Nice) -> Bool {
 // innermost group. If none does, returns the one that comes closest, unless that does nothing too.
 pub fn remedy(machine: Machine, job: Size) -> Change? {
   claim if result is some(change) {
-    only_lowers(machine, change) and concerns(machine, change, job)
+    only_lowers(machine, change) and lasts(machine, change) and concerns(machine, change, job)
   }
 
   var candidates: Lever = changes.job_lever(machine, job)
   for group in enclosing_groups(machine, job) {
     invariant every change in candidates {
-      only_lowers(machine, change) and concerns(machine, change, job)
+      only_lowers(machine, change) and lasts(machine, change) and concerns(machine, change, job)
     }
 
     candidates.append(changes.group_lever(machine, group))

@@ -8,6 +8,10 @@ import ./fake_proc
 
 pub type FrameKind = process | threads | session  // The last is a process in a session of its own.
 
+// The control group that a script's frames join. Only /proc shows it, and the scheduler goes by
+// sessions.
+pub type ControlGroup = top | one_for_all | one_each
+
 // Times are in ticks, which are hundredths of a second.
 pub data Script {
   id: Int = 100,
@@ -15,6 +19,7 @@ pub data Script {
   nice: Int = 0,
   adds: Int = 0,  // as with `nice -n`
   kind: FrameKind = :process,
+  control_group: ControlGroup = :top,
   threads: Int = 1,
   frame: Int = 100,
   pause: Int = 0,
@@ -34,6 +39,7 @@ pub data Task {
   nice: Int,
   started: Int,
   is_frame: Bool,
+  cgroup: Text = "",
   is_busy: Bool = true,
   sleeps: Int = 0,
   ran: F64 = 0.0,  // in ticks
@@ -189,6 +195,12 @@ fn Studio.run_script(edit self, script: Script) {
   nice = min(starter.nice + script.adds, 19)
   process = if script.kind is :threads { script.id } else { @next_id }
   session = if script.kind is :session { process } else { script.session }
+  cgroup = match script.control_group {
+    :top => ""
+    :one_for_all => "shared"
+    :one_each => "{process}"
+  }
+
   for _ in 0..script.threads {
     @tasks.push(Task {
       id: @next_id,
@@ -198,6 +210,7 @@ fn Studio.run_script(edit self, script: Script) {
       nice,
       started: @now,
       is_frame: true,
+      cgroup,
     })
 
     @next_id += 1
@@ -233,7 +246,7 @@ fn Studio.write_proc(self) {
   for task in @tasks {
     folder = "/proc/{task.process}/task/{task.id}"
     files["{folder}/stat"] = stat_line(task, task.ran)
-    files["{folder}/cgroup"] = "0::/\n"
+    files["{folder}/cgroup"] = "0::/{task.cgroup}\n"
     files["{folder}/schedstat"] = "{whole(task.ran * 1e7)} {whole(task.waited * 1e7)} 1\n"
     files["{folder}/status"] =
       "Cpus_allowed_list:\t0-{@processors - 1}\nvoluntary_ctxt_switches:\t{task.sleeps}\n"

@@ -155,3 +155,13 @@ fn later_additions(started: [Visit], additions: [Added]) -> List<Added> {
 
   later
 }
+
+// Identifies the frame that a thread belongs to, by the process that its starter started. A
+// starter's own threads are told apart by their IDs.
+pub fn Visit.frame_id(self) -> Int {
+  ancestors = @life.ancestors
+  match ancestors.find_where(ancestor => ancestor.process == @starter) {
+    some(at) if at > 0 => ancestors[at - 1].process
+    else => @life.id
+  }
+}

@@ -12,7 +12,8 @@ type Identity = autogroup(Int) | control_group(Membership)
 // The groups found so far.
 pub type Catalog {
   pub readonly groups: List<Group> = [],
-  identities: List<Identity> = [],  // one for each group
+  pub readonly gone: Set<Size> = Set(),  // the groups that were only in an earlier catalog
+  identities: List<Identity> = [],       // one for each group
   groups_sessions: Bool,
   by_autogroup: Map<Int, Size> = Map(),
   by_path: Map<List<Text>, Size?> = Map(),  // none for a control group that the scheduler ignores
@@ -89,7 +90,11 @@ pub fn Catalog.adopt(edit self, earlier: Catalog, position: Size) -> Size {
     :control_group(membership) => @control_group(membership.version, membership.names)
   }
 
-  found else @identities.find(identity) else @add(identity, earlier.groups[position])
+  if found is some(known) { return known }
+
+  added = @identities.find(identity) else @add(identity, earlier.groups[position])
+  @gone.add(added)
+  added
 }
 
 fn Catalog.add(edit self, take identity: Identity, take group: Group) -> Size {

@@ -59,7 +59,10 @@ pub data Group {
   file: Text,  // where its priority is set
   priority: GroupPriority,
   quota: Share? = none,
+  is_lasting: Bool = true,  // false if it may be one frame's, so that later ones won't be in it
 }
+
+pub fn Group.is_session(self) -> Bool { @priority is :session_nice(_) }
 
 // A process that the user named, with its descendants.
 pub data Job {
@@ -182,7 +185,11 @@ pub fn Machine.main_threads(self, job: Size) -> List<Thread> {
   if busy.is_empty() { @threads.filter(thread => thread.job == job) } else { busy }
 }
 
-// Returns the groups that directly hold a job's main threads.
+// Returns the groups that directly hold a job's main threads. The sessions that frames make for
+// themselves have one name, and one stands for them all.
 pub fn Machine.innermost_groups(self, job: Size) -> List<Size> {
-  Set.of(@main_threads(job).filter_map(thread => thread.groups.last())).keys()
+  var groups = Set.of(@main_threads(job).filter_map(thread => thread.groups.last())).keys()
+  var names = Set<Text>()
+  groups.retain(group => @groups[group].is_lasting or names.add(@groups[group].name))
+  groups
 }

@@ -3,7 +3,7 @@ import sim
 import server/scenarios { CommandResult, run_command, write_file }
 import ./fake_proc { Running, SchedulingPolicy, group_sessions, measure, measure_while }
 import ./fake_shell { World }
-import ./fake_studio { Script, Studio, rival }
+import ./fake_studio { ControlGroup, FrameKind, Script, Studio, rival }
 import ./priority { CpuWeight, Nice }
 
 fn with_tool(scene: fn()) {
@@ -668,5 +668,120 @@ test "a script that adds to its nice value is lowered by less than its frames" w
     expect studio.follow(result.stdout) == 0
     expect studio.tasks.map(task => (task.id, task.nice)) == [(100, 5), (200, 0), (1003, 10)]
     expect is_about(studio.share_over(300, 100), 10)
+  })
+}
+
+type FrameThreads = Int where 1 <= it <= 4
+type Addition = Int where -5 <= it <= 19
+type ScriptNice = Int where -5 <= it <= 19
+type HeadStart = Int where 1 <= it <= 300
+
+// Each frame and its pause fit a whole number of times into the measurement.
+table Rhythm | frame: Int | pause: Int {
+  quick      | 50         | 0
+  slow       | 150        | 0
+  paused     | 60         | 40
+  sparse     | 50         | 100
+}
+
+data Render {
+  session: Session,
+  nice: ScriptNice,
+  adds: Addition,
+  kind: FrameKind,
+  threads: FrameThreads,
+  rhythm: Rhythm,
+}
+
+fn Render.script(self, id: Int) -> Script {
+  Script {
+    id,
+    session: @session + 1,
+    nice: @nice,
+    adds: @adds,
+    kind: @kind,
+    threads: @threads,
+    frame: @rhythm.frame,
+    pause: @rhythm.pause,
+  }
+}
+
+test "later frames get what a remedy or a plan promised, whenever it's run" (
+  renders: [Render; 2],
+  rival_session: Session,
+  split: (u8, u8)?,
+  head_start: HeadStart,
+  delay: u8,
+) with scenarios {
+  with_tool(() => {
+    scripts: List<Script> = [
+      renders[0].script(100),
+      renders[1].script(300),
+      rival(rival_session + 1),
+    ]
+    var studio = Studio.open(scripts, head_start: head_start)
+    option = split.map(parts => "--split {Int(parts.0) + 1}:{parts.1}") else ""
+    result = studio.measure("100 300 {option}")
+    expect result.exit_code == 0
+
+    (_, some(advice)) = result.stdout.cut_text("within the margin") else panic("{result.stdout}")
+    commands = if split is none { advice.cut_text("\n300 script\n").0 } else { advice }
+    promises: List<(Int, Text)> = if advice.cut_text("Processors\n").1 is some(expected) {
+      [100, 300].map(job => (job, cell(expected, job, 1)))
+    } else {
+      (_, some(rest)) = commands.cut_text("bring it down to ") else return
+      [(100, Text(rest.cut(':').0))]
+    }
+
+    // Nothing is named that had ended, and what ends later is warned of.
+    var at_once = copy studio
+    expect at_once.follow(commands) == 0
+    studio.pass(delay)
+    if studio.follow(commands) > 0 { expect commands.contains("may complain") }
+
+    studio.pass(150)
+    for (job, promise) in promises {
+      expect (studio.share_over(300, job) * 100.0 - F64(hundredths(promise))).abs() <= 2.0
+    }
+  })
+}
+
+test "a session that a frame made for itself is never lowered" with scenarios {
+  with_tool(() => {
+    var studio = Studio.open([Script { nice: each(0, 19), kind: :session }, rival(8)])
+    result = studio.measure(each("100 200", "100 200 --split 1:3"))
+    expect_predicted(result, [("100", 50), ("200", 50)])
+    expect row(result, 100).starts_with("100 script each frame's session (nice 0) 1.0 ")
+    expect prose(result).contains(
+      "within each frame's session, where nothing else is waiting for time. "
+        + "Each frame starts a session of its own, so no change would last. 200 script "
+    )
+    expect not result.stdout.contains("renice") and not result.stdout.contains("/proc/1")
+  })
+}
+
+test "a job that nothing lasting would lower is told why" with scenarios {
+  (script, processors, why) = each(
+    (Script { nice: 19, adds: -19 }, 1, "its starter can't be reniced far enough."),
+    (Script {}, 2, "it would get about as much at the lowest priorities."),
+  )
+  with_tool(() => {
+    var studio = Studio.open([script, rival(7)], processors)
+    expect prose(studio.measure("100")).ends_with("No lasting change would lower it, because {why}")
+  })
+}
+
+test "a control group is only lowered if one frame after another joins it" with scenarios {
+  with_tool(() => {
+    for name in ["shared", "1000", "1001", "1002", "1003"] {
+      write_file("/sys/fs/cgroup/{name}/cpu.weight", "100\n")
+    }
+
+    (control_group, ending) = each(
+      (ControlGroup.one_for_all, "echo 32 > /sys/fs/cgroup/shared/cpu.weight"),
+      (ControlGroup.one_each, "a control group of its own, so no change would last."),
+    )
+    var studio = Studio.open([Script { control_group }, rival(8)])
+    expect prose(studio.measure("100")).ends_with(ending)
   })
 }

@@ -3,7 +3,7 @@ import ./fair { Share }
 import ./frames { Visit }
 import ./groups { Catalog }
 import ./lives { Stretch, in_millis }
-import ./machine { Frame, Job, Machine, Thread, clear_excess, noticeable }
+import ./machine { Frame, Group, Job, Machine, Thread, clear_excess, noticeable }
 import ./sample { Sample, ThreadReading }
 import ./timeline { Span, Stint, Timeline }
 import ./usage { Usage }
@@ -60,7 +60,9 @@ fn Measurement.new(roots: [Int], before: Sample, after: Sample, watch: Watch) ->
 
 fn Measurement.machine(self) -> Machine {
   var catalog = Catalog.open()
-  Timeline { threads, phases } = Timeline(@stints(edit catalog), @whole)
+  stints = @stints(edit catalog)
+  groups = @groups(edit catalog, stints)
+  Timeline { threads, phases } = Timeline(stints, @whole)
   jobs = List.filled_by(@roots.size, position => {
     process = @roots[position]
     is_there = threads.any(thread => thread.job == position and thread.ids.size > 0)
@@ -71,7 +73,7 @@ fn Measurement.machine(self) -> Machine {
     Job { process, name, measured, missed }
   })
 
-  modeled = Machine.new(usage.processors(@before, @after), jobs, catalog.groups, threads, phases)
+  modeled = Machine.new(usage.processors(@before, @after), jobs, groups, threads, phases)
   Machine { ..modeled, other_missed: @spent(none).missed }
 }
 
@@ -93,10 +95,13 @@ fn Measurement.spent(self, job: Size?) -> Spent {
 // Returns all of the jobs' threads, and any others that wanted some time.
 fn Measurement.stints(self, edit catalog: Catalog) -> List<Stint> {
   // A session's file is that of the first process seen in it. A job's root is the best one, since
-  // the others may soon end, or belong to another user.
+  // the others may soon end, or belong to another user. A starter is the next best.
+  starters = Set.of(@visits.filter_map(visit => visit.starter))
+  leading = Set.of(starters.keys().flat_map(starter => @after.lineage(starter, @roots)))
   ids = @after.threads.keys().sorted_by(id => {
     process = @after.threads[id].process
-    (not @roots.has(process), @after.job_of(process, @roots) is none, not @lasting.has(process))
+    is_other_work = @after.job_of(process, @roots) is none
+    (not @roots.has(process), is_other_work, not leading.has(process), not @lasting.has(process))
   })
 
   var unplaced = Map<Int, Visit>(), gone = List<Visit>()
@@ -104,8 +109,6 @@ fn Measurement.stints(self, edit catalog: Catalog) -> List<Stint> {
     if visit.life.ending is none { unplaced[visit.life.id] = visit } else { gone.push(visit) }
   }
 
-  starters = Set.of(@visits.filter_map(visit => visit.starter))
-  leading = Set.of(starters.keys().flat_map(starter => @after.lineage(starter, @roots)))
   var stints = List<Stint>()
   for id in ids {
     reading = @after.threads[id]
@@ -137,6 +140,55 @@ fn Measurement.stints(self, edit catalog: Catalog) -> List<Stint> {
   }
 
   stints
+}
+
+// Returns the catalog's groups, with those marked that may only be one frame's.
+fn Measurement.groups(self, edit catalog: Catalog, stints: [Stint]) -> List<Group> {
+  var frames_in = Map<Size, Set<Int>>()
+  for visit in @visits {
+    if visit.job is none { continue }
+    for group in visit.life.groups else [] {
+      frames_in.get_or_insert(catalog.adopt(@watch.catalog, group), Set()).add(visit.frame_id())
+    }
+  }
+
+  held = groups_of(stints, thread => thread.ids.any(id => @lasting.has(@after.threads[id].process)))
+  inherited = groups_of(stints, thread => thread.leads_to_frames)
+  is_made = List.filled_by(
+    catalog.groups.size,
+    at => catalog.groups[at].is_session() and not inherited.has(at),
+  )
+
+  // Where frames make sessions, one that was there throughout is probably just a longer frame's.
+  makers = Set.of(stints.filter_map(stint => {
+    thread = stint.thread
+    is_maker =
+      thread.frame is not none and thread.groups.any(at => is_made[at] and not held.has(at))
+    if is_maker { thread.job } else { none }
+  }))
+
+  of_makers = groups_of(stints, thread => thread.job is some(job) and makers.has(job))
+  List.filled_by(catalog.groups.size, at => {
+    group = catalog.groups[at]
+    if is_made[at] and of_makers.has(at) {
+      return Group { ..group, name: "each frame's session", is_lasting: false }
+    }
+
+    // Unlike a session, a control group can be joined, so it may take one frame after another.
+    is_rejoined =
+      not group.is_session() and not catalog.gone.has(at) and (frames_in.get(at)?.size else 0) > 1
+    Group { ..group, is_lasting: held.has(at) or is_rejoined }
+  })
+}
+
+// Returns the groups that hold the chosen ones among the jobs' threads.
+fn groups_of(stints: [Stint], is_chosen: fn(Thread) -> Bool) -> Set<Size> {
+  var groups = Set<Size>()
+  for Stint { thread, .. } in stints {
+    if thread.job is not none and is_chosen(thread) { groups.extend(thread.groups) }
+  }
+
+  groups
 }
 
 fn sleeping_thread(

@@ -2,7 +2,7 @@
 //
 // There are too many combinations to try them all. So this grows its best few plans by one change
 // at a time, and tunes each plan's settings after every addition.
-import ./changes { Change, Lever, is_safe_plan, only_lowers, target }
+import ./changes { Change, Lever, is_safe_plan, lasts, only_lowers, target }
 import ./fair { Share }
 import ./machine { Machine }
 import ./model
@@ -54,7 +54,7 @@ pub fn closest(machine: Machine, split: Split, max_changes: Int) -> List<Change>
   var chosen = List<Change>()
   for at, lever in levers {
     invariant every change in chosen {
-      only_lowers(machine, change) and target(machine, change) < at
+      only_lowers(machine, change) and lasts(machine, change) and target(machine, change) < at
     }
 
     if plan.picks.first_where(pick => pick.lever == at) is some(pick) {

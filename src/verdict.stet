@@ -1,5 +1,5 @@
 // Decides whether the model describes this machine well enough to give advice.
-import ./changes { Change, concerns, is_safe_plan, only_lowers }
+import ./changes { Change, concerns, is_safe_plan, lasts, only_lowers }
 import ./explain { Explanation }
 import ./fair { Share }
 import ./machine { Machine, resolution }
@@ -68,7 +68,7 @@ pub spec fn is_safe(machine: Machine, advice: Advice) -> Bool {
   match advice.suggestion {
     :remedies(remedies) => every job, remedy in remedies {
       if remedy is some(change) {
-        only_lowers(machine, change) and concerns(machine, change, job)
+        only_lowers(machine, change) and lasts(machine, change) and concerns(machine, change, job)
       }
     }
     :plan(_, changes) => is_safe_plan(machine, changes)
