@@ -6,7 +6,7 @@ import ./machine { Machine, noticeable }
 import ./model
 import ./search { Split }
 import ./verdict { Advice }
-import ./wording { group_name, job_label, paragraph, processors, starter_label }
+import ./wording { group_name, job_label, paragraph, process_label, processors }
 
 const indent = "  "
 
@@ -22,6 +22,8 @@ pub fn render(machine: Machine, advice: Advice) -> Text {
     if advice.suggestion is :remedies(remedies) and remedies[job] is some(change) {
       text.add(remedy_text(machine, job, change))
     }
+
+    text.add(long_frame_warnings(machine, job))
 
     // A plan may still find a use for a change that does little by itself.
     is_planned =
@@ -50,8 +52,26 @@ table obstacle_text(obstacle: Obstacle) -> Str {
   :no_effect          => "No lasting change would lower it, because it would get about as much at the lowest priorities."
 }
 
+// A job that looks steady may be partway through a long frame, which a script started by `nice`.
+fn long_frame_warnings(machine: Machine, job: Size) -> Text {
+  if machine.works_in_frames(job) { return "" }
+
+  var text = ""
+  for parent in Set.of(machine.busy_threads(job).filter_map(thread => thread.lowered_from)) {
+    text.add(
+      paragraph(
+        "Warning: its busy threads were started by {process_label(parent.process, parent.name)}, which is at nice {parent.nice}. "
+          + "A later frame would start from that value, plus whatever the script adds, so these figures only hold for the current frame.",
+        indent,
+      )
+    )
+  }
+
+  text
+}
+
 fn frames_text(machine: Machine, job: Size) -> Text {
-  labels = machine.starters(job).map(starter_label)
+  labels = machine.starters(job).map(starter => process_label(starter.process, starter.name))
   subject = if labels.size == 1 { "starter is" } else { "starters are" }
   "It works frame by frame. Its {subject} {labels.join(" and ")}."
 }

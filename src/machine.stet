@@ -16,6 +16,9 @@ pub data Starter {
   can_be_reniced: Bool = true,
 }
 
+// The process that started a thread's process, in the same job.
+pub data Parent { process: Int, name: Text, nice: Nice }
+
 // What's known of a job's thread that started or ended, if the job works frame by frame.
 pub data Frame {
   starter: Frozen<Starter>,
@@ -40,7 +43,8 @@ pub data Thread {
   nice: Nice,
   want: ThreadShare,  // what each would use while it's there, if it never had to wait
   frame: Frame? = none,
-  leads_to_frames: Bool = false,  // whether it lasted, in a starter or in an ancestor of one
+  lowered_from: Frozen<Parent>? = none,  // set if its nice value is higher than this one's
+  leads_to_frames: Bool = false,         // whether it lasted, in a starter or in an ancestor of one
 }
 
 pub fn Thread.want_in(self, phase: Size) -> Share { @want * @counts[phase] }

@@ -785,3 +785,41 @@ test "a control group is only lowered if one frame after another joins it" with 
     expect prose(studio.measure("100")).ends_with(ending)
   })
 }
+
+test "a long frame that was started by nice gets a steady job's advice, and a warning"
+    with scenarios {
+  with_tool(() => {
+    var studio = Studio.open([Script { adds: 5, frame: 3000 }, rival(7)])
+    result = studio.measure("100 200")
+    expect_predicted(result, [("100", 25), ("200", 75)])
+    expect row(result, 100).starts_with("100 script session 7 (nice 0) 1 5 ")
+    expect result.stdout.contains("""
+      100 script
+        Nice 5 is working. At nice 0 the job would get 0.50.
+        This would bring it down to 0.12:
+          renice 9 -p 100 1000
+        Warning: its busy threads were started by 100 script, which is at nice 0. A
+        later frame would start from that value, plus whatever the script adds, so
+        these figures only hold for the current frame.
+
+      200 script
+      """)
+    expect prose(studio.measure("100 200 --split 1:9")).contains("Warning: its busy threads")
+  })
+}
+
+test "there's no warning unless a process of the job started a frame at a higher nice value"
+    with scenarios {
+  (script, jobs) = each(
+    (Script { nice: 5, frame: 3000 }, "100"),
+    (Script { adds: 5, frame: 3000, kind: :threads }, "100"),
+    (Script { adds: 5, frame: 3000 }, "1000"),
+    (Script { adds: 5, frame: 3000 }, "100 1000"),
+    (Script { adds: 5 }, "100"),
+  )
+  with_tool(() => {
+    var studio = Studio.open([script, rival(7)])
+    result = studio.measure(jobs)
+    expect result.exit_code == 0 and not result.stdout.contains("Warning")
+  })
+}

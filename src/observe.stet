@@ -3,7 +3,7 @@ import ./fair { Share }
 import ./frames { Visit }
 import ./groups { Catalog }
 import ./lives { Stretch, in_millis }
-import ./machine { Frame, Group, Job, Machine, Thread, clear_excess, noticeable }
+import ./machine { Frame, Group, Job, Machine, Parent, Thread, clear_excess, noticeable }
 import ./sample { Sample, ThreadReading }
 import ./timeline { Span, Stint, Timeline }
 import ./usage { Usage }
@@ -127,7 +127,12 @@ fn Measurement.stints(self, edit catalog: Catalog) -> List<Stint> {
     within = catalog.locate(id, reading) else continue
     frame = unplaced.swap_remove(id)?.frame
     leads_to_frames = job is not none and frame is none and leading.has(reading.process)
-    thread = Thread { ..sleeping_thread([id], reading, job, within, frame), leads_to_frames }
+    thread = Thread {
+      ..sleeping_thread([id], reading, job, within, frame),
+      leads_to_frames,
+      lowered_from: @lowered_from(reading, job),
+    }
+
     stints.append(@stints_of(thread, stretches))
   }
 
@@ -140,6 +145,16 @@ fn Measurement.stints(self, edit catalog: Catalog) -> List<Stint> {
   }
 
   stints
+}
+
+fn Measurement.lowered_from(self, reading: ThreadReading, job: Size?) -> Frozen<Parent>? {
+  process = reading.stat.parent
+  parent = (try @after.processes.get(process)).stat
+  if job is none or reading.stat.nice <= parent.nice or @after.job_of(process, @roots) != job {
+    return none
+  }
+
+  Frozen.of(Parent { process, name: parent.name, nice: parent.nice })
 }
 
 // Returns the catalog's groups, with those marked that may only be one frame's.

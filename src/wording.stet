@@ -2,7 +2,7 @@
 import printf
 import unicode/wrapping
 import ./fair { one_processor }
-import ./machine { Group, Job, Starter }
+import ./machine { Group, Job }
 
 const line_width = 80
 
@@ -15,9 +15,7 @@ pub fn paragraph(text: Str, indent: Str = "") -> Text {
 // Whoever starts a process or makes a control group chooses its name, so neither is trusted.
 pub fn job_label(job: Job) -> Text { process_label(job.process, job.name) }
 
-pub fn starter_label(starter: Starter) -> Text { process_label(starter.process, starter.name) }
-
-fn process_label(process: Int, name: Str) -> Text {
+pub fn process_label(process: Int, name: Str) -> Text {
   "{process} {printf.replace_control_chars(name)}"
 }
 
