@@ -197,11 +197,32 @@ fn shifted_nice(thread: Thread, steps: Size) -> Nice {
   )
 }
 
+// A shift raises no thread that lasts, and leaves no later frame higher than it would have been.
+// Those frames add what they did before to the value that their starter is given.
+pub proof fn shifting_raises_nothing(thread: Thread, steps: Steps) {
+  claim if thread.frame is none { shifted_nice(thread, steps) >= thread.nice }
+  claim if thread.frame is some(frame) {
+    shifted_nice(thread, steps) >= frame.later_nice(frame.starter.nice)
+  }
+
+  claim if thread.frame is some(frame) and frame.starter.can_be_reniced {
+    starter = Thread { ..thread, frame: none, nice: frame.starter.nice }
+    shifted_nice(thread, steps) == max(min(shifted_nice(starter, steps) + frame.added, 19), -20)
+  }
+}
+
 // Returns the renices that make a shift, either of the threads that lead to frames or of the rest.
 // The first make it last, and don't depend on the rest, whose threads may end at any time.
 pub fn renices(machine: Machine, job: Size, steps: Steps, leads_to_frames: Bool) -> List<Change> {
   claim every change in result {
     change is :renice(reniced, _, _) and reniced == job and only_lowers(machine, change)
+  }
+
+  // A thread is only given the value that the prediction was made with.
+  claim every change in result {
+    if change is :renice(_, threads, nice) {
+      every at in threads { nice == shifted_nice(machine.threads[at], steps) }
+    }
   }
 
   var found = List<Change>()

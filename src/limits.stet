@@ -53,9 +53,14 @@ pub fn crowded(processors: [Processor], groups: [Group], threads: [Thread]) -> L
 // Says that some threads either can't use more than a capacity, or have a limit that holds them to
 // it.
 pub spec fn is_covered(threads: [Thread], limits: [Limit], members: [Bool], capacity: Int) -> Bool {
-  total_of(members, threads.map(thread => thread.peak_want())) <= capacity
+  range_list(0, threads.size)
+        .sum(at => if members.get(at) == true { peak_of(threads[at]) } else { 0 })
+      <= capacity
     or is_listed(limits, members, capacity)
 }
+
+// Returns what the threads want when the most of them are there.
+pub spec fn peak_of(thread: Thread) -> Int { thread.want * (thread.counts.max() else 0) }
 
 spec fn is_listed(limits: [Limit], members: [Bool], capacity: Int) -> Bool {
   any limit in limits { limit.members == members and limit.capacity == capacity }

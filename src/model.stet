@@ -1,8 +1,8 @@
 // Predicts how Linux divides processor time: among the outermost groups first, then among what each
 // of them holds, and so on down to the threads.
 import ./fair { Bid, FineWeight, Share, one_processor }
-import ./limits { Limit, is_covered, total_of }
-import ./machine { Group, Job, Machine, Phases, Processor, Thread }
+import ./limits { Limit, is_covered, peak_of, total_of }
+import ./machine { Group, Job, Machine, PhaseLength, Phases, Processor, Thread }
 import ./priority
 
 // Returns a share for each of the machine's threads, on average over the whole measurement.
@@ -12,11 +12,14 @@ pub fn thread_shares(machine: Machine) -> List<Share> {
   // No thread is predicted more than one processor for the time it was there, or more than it would
   // use.
   claim every at, share in result {
-    share * machine.phases.sum() <= one_processor * machine.time_there(machine.threads[at])
+    share * machine.phases.sum() <= one_processor * presence(machine.phases, machine.threads[at])
   }
 
-  claim every at, share in result { share <= machine.average_want(machine.threads[at]) }
-  claim every at, share in result { share <= machine.threads[at].peak_want() }
+  claim every at, share in result {
+    share * machine.phases.sum() <= demand(machine.phases, machine.threads[at])
+  }
+
+  claim every at, share in result { share <= peak_of(machine.threads[at]) }
 
   // The shares never exceed the capacity of the machine, or of a limited part of it.
   claim result.sum() <= machine.capacity()
@@ -26,13 +29,128 @@ pub fn thread_shares(machine: Machine) -> List<Share> {
 
   if machine.phases.size == 1 { return phase_shares(machine, 0) }
 
-  var totals = List.filled(machine.threads.size, Share(0))
-  for phase, length in machine.phases {
-    for at, share in phase_shares(machine, phase) { totals[at] += share * length }
+  divided(weighted_totals(machine), machine.phases.sum())
+}
+
+// Adds up how long each of the threads was there.
+spec fn presence(phases: [PhaseLength], thread: Thread) -> Int {
+  claim result >= 0
+
+  length = phases.last() else return 0
+  presence(phases[..phases.size - 1], thread) + length * (thread.counts.get(phases.size - 1) else 0)
+}
+
+spec fn demand(phases: [PhaseLength], thread: Thread) -> Int {
+  thread.want * presence(phases, thread)
+}
+
+// Adds up each phase's shares, times its length.
+fn weighted_totals(machine: Machine) -> List<Share> {
+  claim result.size == machine.threads.size
+  claim every at, total in result { total <= demand(machine.phases, machine.threads[at]) }
+  claim every at, total in result { total <= peak_of(machine.threads[at]) * machine.phases.sum() }
+  claim result.sum() <= machine.capacity() * machine.phases.sum()
+  claim every limit in machine.limits {
+    total_of(limit.members, result) <= limit.capacity * machine.phases.sum()
   }
 
-  whole = machine.phases.sum()
-  totals.map(total => total / whole)
+  var totals = List.filled(machine.threads.size, Share(0))
+  for phase, length in machine.phases {
+    invariant totals.size == machine.threads.size
+    invariant every at, total in totals {
+      total <= demand(machine.phases[..phase], machine.threads[at])
+    }
+
+    invariant every at, total in totals {
+      total <= peak_of(machine.threads[at]) * machine.phases[..phase].sum()
+    }
+
+    invariant totals.sum() <= machine.capacity() * machine.phases[..phase].sum()
+    invariant every limit in machine.limits {
+      total_of(limit.members, totals) <= limit.capacity * machine.phases[..phase].sum()
+    }
+
+    totals = plus_scaled(totals, phase_shares(machine, phase), length)
+  }
+
+  totals
+}
+
+fn plus_scaled(totals: [Share], shares: [Share], length: PhaseLength) -> List<Share> {
+  require totals.size == shares.size
+  claim result.size == totals.size
+  claim every at, total in result { total == totals[at] + shares[at] * length }
+  claim result.sum() == totals.sum() + shares.sum() * length
+  claim every members: List<Bool> {
+    total_of(members, result) == total_of(members, totals) + total_of(members, shares) * length
+  }
+
+  sums = List.filled_by(totals.size, at => Share(totals[at] + shares[at] * length))
+  prove every members: List<Bool> {
+    total_of(members, sums) == total_of(members, totals) + total_of(members, shares) * length
+  } by {
+    totals_add_up(members, sums, totals, shares, length)
+  }
+
+  sums
+}
+
+fn divided(totals: [Share], whole: PhaseLength) -> List<Share> {
+  claim result.size == totals.size
+  claim every at, share in result { share * whole <= totals[at] }
+  claim result.sum() * whole <= totals.sum()
+  claim every members: List<Bool> {
+    total_of(members, result) * whole <= total_of(members, totals)
+  }
+
+  shares = totals.map(total => Share(total / whole))
+  prove every members: List<Bool> {
+    total_of(members, shares) * whole <= total_of(members, totals)
+  } by {
+    totals_scale(members, shares, totals, whole)
+  }
+
+  shares
+}
+
+proof fn totals_add_up(
+  members: [Bool],
+  sums: [Share],
+  first: [Share],
+  second: [Share],
+  factor: Int,
+) {
+  require first.size == sums.size and second.size == sums.size
+  require every at, sum in sums { sum == first[at] + second[at] * factor }
+  claim total_of(members, sums) == total_of(members, first) + total_of(members, second) * factor
+
+  if sums.size > 0 {
+    last = sums.size - 1
+    totals_add_up(members, sums[..last], first[..last], second[..last], factor)
+    total_has_last(members, sums)
+    total_has_last(members, first)
+    total_has_last(members, second)
+  }
+}
+
+proof fn totals_scale(members: [Bool], parts: [Share], wholes: [Share], factor: Int) {
+  require parts.size == wholes.size
+  require every at, part in parts { part * factor <= wholes[at] }
+  claim total_of(members, parts) * factor <= total_of(members, wholes)
+
+  if parts.size > 0 {
+    last = parts.size - 1
+    totals_scale(members, parts[..last], wholes[..last], factor)
+    total_has_last(members, parts)
+    total_has_last(members, wholes)
+  }
+}
+
+proof fn total_has_last(members: [Bool], shares: [Share]) {
+  require shares.size > 0
+  claim total_of(members, shares)
+    == total_of(members, shares[..shares.size - 1])
+      + if members.get(shares.size - 1) == true { shares[shares.size - 1] } else { 0 }
 }
 
 // Returns what each of the machine's threads gets during one phase.
@@ -42,6 +160,7 @@ fn phase_shares(machine: Machine, phase: Size) -> List<Share> {
   // No thread is predicted more than one processor, or more than it would use.
   claim every at, share in result { share <= one_processor * machine.threads[at].counts[phase] }
   claim every at, share in result { share <= machine.threads[at].want_in(phase) }
+  claim every thread in machine.threads { phase < thread.counts.size }
 
   // The shares never exceed the capacity of the machine, or of a limited part of it.
   claim result.sum() <= machine.capacity()
@@ -241,15 +360,15 @@ pub fn job_shares(machine: Machine) -> List<Share> {
   claim every job, share in result {
     share * machine.phases.sum()
       <= one_processor * machine.threads.sum(thread => if thread.job == job {
-        machine.time_there(thread)
+        presence(machine.phases, thread)
       } else {
         0
       })
   }
 
   claim every job, share in result {
-    share <= machine.threads.sum(thread => if thread.job == job {
-      machine.average_want(thread)
+    share * machine.phases.sum() <= machine.threads.sum(thread => if thread.job == job {
+      demand(machine.phases, thread)
     } else {
       0
     })
