@@ -1,5 +1,5 @@
 // Finds the work whose busy threads came and went during the measurement.
-import ./fair { Share }
+import ./fair { Share, one_processor }
 import ./lives { Life, Stretch, average, in_millis, is_busy }
 import ./machine { Added, Frame, Starter, noticeable }
 import ./priority { Nice }
@@ -46,10 +46,11 @@ pub fn visits(
     }
 
     span = Span { from: life.born, to: end }.within(whole)
-    stretches = life.stretches_until(end)
+    var stretches = life.stretches_until(end)
+    if is_trifling(life, stretches) { stretches.clear() }
     usage = average(stretches, span)
 
-    // A wrapper or a `sleep` is only ever busy for the moment that it takes to start.
+    // A wrapper is only ever busy for the moment that it takes to start.
     modeled: List<Stretch> = if is_busy(usage) { stretches } else { [Stretch { span, usage }] }
 
     // If a job's thread had lost its ancestors when it was found, the job's own process stands in.
@@ -58,6 +59,17 @@ pub fn visits(
     Visit { life, job, starter: nearest, stretches: modeled, is_busy: is_busy(usage) }
   })
 }
+
+// Says whether a process did no more than start up, as `sleep 0.1` does, or a frame that's about to
+// call `nice` or `setsid`. It would otherwise look like a busy thread with settings of its own.
+fn is_trifling(life: Life, stretches: [Stretch]) -> Bool {
+  if life.id != life.latest.process { return false }
+  if life.is_brief() { return in_millis(life.latest.times.ran) < start_up }
+  stretches.sum(stretch => stretch.usage.want * stretch.span.length()) < start_up * one_processor
+}
+
+// This is a hundredth of half a second, so a busy thread that has to be followed wants more.
+const start_up: Millis = 5
 
 fn starter_of(life: Life, lasting: Set<Int>) -> Int? {
   life.ancestors.first_where(ancestor => lasting.has(ancestor.process))?.process

@@ -823,3 +823,17 @@ test "there's no warning unless a process of the job started a frame at a higher
     expect result.exit_code == 0 and not result.stdout.contains("Warning")
   })
 }
+
+test "a frame that hasn't yet set its nice value and session isn't taken for how frames run"
+    with scenarios {
+  with_tool(() => {
+    // The last frame starts in the measurement's last tick.
+    var studio = Studio.open([Script { adds: 5, kind: :session }, rival(8)], head_start: 1)
+    result = studio.measure_while("100 200", (tick, edit meanwhile) => {
+      if tick == 299 { meanwhile.scripts[0] = Script { adds: 0, kind: :process } }
+    })
+
+    expect studio.tasks.any(task => task.is_frame and task.nice == 0)
+    expect row(result, 100).starts_with("100 script each frame's session (nice 0) 1.0 5 ")
+  })
+}
