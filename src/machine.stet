@@ -154,6 +154,35 @@ pub fn Machine.later(take self) -> Machine {
   self
 }
 
+// Returns a machine with about the same shares and at most `size` phases. It keeps those that
+// evenly spaced instants fall in, each for as long as the instants that it got.
+pub fn Machine.sketch(take self, size: PhaseLength) -> Machine {
+  if @phases.size <= size { return self }
+
+  whole = @phases.sum()
+  var kept = List<Size>(), lengths = List<PhaseLength>(), elapsed = 0, taken = 0
+
+  // With similar phases next to each other, each kind gets its part of the instants.
+  order = List
+    .filled_by(@phases.size, phase => Size(phase))
+    .sorted_by(phase => @threads.map(thread => thread.counts[phase]))
+  for phase in order {
+    elapsed += @phases[phase]
+    instants = (elapsed * size + whole / 2) / whole - taken
+    if instants == 0 { continue }
+    kept.push(phase)
+    lengths.push(instants)
+    taken += instants
+  }
+
+  for edit thread in @threads {
+    thread.counts = Frozen.of(kept.map(phase => thread.counts[phase]))
+  }
+
+  @phases = lengths
+  self
+}
+
 // Returns the processes that start a job's frames, leaving out any that only start idle helpers.
 pub fn Machine.starters(self, job: Size) -> List<Starter> {
   var frames = @busy_threads(job).filter_map(thread => thread.frame)

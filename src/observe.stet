@@ -11,6 +11,8 @@ import ./watch { Watch }
 
 pub type ObserveError = no_such_process(Int) | job_ended(Int) | interrupted
 
+const frame_session = "each frame's session"
+
 // `roots` are the process IDs of the jobs.
 pub fn observe(roots: [Int], duration: Duration) -> Machine {
   before = Sample.read()
@@ -60,8 +62,9 @@ fn Measurement.new(roots: [Int], before: Sample, after: Sample, watch: Watch) ->
 
 fn Measurement.machine(self) -> Machine {
   var catalog = Catalog.open()
-  stints = @stints(edit catalog)
+  var stints = @stints(edit catalog)
   groups = @groups(edit catalog, stints)
+  timeline.reuse_groups(edit stints, session_kinds(groups, catalog.gone))
   Timeline { threads, phases } = Timeline(stints, @whole)
   jobs = List.filled_by(@roots.size, position => {
     process = @roots[position]
@@ -186,13 +189,24 @@ fn Measurement.groups(self, edit catalog: Catalog, stints: [Stint]) -> List<Grou
   List.filled_by(catalog.groups.size, at => {
     group = catalog.groups[at]
     if is_made[at] and of_makers.has(at) {
-      return Group { ..group, name: "each frame's session", is_lasting: false }
+      return Group { ..group, name: frame_session, is_lasting: false }
     }
 
     // Unlike a session, a control group can be joined, so it may take one frame after another.
     is_rejoined =
       not group.is_session() and not catalog.gone.has(at) and (frames_in.get(at)?.size else 0) > 1
     Group { ..group, is_lasting: held.has(at) or is_rejoined }
+  })
+}
+
+// Frames' sessions that have ended only differ in their nice values.
+fn session_kinds(groups: [Group], gone: Set<Size>) -> List<Int?> {
+  List.filled_by(groups.size, at => {
+    if groups[at].name == frame_session and gone.has(at) {
+      some(groups[at].priority.value())
+    } else {
+      none
+    }
   })
 }
 

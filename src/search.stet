@@ -12,6 +12,10 @@ pub type Split = List<u32> where it.any(part => part > 0)
 
 const plans_kept = 8
 
+// Many jobs whose frames overlap in ever new ways have thousands of phases. This many are enough to
+// choose a plan by. What it's said to give is worked out from them all.
+const phases_kept = 128
+
 // The shortest plan wins among those that come within this many percentage points of the best.
 const worthwhile_points = 2.0
 
@@ -49,7 +53,8 @@ pub fn closest(machine: Machine, split: Split, max_changes: Int) -> List<Change>
   claim is_safe_plan(machine, result)
 
   levers = changes.levers(machine)
-  plan = Search { machine, split, levers }.best_plan(max_changes)
+  sketch = machine.sketch(phases_kept)
+  plan = Search { machine: sketch, split, levers }.best_plan(max_changes)
 
   var chosen = List<Change>()
   for at, lever in levers {

@@ -1,3 +1,5 @@
+import random
+import ./machine { PhaseLength, Phases }
 import ./examples { Work, machine_with, sessions }
 
 fn commands(example: Machine, split: Split, max_changes: Size = 3) -> List<Text> {
@@ -90,4 +92,22 @@ test "a plan is never too long, and never leaves the jobs further away" (
   plan = closest(example, split, max_changes)
   expect plan.size <= max_changes
   expect plan.is_empty() or worst_miss(example, split, plan) < worst_miss(example, split, [])
+}
+
+test "a sketch of many phases leads to as good a plan" (seed: u32) {
+  var rng = random.new(seed)
+  phases: Phases = List.filled_by(600, _ => PhaseLength(1 + rng.below(30)))
+  work = List.filled_by(2, job => Work {
+    job,
+    groups: [job],
+    counts: List.filled_by(600, _ => Size(rng.below(4))),
+  })
+
+  example = machine_with(2, sessions([0, 0]), work, phases)
+
+  each_alone = changes.levers(example)
+    .flat_map(lever => lever)
+    .map(change => worst_miss(example, [2, 3], [change]))
+  least = each_alone.min() else panic("there's a lever")
+  expect worst_miss(example, [2, 3], closest(example, [2, 3], 1)) <= least + 4.0
 }

@@ -88,3 +88,30 @@ fn merged(stints: [Stint], take counts: List<Size>) -> Thread {
     want: if time == 0 { 0 } else { wanted / time },
   }
 }
+
+// Moves the threads of groups that followed one another into the first of them, so that frames with
+// a session each are still alike. Groups can stand in for each other if they have the same kind,
+// and one that has none is left alone.
+pub fn reuse_groups(edit stints: [Stint], kinds: [Int?]) {
+  var spans = Map<Size, Span>()
+  for Stint { thread, span } in stints {
+    some(group) = thread.groups.last() else continue
+    if kinds[group] is none { continue }
+    edit known = spans.get_or_insert(group, span)
+    known = Span { from: min(known.from, span.from), to: max(known.to, span.to) }
+  }
+
+  var used_until = Map<Size, Millis>(), stand_ins = Map<Size, Size>()
+  for group in spans.keys().sorted_by(group => spans[group].from) {
+    stand_in = used_until.keys().first_where(other => {
+      kinds[other] == kinds[group] and used_until[other] <= spans[group].from
+    }) else group
+
+    used_until[stand_in] = spans[group].to
+    stand_ins[group] = stand_in
+  }
+
+  for edit stint in stints {
+    for edit group in stint.thread.groups { group = stand_ins.get(group) else group }
+  }
+}

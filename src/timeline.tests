@@ -65,3 +65,11 @@ test "each job is there, and wants, as much as its threads did" (
     expect 0 <= own.sum(each => each.span.length() * each.thread.want) - wanted <= time
   }
 }
+
+test "a group stands in for a later one of its kind, but not while it's in use" {
+  var stints =
+    [(0, 5), (5, 10), (8, 12), (12, 15), (15, 20), (15, 20)].map(((from, to)) => stint(from, to))
+  for at in 0..6 { stints[at].thread.groups = [at] }
+  reuse_groups(edit stints, [0, 0, 0, 0, 5, none])
+  expect stints.map(each => each.thread.groups[0]) == [0, 0, 2, 0, 4, 5]
+}
