@@ -117,10 +117,11 @@ pub fn Life.is_brief(self) -> Bool { @last_seen() - @born < shortest_followed }
 // most likely did so because this thread had ended. `starts` are those times, in order.
 pub fn Life.likely_end(self, starts: [Millis]) -> Millis {
   ending = @ending else return @last_seen()
+  tick = in_millis(nanos_per_tick)  // A start is only known to this.
   middle = (ending.from + ending.to) / 2
   later = starts.partition_point(start => start < middle)
   nearest = starts[max(later - 1, 0)..min(later + 1, starts.size)]
-    .filter(start => max(ending.from, @born + 1) <= start <= ending.to)
+    .filter(start => max(ending.from - tick, @born + 1) <= start <= ending.to)
     .min_by(start => (start - middle).abs())
-  nearest else middle
+  max(nearest else middle, in_millis(@latest.at))
 }

@@ -66,7 +66,8 @@ test "a real-time thread wants what it got, to its end" {
 
 test "a thread ends as the next one starts, or else halfway to when it was missed" {
   life = Life { ..life_of([reading(1100, "R", 0)]), ending: Span { from: 1400, to: 1500 } }
-  expect life.likely_end([1005, 1395, 1505]) == 1450
+  expect life.likely_end([1005, 1385, 1505]) == 1450
+  expect life.likely_end([1005, 1395, 1505]) == 1395
   expect life.likely_end([1005, 1405, 1485, 1495]) == 1485
   expect life.likely_end([]) == 1450
 }

@@ -15,7 +15,7 @@ import ./sample { Sample, ThreadReading, now, read_thread }
 import ./timeline { Millis, Span }
 import ./usage
 
-const glance_period = 15ms
+const glance_period = 20ms
 const reread_period: Millis = 60
 
 // After a search for threads, the next waits 50 times as long as it took, up to this.
@@ -33,10 +33,13 @@ table Attention | turns: Int {
   close         | 6  // new threads, and those that start them
   awake         | 3
   dozing        | 24  // asleep, but young or in a job
-  dormant       | 16
+  dormant       | 8
 }
 
 data Family { parent: Int, nice: Nice }
+
+// The groups that a thread was found in, and when.
+data Place { at: Millis, groups: List<Size> }
 
 pub type Watch {
   pub readonly catalog: Catalog,  // the groups that the lives refer to
@@ -45,7 +48,7 @@ pub type Watch {
   began: Nanos,
   families: Map<Int, Family>,
   single_threaded: Set<Int> = Set(),
-  first_groups: Map<Int, List<Size>> = Map(),  // for each process that was runnable at the start
+  places: Map<Int, Place> = Map(),  // the latest for each process
   attention: Map<Int, Attention> = Map(),
   queues: List<Deque<Int>>,                      // one for each kind of attention
   second_looks: Deque<(Millis, Int)> = Deque(),  // when each new thread is due for one
@@ -80,9 +83,7 @@ pub fn Watch.begin(before: Sample, roots: [Int]) -> Watch {
 fn Watch.add_first(edit self, id: Int, reading: ThreadReading, roots: [Int]) {
   process = reading.process
   if id != process { _ = @single_threaded.swap_remove(process) }
-  if reading.stat.is_runnable and not @first_groups.has(process) {
-    if @catalog.locate(id, reading) is some(groups) { @first_groups[process] = groups }
-  }
+  if reading.stat.is_runnable { _ = @locate(id, reading) }
 
   life = Life { ..Life(id, reading, @ancestors(process), @began), is_new: false }
   is_in_a_job = life.ancestors.any(ancestor => roots.has(ancestor.process))
@@ -153,7 +154,7 @@ fn Watch.search_if_due(edit self) {
 
 fn Watch.search(edit self, is_sweep: Bool) {
   own_id = Process.pid()
-  var listed = Set<Int>(), found = List<(Int, ThreadReading)>()
+  var listed = Set<Int>(), unknown = List<(Int, Int)>()
   for process in list_ids("/proc") {
     if process == own_id { continue }
     is_skipped = not is_sweep and @single_threaded.has(process)
@@ -162,16 +163,24 @@ fn Watch.search(edit self, is_sweep: Bool) {
 
     listed.extend(ids)
     for id in ids {
-      if not @live.has(id) and read_thread(process, id) is some(reading) {
-        @note_family(id, reading)
-        found.push((id, reading))
-      }
+      if not @live.has(id) { unknown.push((process, id)) }
     }
   }
 
-  // A listing can skip a thread if another ends meanwhile, so only a reading can tell.
+  // A listing can skip a thread if another ends meanwhile, so each is looked up too.
+  missed_at = in_millis(now())
   for id in @live.keys() {
-    if not listed.has(id) { _ = @reread(id) }
+    if listed.has(id) { continue }
+    if not io.exists("/proc/{@live[id].latest.process}/task/{id}") {
+      @end(id, @all_seen, missed_at)
+    }
+  }
+
+  var found = List<(Int, ThreadReading)>()
+  for (process, id) in unknown {
+    reading = read_thread(process, id) else continue
+    @note_family(id, reading)
+    found.push((id, reading))
   }
 
   // What started them may have been reniced since it was last read.
@@ -187,7 +196,7 @@ fn Watch.search(edit self, is_sweep: Bool) {
 }
 
 fn Watch.add_new(edit self, id: Int, reading: ThreadReading) {
-  groups = @catalog.locate(id, reading)
+  groups = @locate(id, reading)
   @live[id] = Life { ..Life(id, reading, @ancestors(reading.process), @began), groups }
   @attend(id, :close)
 
@@ -248,21 +257,21 @@ fn Watch.reread(edit self, id: Int) -> Bool {
   process = @live[id].latest.process
   some(reading) = read_thread(process, id) else {
     // One that hasn't been waited for is still listed, so only its last reading showed it alive.
-    @end(id, if io.exists("/proc/{process}/task/{id}") { 0 } else { @all_seen })
+    @end(id, if io.exists("/proc/{process}/task/{id}") { 0 } else { @all_seen }, in_millis(now()))
     return false
   }
 
   if not @record(id, reading) { return false }
 
   @note_family(id, reading)
-  if @catalog.locate(id, reading) is some(groups) { @live[id].groups = groups }
+  if @locate(id, reading) is some(groups) { @live[id].groups = groups }
   true
 }
 
 // Returns false if the reading is of a later thread with the same ID.
 fn Watch.record(edit self, id: Int, reading: ThreadReading) -> Bool {
   if not usage.is_same_thread(@live[id].latest, reading) {
-    @end(id, 0)
+    @end(id, 0, in_millis(now()))
     @census = none  // The next search has to find the later one.
     return false
   }
@@ -271,14 +280,29 @@ fn Watch.record(edit self, id: Int, reading: ThreadReading) -> Bool {
   true
 }
 
-fn Watch.end(edit self, id: Int, seen: Millis) {
+fn Watch.end(edit self, id: Int, seen: Millis, missed: Millis) {
   var life = @live.swap_remove(id) else panic("the thread was live")
-  life.ending = Span { from: max(seen, life.last_seen()), to: in_millis(now()) }
-  if life.groups is none { life.groups = @first_groups.get(life.latest.process) }
+  life.ending = Span { from: max(seen, life.last_seen()), to: missed }
+  if life.groups is none { life.groups = @places.get(life.latest.process)?.groups }
 
   _ = @attention.swap_remove(id)
   _ = @single_threaded.swap_remove(id)
   if not life.is_brief() { @ended.push(life) }
+}
+
+// A process's threads are nearly always in the same groups, so a recent look at any of them will do
+// for all but the first. Those that are there at the end are each looked up then.
+fn Watch.locate(edit self, id: Int, reading: ThreadReading) -> List<Size>? {
+  time = in_millis(reading.at)
+  if id != reading.process
+      and @places.get(reading.process) is some(place)
+      and time < place.at + shortest_followed {
+    return place.groups
+  }
+
+  groups = try @catalog.locate(id, reading)
+  @places[reading.process] = Place { at: time, groups }
+  groups
 }
 
 fn Watch.note_family(edit self, id: Int, reading: ThreadReading) {
