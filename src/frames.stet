@@ -63,12 +63,14 @@ pub fn visits(
 // Says whether a process did no more than start up, as `sleep 0.1` does, or a frame that's about to
 // call `nice` or `setsid`. It would otherwise look like a busy thread with settings of its own.
 fn is_trifling(life: Life, stretches: [Stretch]) -> Bool {
-  if life.id != life.latest.process { return false }
-  if life.is_brief() { return in_millis(life.latest.times.ran) < start_up }
-  stretches.sum(stretch => stretch.usage.want * stretch.span.length()) < start_up * one_processor
+  if life.id != life.latest.process or in_millis(life.latest.times.ran) >= start_up { return false }
+
+  // One that has run so little because it's starved is runnable for most of the time.
+  wanted = stretches.sum(stretch => stretch.usage.want * stretch.span.length())
+  life.is_brief() or wanted < stretches.sum(stretch => stretch.span.length()) * one_processor / 2
 }
 
-// This is a hundredth of half a second, so a busy thread that has to be followed wants more.
+// This is a hundredth of half a second, so a busy thread that has to be followed uses more.
 const start_up: Millis = 5
 
 fn starter_of(life: Life, lasting: Set<Int>) -> Int? {

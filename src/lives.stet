@@ -8,7 +8,7 @@ import ./timeline { Millis, Span }
 import ./usage { Usage }
 
 // Work that's briefer than this is too seldom seen, and then too roughly, to be modeled.
-pub const shortest_followed: Millis = 100
+const shortest_followed: Millis = 100
 
 pub fn in_millis(time: Nanos) -> Millis { time / 1_000_000 }
 

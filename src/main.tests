@@ -3,7 +3,7 @@ import sim
 import server/scenarios { CommandResult, run_command, write_file }
 import ./fake_proc { Running, SchedulingPolicy, group_sessions, measure, measure_while }
 import ./fake_shell { World }
-import ./fake_studio { ControlGroup, FrameKind, Script, Studio, rival }
+import ./fake_studio { ControlGroup, FrameKind, Script, Studio, Task, rival }
 import ./priority { CpuWeight, Nice }
 
 fn with_tool(scene: fn()) {
@@ -835,5 +835,35 @@ test "a frame that hasn't yet set its nice value and session isn't taken for how
 
     expect studio.tasks.any(task => task.is_frame and task.nice == 0)
     expect row(result, 100).starts_with("100 script each frame's session (nice 0) 1.0 5 ")
+  })
+}
+
+test "a helper that only starts up and sleeps leaves a job steady" with scenarios {
+  with_tool(() => {
+    var studio = Studio.open([Script { frame: 3000, threads: 9 }, rival(8)])
+    result = studio.measure_while("100 200", (tick, edit meanwhile) => {
+      // It waits its turn for three ticks, and then sleeps until the next one replaces it.
+      if tick % 20 == 0 {
+        id = meanwhile.next_id
+        meanwhile.next_id += 1
+        meanwhile.tasks.retain(task => task.script != 100 or task.id < 1009)
+        meanwhile.tasks.push(Task {
+          id,
+          process: id,
+          script: 100,
+          session: 7,
+          nice: 0,
+          started: meanwhile.now,
+          is_frame: true,
+        })
+      }
+
+      if tick % 20 == 3 and edit meanwhile.tasks.last() is some(helper) {
+        helper.is_busy = false
+        helper.sleeps = 1
+      }
+    })
+
+    expect result.exit_code == 0 and not result.stdout.contains("frame by frame")
   })
 }

@@ -7,7 +7,7 @@ import tasks
 import unix
 import ./groups { Catalog }
 import ./kernel_files { list_ids }
-import ./lives { Ancestor, Life, in_millis, shortest_followed }
+import ./lives { Ancestor, Life, in_millis }
 import ./machine { noticeable }
 import ./priority { Nice }
 import ./procfs { Census, Nanos }
@@ -18,8 +18,12 @@ import ./usage
 const glance_period = 20ms
 const reread_period: Millis = 60
 
-// After a search for threads, the next waits 50 times as long as it took, up to this.
-const longest_search_pause: Millis = 150
+// A search for threads, or a round of rereading, is followed by a pause that's many times as long
+// as it took, up to this.
+const longest_pause: Millis = 150
+
+// By then a new thread has its own nice value, session and affinity, and has begun to work or wait.
+const second_look_delay: Millis = 50
 
 // A process that has only had one thread is searched this often, which still finds any thread that
 // lives for half a second.
@@ -110,6 +114,7 @@ pub fn Watch.run(edit self, duration: Duration) -> Bool {
     if tasks.sleep(glance_period) is not :woke { return false }
 
     @search_if_due()
+    @take_second_looks()
     if in_millis(now()) >= @next_reread { @reread_some() }
   }
 }
@@ -146,7 +151,7 @@ fn Watch.search_if_due(edit self) {
   spent = Process.read_clock(:thread)
   @search(is_sweep)
   cost = Process.read_clock(:thread) - spent
-  @next_search = time + min(in_millis(cost * 50), longest_search_pause)
+  @next_search = time + min(in_millis(cost * 50), longest_pause)
   @census = census
   @all_seen = time
   if is_sweep { @next_sweep = none }
@@ -199,18 +204,19 @@ fn Watch.add_new(edit self, id: Int, reading: ThreadReading) {
   groups = @locate(id, reading)
   @live[id] = Life { ..Life(id, reading, @ancestors(reading.process), @began), groups }
   @attend(id, :close)
-
-  // By then it has its own nice value, session and affinity, and has begun to work or to wait.
-  @second_looks.push_back((in_millis(reading.at) + shortest_followed, id))
+  @second_looks.push_back((in_millis(reading.at) + second_look_delay, id))
 }
 
-fn Watch.reread_some(edit self) {
+fn Watch.take_second_looks(edit self) {
   time = in_millis(now())
   while @second_looks.first() is some((due, id)) and due <= time {
     if @live.has(id) { _ = @reread(id) }
     @second_looks.pop_front()
   }
+}
 
+fn Watch.reread_some(edit self) {
+  spent = Process.read_clock(:thread)
   for attention in Attention.all {
     for id in @take_turns(attention) {
       if attention is :close | :awake {
@@ -221,7 +227,8 @@ fn Watch.reread_some(edit self) {
     }
   }
 
-  @next_reread = in_millis(now()) + reread_period
+  cost = Process.read_clock(:thread) - spent
+  @next_reread = in_millis(now()) + in_millis(cost * 150).clamp(reread_period, longest_pause)
 }
 
 fn Watch.attend(edit self, id: Int, attention: Attention) {
@@ -296,7 +303,7 @@ fn Watch.locate(edit self, id: Int, reading: ThreadReading) -> List<Size>? {
   time = in_millis(reading.at)
   if id != reading.process
       and @places.get(reading.process) is some(place)
-      and time < place.at + shortest_followed {
+      and time < place.at + second_look_delay {
     return place.groups
   }
 
