@@ -103,14 +103,20 @@ pub fn Studio.measure_while(
 ) -> CommandResult {
   @write_proc()
   command = start_command(arguments)
+
+  // /proc changes just before the program reads it, and it's seen to end just after it does. So
+  // what it read last is what's here on return.
+  _ = tasks.sleep(1ms)
   for tick in 0..10_000 {
     if command.exit_code() is some(exit_code) {
       return CommandResult { exit_code, stdout: command.stdout(), stderr: command.stderr() }
     }
 
     meanwhile(tick, edit self)
-    @pass(1)
+    _ = tasks.sleep(8ms)
+    @tick()
     @write_proc()
+    _ = tasks.sleep(2ms)
   }
 
   panic("the program ends")
@@ -118,11 +124,13 @@ pub fn Studio.measure_while(
 
 pub fn Studio.pass(edit self, ticks: Int) {
   _ = tasks.sleep(10ms * ticks)
-  for _ in 0..ticks {
-    for script in copy @scripts { @run_script(script) }
-    @schedule()
-    @now += 1
-  }
+  for _ in 0..ticks { @tick() }
+}
+
+fn Studio.tick(edit self) {
+  for script in copy @scripts { @run_script(script) }
+  @schedule()
+  @now += 1
 }
 
 // Returns the share of a processor that a script and its frames get over the coming ticks.

@@ -533,18 +533,18 @@ test "work that's too brief to follow isn't filled in, and a longer --over isn't
   with_tool(() => {
     var studio = Studio.open([Script { frame: 1 }, rival(8)])
     result = studio.measure("100 200")
-    expect result.exit_code == 1 and row(result, 100).ends_with(" 0.00 0.50 +0.49")
+    expect result.exit_code == 1 and row(result, 100).ends_with(" 0.00 0.50 +0.50")
     expect result.stdout.ends_with("""
         200 script got 0.50 less than predicted.
 
-      Of the 0.50 that 100 script got, 0.49 went to work too brief to follow.
+      Of the 0.50 that 100 script got, 0.50 went to work too brief to follow.
       The model may miss threads and processes that live under half a second.
 
       """)
 
     alone = studio.measure("200")
     expect alone.exit_code == 1 and not alone.stdout.contains("--over")
-    expect prose(alone).contains("Outside the jobs, 0.49 went to work too brief to follow.")
+    expect prose(alone).contains("Outside the jobs, 0.50 went to work too brief to follow.")
   })
 }
 
@@ -827,8 +827,9 @@ test "there's no warning unless a process of the job started a frame at a higher
 test "a frame that hasn't yet set its nice value and session isn't taken for how frames run"
     with scenarios {
   with_tool(() => {
-    // The last frame starts in the measurement's last tick.
-    var studio = Studio.open([Script { adds: 5, kind: :session }, rival(8)], head_start: 1)
+    // The last frame starts in the measurement's last tick, and runs for a third of it.
+    other = Script { ..rival(9), id: 300 }
+    var studio = Studio.open([Script { adds: 5, kind: :session }, rival(8), other], head_start: 1)
     result = studio.measure_while("100 200", (tick, edit meanwhile) => {
       if tick == 299 { meanwhile.scripts[0] = Script { adds: 0, kind: :process } }
     })
