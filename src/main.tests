@@ -868,3 +868,17 @@ test "a helper that only starts up and sleeps leaves a job steady" with scenario
     expect result.exit_code == 0 and not result.stdout.contains("frame by frame")
   })
 }
+
+test "a script that ends between its frames is an error" with scenarios {
+  with_tool(() => {
+    var studio = Studio.open([rival(8), Script {}])
+    result = studio.measure_while("200 100", (tick, edit meanwhile) => {
+      if tick == 200 {
+        meanwhile.scripts.truncate(1)
+        meanwhile.tasks.retain(task => task.script != 100)
+      }
+    })
+
+    expect result == refusal("process 100 ended while it was being measured")
+  })
+}

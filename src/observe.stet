@@ -25,6 +25,11 @@ pub fn observe(roots: [Int], duration: Duration) -> Machine {
 
   var after = Sample.read()
   watch.finish(edit after)
+  lasting = sample.lasting_processes(before, after)
+  for root in roots {
+    if not lasting.has(root) { fail ObserveError.job_ended(root) }
+  }
+
   Measurement(roots, before, after, watch).machine()
 }
 
@@ -69,7 +74,7 @@ fn Measurement.machine(self) -> Machine {
   jobs = List.filled_by(@roots.size, position => {
     process = @roots[position]
     is_there = threads.any(thread => thread.job == position and thread.ids.size > 0)
-    if not is_there or not @lasting.has(process) { fail ObserveError.job_ended(process) }
+    if not is_there { fail ObserveError.job_ended(process) }
 
     name = @after.processes[process].stat.name
     Spent { measured, missed } = @spent(position)
