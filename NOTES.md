@@ -39,9 +39,9 @@ None. The owner has settled the earlier ones, which are under "Other rules".
 - Work that lives half a second or longer is followed. Missed work is never filled in from the
   measured share. If it puts a job beyond the margin, the report says how much of it there was, and
   doesn't suggest a longer `--over`.
-- A job works frame by frame if something busy was seen to start or end in it. "Busy threads" is then
-  the average number at once, to one decimal, and the advice names its starter: the nearest process,
-  the frame's own or an ancestor, that was there throughout.
+- A job works frame by frame if something busy was seen to start or end in it. "Busy threads" is
+  then the average number at once, to one decimal, and the advice names its starter: the nearest
+  process, the frame's own or an ancestor, that was there throughout.
 - Advice is for later frames. They're taken to have the measured mix of work and pauses, and to add
   as much to their starter's nice value as the latest frame did, stopping at 19.
 - All the renicing of one job is one change.
@@ -51,21 +51,21 @@ None. The owner has settled the earlier ones, which are under "Other rules".
   report says so and why, and has no command for it.
 - A steady job whose busy threads have a higher nice value than the process of the job that started
   their process gets a warning that the figures only hold for the current frame.
-- Watching mustn't push steady jobs beyond the margin, and eight jobs with 2,600 threads between them
-  are answered within ten seconds.
+- Watching mustn't push steady jobs beyond the margin, and eight jobs with 2,600 threads between
+  them are answered within ten seconds.
 - Threads that came and went only make a job frame by frame if together they'd use a hundredth of a
   processor over the measurement. A process that only starts up and sleeps, as `sleep` does, isn't
   busy. What ended within a tenth of a second of starting is left out.
-- A frame-by-frame job is reniced by moving all of its threads down by the same steps, with a command
-  for each value. Commands for the current frame come last.
+- A frame-by-frame job is reniced by moving all of its threads down by the same steps, with a
+  command for each value. Commands for the current frame come last.
 - If a frame runs several programs, each is taken to add what the latest with its name did. A frame
   that's older than the measurement is taken to have added no less than 0.
-- Explanations and remedies start from what later frames would do with no change. The first table, and
-  "Now" in a plan's, are of the measurement.
+- Explanations and remedies start from what later frames would do with no change. The first table,
+  and "Now" in a plan's, are of the measurement.
 - A control group that holds only frames is lowered if at least two were seen in it and it's still
   there. Where frames make sessions, only the starter's or its ancestors' session is lowered.
-- Missed work is blamed for a gap if there's enough of it to bring the gap within the margin: the job's
-  own if it got more than predicted, and anyone's, other work's too, if it got less.
+- Missed work is blamed for a gap if there's enough of it to bring the gap within the margin: the
+  job's own if it got more than predicted, and anyone's, other work's too, if it got less.
 - The warning about long frames is withheld along with the advice.
 
 ### The rest
@@ -75,8 +75,8 @@ None. The owner has settled the earlier ones, which are under "Other rules".
 - Real-time threads are predicted what they got, and are never reniced. Nor are SCHED_IDLE ones.
 - Time that a hypervisor takes isn't part of the capacity.
 - A job's measured share includes its threads and children that ended during the measurement.
-- A job with no busy thread that still got more than 0.02 beyond its followed threads' use is told that
-  there's no telling what nice does for it, and not that it's asleep.
+- A job with no busy thread that still got more than 0.02 beyond its followed threads' use is told
+  that there's no telling what nice does for it, and not that it's asleep.
 - It's an error if a job's own process ends during the measurement, or is named twice.
 - Processes that are hidden from the user are left out, and so is this program.
 - Explanations are withheld along with the advice, since they come from the same model.

@@ -65,8 +65,8 @@ processors often won't match.
 
 A script may start a renderer for each frame, or a renderer new threads. Whatever starts or ends
 during the measurement competes for just the time it was there, and a prediction is the average over
-the measurement, pauses included. The report names such a job's starter, which is the nearest process
-that was there throughout, and its advice is for later frames too:
+the measurement, pauses included. The report names such a job's starter, which is the nearest
+process that was there throughout, and its advice is for later frames too:
 
 ```
 To come close to the requested split, run:
@@ -77,8 +77,9 @@ To come close to the requested split, run:
     renice 10 -p 4611
 ```
 
-Here the script starts each frame by `nice -n 5`. Later frames are taken to add as much as the latest
-one did. If each frame starts a session of its own, no change would last, and the report says so.
+Here the script starts each frame by `nice -n 5`. Later frames are taken to add as much as the
+latest one did. If each frame starts a session of its own, no change would last, and the report says
+so.
 
 ## Limits
 
@@ -87,33 +88,34 @@ one did. If each frame starts a session of its own, no change would last, and th
 - **Long frames.** If no frame starts or ends during the measurement, the job looks steady, and its
   figures only hold for the current frame. There's a warning if its busy threads have a higher nice
   value than the process that started theirs. Measure for longer than a frame to get lasting advice.
-- **Pauses that don't keep their proportion.** Later frames are taken to have the measured mix of work
-  and pauses. A frame with a fixed amount of work takes longer once it's lowered, while its pause
-  doesn't, so the job then gets more than was promised.
+- **Pauses that don't keep their proportion.** Later frames are taken to have the measured mix of
+  work and pauses. A frame with a fixed amount of work takes longer once it's lowered, while its
+  pause doesn't, so the job then gets more than was promised.
 - **A control group that's out of sight,** as when the tool runs in a container and the job doesn't.
-  The job is taken to be in the outermost group that can be read, or in none. If the shares happen to
-  match, the advice may be a renice that does nothing.
-- **Very many threads.** To stay cheap, it rereads older threads a few at a time. Among hundreds that
-  are asleep, it can miss one that wakes, works and ends within the measurement. Thousands of new
-  threads a second are only followed roughly, and take much of a processor to watch.
+  The job is taken to be in the outermost group that can be read, or in none. If the shares happen
+  to match, the advice may be a renice that does nothing.
+- **Very many threads.** To stay cheap, it rereads older threads a few at a time. Among hundreds
+  that are asleep, it can miss one that wakes, works and ends within the measurement. Thousands of
+  new threads a second are only followed roughly, and take much of a processor to watch.
 
 ## What's proved
 
 The proofs start from the threads and how long they were there, the groups, priorities, capacity and
-measured shares. Working those out from the kernel's files is only tested. Where work comes and goes,
-threads that are alike are predicted together, and the proofs are about their total. The proofs cover runs that finish, and don't rule out a
-panic.
+measured shares. Working those out from the kernel's files is only tested. Where work comes and
+goes, threads that are alike are predicted together, and the proofs are about their total. The
+proofs cover runs that finish, and don't rule out a panic.
 
 **The predictions**
 
-- No thread is predicted more than one processor for the time it was there, or more than it would use.
+- No thread is predicted more than one processor for the time it was there, or more than it would
+  use.
 - A job is predicted exactly what its own threads are, and the remainder is other work. Together
   they're no more than the machine's capacity.
 - A group's threads are never predicted more than its quota. They also stay within each affinity
   limit that was found, though finding those is only tested.
-- At any one time, a thread is only predicted less than it would use if the machine is used up, or one of its quotas
-  or affinity limits is, apart from rounding. That time is handed out fairly, and that none is
-  lost in taking the average, are only tested.
+- At any one time, a thread is only predicted less than it would use if the machine is used up, or
+  one of its quotas or affinity limits is, apart from rounding. That time is handed out fairly, and
+  that none is lost in taking the average, are only tested.
 
 **The suggestions**
 
@@ -123,11 +125,11 @@ panic.
   lowered if it holds a job's thread, and never to a negative nice value or a weight of 0.
 - A job's remedy is a change to that job or to one of its groups. A plan changes no job, thread or
   group twice.
-- A job that works frame by frame is lowered by the same steps throughout. Its commands give each
-  thread that they name the value that the promise was worked out with, and no later frame is
-  predicted a higher priority for it. A group that's marked as one frame's is never lowered. Finding
-  those groups, the starter and what its frames add is only tested, and so is that the commands name
-  the starter and that later frames get the promised share.
+- A job that works frame by frame is only reniced by a number of steps. Each of those commands
+  lowers what it names, to the value that the steps give it, and the steps never raise a later frame
+  that adds what it's taken to. A group that's marked as one frame's is never lowered. Finding those
+  groups, the starter and what its frames add is only tested. So is that the commands name the
+  starter, and that later frames get the promised share.
 - A `renice` command has the change's value and exactly its threads' IDs. An `echo` has the new
   value and the group's own file. Quoting that file's path, and placing each command in the report,
   are only tested. So is suggesting anything at all when something would help.
@@ -151,9 +153,9 @@ The compiler also checks that the program writes no file and starts no other pro
   skipped, and says so, if its jobs can't get four processors to themselves.
 - The printed report, on generated machines. A fake shell runs each command, checks that it lowers
   the right work, and compares the new prediction with what the report promised.
-- Following frames: against a simulated scheduler, where generated scripts get the suggested commands
-  late and are measured again, and on one processor of the real kernel. That test also checks what
-  the watching costs, and that 2,600 threads are answered in ten seconds.
+- Following frames: against a simulated scheduler, where generated scripts get the suggested
+  commands late and are measured again, and on one processor of the real kernel. That test also
+  checks what the watching costs, and that 2,600 threads are answered in ten seconds.
 - The explanations, and reading /proc, which includes odd names and threads that end meanwhile.
 - Control groups, only against imitations of their files.
 - How close the search comes, and that it keeps to `--changes`. It doesn't try every plan, but in
