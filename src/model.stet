@@ -56,7 +56,6 @@ fn weighted_totals(machine: Machine) -> List<Share> {
 
   var totals = List.filled(machine.threads.size, Share(0))
   for phase, length in machine.phases {
-    invariant totals.size == machine.threads.size
     invariant every at, total in totals {
       total <= demand(machine.phases[..phase], machine.threads[at])
     }
@@ -128,8 +127,6 @@ proof fn totals_add_up(
     last = sums.size - 1
     totals_add_up(members, sums[..last], first[..last], second[..last], factor)
     total_has_last(members, sums)
-    total_has_last(members, first)
-    total_has_last(members, second)
   }
 }
 
@@ -142,7 +139,6 @@ proof fn totals_scale(members: [Bool], parts: [Share], wholes: [Share], factor: 
     last = parts.size - 1
     totals_scale(members, parts[..last], wholes[..last], factor)
     total_has_last(members, parts)
-    total_has_last(members, wholes)
   }
 }
 
