@@ -45,11 +45,15 @@ fn affects(machine: Machine, change: Change, job: Size) -> Bool {
   }
 }
 
-table obstacle_text(obstacle: Obstacle) -> Str {
-  :own_sessions       => "Each frame starts a session of its own, so no change would last."
-  :own_control_groups => "Each frame seems to get a control group of its own, so no change would last."
-  :fixed_starter      => "No lasting change would lower it, because its starter can't be reniced far enough."
-  :no_effect          => "No lasting change would lower it, because it would get about as much at the lowest priorities."
+fn obstacle_text(obstacle: Obstacle) -> Text {
+  passing = "of its own, so no change would last."
+  useless = "No lasting change would lower it, because"
+  match obstacle {
+    :own_sessions => "Each frame starts a session {passing}"
+    :own_control_groups => "Each frame seems to get a control group {passing}"
+    :fixed_starter => "{useless} its starter can't be reniced far enough."
+    :no_effect => "{useless} it would get about as much at the lowest priorities."
+  }
 }
 
 // A job that looks steady may be partway through a long frame, which a script started by `nice`.
@@ -58,10 +62,12 @@ fn long_frame_warnings(machine: Machine, job: Size) -> Text {
 
   var text = ""
   for parent in Set.of(machine.busy_threads(job).filter_map(thread => thread.lowered_from)) {
+    label = process_label(parent.process, parent.name)
     text.add(
       paragraph(
-        "Warning: its busy threads were started by {process_label(parent.process, parent.name)}, which is at nice {parent.nice}. "
-          + "A later frame would start from that value, plus whatever the script adds, so these figures only hold for the current frame.",
+        "Warning: its busy threads were started by {label}, which is at nice {parent.nice}. "
+          + "A later frame would start from that value, plus whatever the script adds, so "
+          + "these figures only hold for the current frame.",
         indent,
       )
     )

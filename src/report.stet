@@ -65,7 +65,8 @@ fn causes(machine: Machine, margin: Share, jobs: [Size]) -> Text {
     if job.missed == 0 { continue }
     text.add(
       paragraph(
-        "Of the {processors(job.measured)} that {job_label(job)} got, {processors(job.missed)} went to work too brief to follow."
+        "Of the {processors(job.measured)} that {job_label(job)} got, {processors(job.missed)} went "
+          + "to work too brief to follow."
       )
     )
   }

@@ -12,8 +12,8 @@ import time
 PROGRAM = os.environ["PROGRAM"]
 PROCESSORS = sorted(os.sched_getaffinity(0))
 
-# Takes a number of threads, the seconds in a frame and a number of frames. Python lets other threads
-# run during pbkdf2_hmac. One call lasts about a millisecond, so they hardly ever sleep.
+# Takes a number of threads, the seconds in a frame and a number of frames. Python lets other
+# threads run during pbkdf2_hmac. One call lasts about a millisecond, so they hardly ever sleep.
 RENDERER = """
 import hashlib, sys, threading, time
 def render(end):
@@ -90,7 +90,8 @@ def figures(report, count):
 def seconds_used(process):
     """Returns the time of a process and its descendants, with those that have ended."""
     with contextlib.suppress(OSError), open(f"/proc/{process}/stat") as file:
-        own = sum(map(int, file.read().rpartition(")")[2].split()[11:15])) / os.sysconf("SC_CLK_TCK")
+        ticks = sum(map(int, file.read().rpartition(")")[2].split()[11:15]))
+        own = ticks / os.sysconf("SC_CLK_TCK")
         children = subprocess.run(["pgrep", "-P", str(process)], stdout=subprocess.PIPE).stdout
         return own + sum(seconds_used(int(child)) for child in children.split())
     return 0
