@@ -2,7 +2,13 @@
 
 ## Open questions about the spec
 
-None. The owner has settled the earlier ones, which are under "Other rules".
+1. `--nice N` offers each job a renice to N, but rule 3 forbids raising one that's beyond N. For now
+   it's told where it is, and gets no command and no figure. Should it get the figure alone?
+2. A frame-by-frame job's threads have to move by the same steps for rule 6 to hold, so busy ones
+   with different nice values can't all end at N. For now the least nice of them goes to N and the
+   rest go beyond it, which the report says. Should the nicest stop at N, and the rest fall short?
+
+The owner has settled the earlier ones, which are under "Other rules".
 
 ## Rules that must always hold
 
@@ -14,6 +20,7 @@ None. The owner has settled the earlier ones, which are under "Other rules".
 5. Asking changes nothing on the machine.
 6. A change suggested for a job that was seen working frame by frame still gives the promised share
    in later frames.
+7. Running what a job is offered for `--nice` gives it the share that's shown there.
 
 ## Other rules
 
@@ -48,7 +55,7 @@ None. The owner has settled the earlier ones, which are under "Other rules".
 - Commands name nothing that had ended by the end of the measurement, and still do their job if the
   current frame ends first. The report says which may then complain of a missing thread.
 - A session that a frame made for itself is never lowered. If nothing lasting would lower a job, the
-  report says so and why, and has no command for it.
+  report says so and why, and has no command for it but the one that `--nice` asks for.
 - A steady job whose busy threads have a higher nice value than the process of the job that started
   their process gets a warning that the figures only hold for the current frame.
 - Watching mustn't push steady jobs beyond the margin, and eight jobs with 2,600 threads between
@@ -68,6 +75,21 @@ None. The owner has settled the earlier ones, which are under "Other rules".
   job's own if it got more than predicted, and anyone's, other work's too, if it got less.
 - The warning about long frames is withheld along with the advice.
 
+### A chosen nice value
+
+- `--nice N` takes a whole number from 0 to 19, and can't go with `--split`.
+- Each job is offered a renice to N in place of its remedy, even if its share wouldn't change, and
+  never a session or a control group. Each figure is with the other jobs left as they are.
+- A job's busy threads say whether it's at N already, or all of its threads if none is busy.
+  Real-time and idle ones don't count, and a job with only those is told that it gets no command.
+- A steady job's renice names all of its threads that are short of N. If busy ones are beyond N,
+  they stay there, and the report says so.
+- For a frame-by-frame job, N is what later frames are to run at, so a starter that adds 5 goes to
+  N - 5. If its starter can't go far enough, it's told so and gets no command.
+- Beside a renice, "no change would last" reads "no change to that would last", as it's only true of
+  a frame's session or control group.
+- A job for which there's no telling what nice does gets its command without a figure.
+
 ### The rest
 
 - A thread is busy if it would use a hundredth of a processor or more. One that sleeps at times is
@@ -81,8 +103,8 @@ None. The owner has settled the earlier ones, which are under "Other rules".
 - Processes that are hidden from the user are left out, and so is this program.
 - Explanations are withheld along with the advice, since they come from the same model.
 - Nice "did nothing" if it changes the job's predicted share by a twentieth or less.
-- Without `--split`, each job is offered the gentlest change that halves its share, or else the one
-  that comes closest. These are alternatives, and aren't meant to be run together.
+- Without `--split` or `--nice`, each job is offered the gentlest change that halves its share, or
+  else the one that comes closest. These are alternatives, and aren't meant to be run together.
 - With `--split`, the shortest plan wins among those within 2 percentage points of the best that was
   found. A plan is called close if every job is within 4 points.
 - Only the named jobs' threads are reniced, and only groups that hold their work are lowered. The
