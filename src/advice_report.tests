@@ -54,10 +54,8 @@ test "the advice never puts a job's use below what was measured" (
 ) {
   var example = machine_with(2, [], [Work { job: 0, want: want else 0 }, Work { job: 1 }])
   example.jobs[0].measured = measured
-  :agrees(advice) = verdict.judge(example, 1_000_000, verdict.Request {
-    split: [9, 1],
-    max_changes: 1,
-  }) else panic("the margin is a whole processor")
+  :agrees(advice) = verdict.judge(example, 1_000_000, :plan([9, 1], 1))
+    else panic("the margin is a whole processor")
 
   text = render(example, advice).words().list().join(" ")
   if text.contains("hardly using a processor") { expect is_plausible(0.01, measured) }

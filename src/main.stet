@@ -64,6 +64,11 @@ Options is cli.Cli {
   margin as "--margin PERCENT"
 }
 
+fn Options.request(self) -> Request {
+  if @split is some(ratio) { return :plan(ratio.parts, @changes) }
+  :remedies
+}
+
 fn report_error(exit_code: u8, message: Str) -> u8 {
   io.report(exit_code, "why-nice: {system.unquoted_line(message)}")
 }
@@ -136,8 +141,7 @@ fn main() -> u8 {
   }
 
   margin = verdict.margin(machine, options.margin)
-  request = options.split.map(ratio => Request { split: ratio.parts, max_changes: options.changes })
-  judged = verdict.judge(machine, margin, request)
+  judged = verdict.judge(machine, margin, options.request())
   text = report.render(machine, options.over, margin, judged)
   io.with_stdout(print => print(text)) catch e {
     return report_error(3, "the output is incomplete: {e.text()}")

@@ -18,7 +18,8 @@ pub fn margin(machine: Machine, percent: Percent) -> Share {
   max(model.job_shares(machine).sum() * percent / 100, resolution)
 }
 
-pub data Request { split: Split, max_changes: Int }
+// What the user asked to have suggested.
+pub type Request = remedies | plan(split: Split, max_changes: Int)
 
 // Remedies are alternatives, one for each job. A plan's changes are to be made together.
 pub type Suggestion = remedies(List<Change?>) | plan(split: Split, changes: List<Change>)
@@ -27,7 +28,7 @@ pub data Advice { explanations: List<Explanation>, suggestion: Suggestion }
 
 pub type Verdict = agrees(Advice) | disagrees(jobs: List<Size>)
 
-pub fn judge(machine: Machine, margin: Share, request: Request? = none) -> Verdict {
+pub fn judge(machine: Machine, margin: Share, request: Request = :remedies) -> Verdict {
   // Advice is given exactly when every job is within the margin.
   claim (result is :agrees(_)) == every job in 0..machine.jobs.size { gap(machine, job) <= margin }
 
@@ -50,14 +51,13 @@ pub fn judge(machine: Machine, margin: Share, request: Request? = none) -> Verdi
   if outliers.is_empty() { :agrees(advise(machine, request)) } else { :disagrees(outliers) }
 }
 
-fn advise(machine: Machine, request: Request?) -> Advice {
+fn advise(machine: Machine, request: Request) -> Advice {
   claim is_safe(machine, result)
   claim answers(machine, request, result)
 
-  suggestion: Suggestion = if request is some(asked) {
-    :plan(asked.split, search.closest(machine, asked.split, asked.max_changes))
-  } else {
-    :remedies(List.filled_by(machine.jobs.size, job => explain.remedy(machine, job)))
+  suggestion: Suggestion = match request {
+    :remedies => :remedies(List.filled_by(machine.jobs.size, job => explain.remedy(machine, job)))
+    :plan(split, max_changes) => :plan(split, search.closest(machine, split, max_changes))
   }
 
   explanations = List.filled_by(machine.jobs.size, job => explain.explain(machine, job))
@@ -75,10 +75,10 @@ pub spec fn is_safe(machine: Machine, advice: Advice) -> Bool {
   }
 }
 
-spec fn answers(machine: Machine, request: Request?, advice: Advice) -> Bool {
+spec fn answers(machine: Machine, request: Request, advice: Advice) -> Bool {
   advice.explanations.size == machine.jobs.size and match advice.suggestion {
-    :remedies(remedies) => request is none and remedies.size == machine.jobs.size
-    :plan(split, _) => request is some(asked) and split == asked.split
+    :remedies(remedies) => request is :remedies and remedies.size == machine.jobs.size
+    :plan(split, _) => request is :plan(asked, _) and split == asked
   }
 }
 
