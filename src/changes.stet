@@ -1,4 +1,4 @@
-// The changes of priority that may be suggested. Every suggestion comes from `levers`.
+// The changes of priority that may be suggested. Every suggestion is made here.
 import shlex
 import system
 import ./machine { Machine, Thread }
@@ -147,21 +147,28 @@ pub fn job_lever(machine: Machine, job: Size) -> Lever {
   for nice in -19..=lowest_nice {
     if not busy.any(thread => can_renice(thread, nice)) { continue }
 
-    // renice sets a value, and so would raise a thread that's already below it.
-    threads = List.filled_by(machine.threads.size, at => Size(at)).filter(at => {
-      thread = machine.threads[at]
-      thread.job == job and can_renice(thread, nice)
-    })
-
-    // The busy thread that was found above is one of these, so the command names a thread.
-    prove any at in 0..machine.threads.size {
-      machine.threads[at].job == job and can_renice(machine.threads[at], nice)
-    }
-
-    lever.push(:renice(job, threads, nice))
+    lever.push(renice_to(machine, job, nice) else panic("there's that busy thread"))
   }
 
   lever
+}
+
+// Returns the renice of all of a job's threads that it would lower, unless there are none.
+pub fn renice_to(machine: Machine, job: Size, nice: Nice) -> Change? {
+  claim if result is some(change) {
+    change is :renice(reniced, _, value)
+      and reniced == job
+      and value == nice
+      and only_lowers(machine, change)
+  }
+
+  // renice sets a value, and so would raise a thread that's already below it.
+  threads = List.filled_by(machine.threads.size, at => Size(at)).filter(at => {
+    thread = machine.threads[at]
+    thread.job == job and can_renice(thread, nice)
+  })
+
+  if threads.is_empty() { none } else { :renice(job, threads, nice) }
 }
 
 // Frames inherit their nice value from whichever thread starts them, and may add to it. If every
@@ -171,11 +178,7 @@ fn shift_lever(machine: Machine, job: Size) -> Lever {
     change is :shift(shifted, _) and shifted == job and only_lowers(machine, change)
   }
 
-  has_lasting_thread = machine.threads.any(thread => {
-    thread.job == job and thread.frame is none and can_renice(thread, lowest_nice)
-  })
-
-  if not has_lasting_thread { return [] }
+  if not can_shift(machine, job) { return [] }
 
   busy = machine.busy_threads(job).filter(thread => thread.policy is :normal)
   var lever = Lever()
@@ -186,6 +189,28 @@ fn shift_lever(machine: Machine, job: Size) -> Lever {
   }
 
   lever
+}
+
+// Returns the gentlest shift that leaves none of a job's main threads short of a nice value.
+pub fn shift_to(machine: Machine, job: Size, nice: Nice) -> Change? {
+  claim if result is some(change) {
+    change is :shift(shifted, _) and shifted == job and only_lowers(machine, change)
+  }
+
+  if not can_shift(machine, job) { return none }
+
+  threads = machine.main_threads(job).filter(thread => thread.policy is :normal)
+  for steps in 1..=39 {
+    if threads.all(thread => shifted_nice(thread, steps) >= nice) { return :shift(job, steps) }
+  }
+
+  none
+}
+
+fn can_shift(machine: Machine, job: Size) -> Bool {
+  machine.threads.any(thread => {
+    thread.job == job and thread.frame is none and can_renice(thread, lowest_nice)
+  })
 }
 
 // Returns a thread's nice value after a shift, or for a frame's, that of the later ones.
