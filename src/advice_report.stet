@@ -4,9 +4,10 @@ import ./changes { Change }
 import ./explain { Explanation, Obstacle }
 import ./machine { Machine, noticeable }
 import ./model
+import ./offer { ChosenNice, Offer }
 import ./search { Split }
 import ./verdict { Advice }
-import ./wording { group_name, job_label, paragraph, process_label, processors }
+import ./wording { group_name, job_label, nice_range, paragraph, process_label, processors }
 
 const indent = "  "
 
@@ -21,6 +22,10 @@ pub fn render(machine: Machine, advice: Advice) -> Text {
     text.add(paragraph(explanation_text(machine, job, explanation), indent))
     if advice.suggestion is :remedies(remedies) and remedies[job] is some(change) {
       text.add(remedy_text(machine, job, change))
+    }
+
+    if advice.suggestion is :offers(nice, offers) {
+      text.add(offer_text(machine, job, nice, offers[job]))
     }
 
     text.add(long_frame_warnings(machine, job))
@@ -131,6 +136,36 @@ fn thread_count_note(machine: Machine, job: Size) -> Text {
 fn remedy_text(machine: Machine, job: Size, change: Change) -> Text {
   share = model.job_shares(changes.applied(machine, [change]))[job]
   paragraph("This would bring it down to {processors(share)}:", indent)
+    + command_lines(machine, change, [job])
+    + current_frame_lines(machine, [change])
+}
+
+fn offer_text(machine: Machine, job: Size, nice: ChosenNice, offered: Offer) -> Text {
+  refusal: Text = match offered {
+    :lower(change) => return renice_text(machine, job, nice, change)
+    :there_already => "It's at nice {nice} already."
+    :beyond_already => "It's at nice {nice_range(offer.nices(machine.later(), job))}. There's no "
+      + "command for nice {nice}, because that would raise a priority."
+    :ignores_nice => "There's no command for nice {nice}, because its scheduling policy ignores it."
+    :fixed_starter =>
+      "There's no command for nice {nice}, because its starter can't be reniced far enough."
+  }
+
+  paragraph(refusal, indent)
+}
+
+fn renice_text(machine: Machine, job: Size, nice: ChosenNice, change: Change) -> Text {
+  after = changes.applied(machine, [change])
+  nices = offer.nices(after, job)
+  var text = ""
+  if nices.any(each => each > nice) {
+    why = if change is :shift(_, _) { "they have to move together" } else { "none is raised" }
+    text.add(paragraph("Its threads would be at nice {nice_range(nices)}, because {why}.", indent))
+  }
+
+  heading = "At nice {nice} it would get {processors(model.job_shares(after)[job])}:"
+  text
+    + paragraph(heading, indent)
     + command_lines(machine, change, [job])
     + current_frame_lines(machine, [change])
 }

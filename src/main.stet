@@ -1,4 +1,4 @@
-// why-nice PID... [--split A:B]
+// why-nice PID... [--split A:B | --nice N]
 //
 // Measures the jobs, and compares their shares of the processors with the model's. If they agree,
 // it explains what nice does for each job, and suggests what to lower.
@@ -11,6 +11,7 @@ import ./kernel_files { Malformed }
 import ./limits { TangledAffinities }
 import ./machine { Machine }
 import ./observe { ObserveError }
+import ./offer { ChosenNice }
 import ./report
 import ./sample { NoStatistics }
 import ./search { Split }
@@ -50,14 +51,18 @@ Ratio is FromText {
 // Predicts the jobs' shares of the processors, and explains what nice does for each.
 data Options {
   jobs: Jobs,  // a process, which stands for its threads and its descendants too
+  nice: ChosenNice?,  // show what each job would get with its busy threads at nice N, from 0 to 19
   split: Ratio?,  // search for changes that divide the jobs' time like this, as in 3:1
   changes: ChangeCount = 3,  // the most changes to suggest for a split
   over: Period = 3s,  // how long to measure for
   margin: Percent = 5,  // the largest gap to accept, as a percentage of the jobs' combined share
-} where split is none or split?.parts.size == jobs.size, "--split needs one part for each PID"
+}
+  where nice is none or split is none, "--nice can't be used with --split",
+    split is none or split?.parts.size == jobs.size, "--split needs one part for each PID"
 
 Options is cli.Cli {
   jobs as "PID",
+  nice as "--nice N",
   split as "--split A:B",
   changes as "--changes N",
   over as "--over TIME",
@@ -65,6 +70,7 @@ Options is cli.Cli {
 }
 
 fn Options.request(self) -> Request {
+  if @nice is some(nice) { return :offers(nice) }
   if @split is some(ratio) { return :plan(ratio.parts, @changes) }
   :remedies
 }

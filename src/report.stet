@@ -5,7 +5,7 @@ import ./fair { Share }
 import ./machine { Group, Job, Machine }
 import ./model
 import ./verdict { Verdict }
-import ./wording { group_name, job_label, paragraph, processors }
+import ./wording { group_name, job_label, nice_range, paragraph, processors }
 
 pub fn render(machine: Machine, duration: Duration, margin: Share, verdict: Verdict) -> Text {
   // The report goes by the verdict: it has either the advice, or the gaps and nothing more.
@@ -115,7 +115,7 @@ fn shares_table(machine: Machine, duration: Duration) -> Text {
       job_label(job),
       group_labels(machine, position),
       busy_count(machine, position),
-      nice_range(machine, position),
+      nice_range(machine.main_threads(position).map(thread => thread.nice)),
       processors(predicted),
       processors(job.measured),
       signed_processors(job.measured - predicted),
@@ -151,12 +151,6 @@ fn group_label(group: Group) -> Text {
   }
 
   "{group_name(group)} ({setting})"
-}
-
-fn nice_range(machine: Machine, job: Size) -> Text {
-  nices = machine.main_threads(job).map(thread => thread.nice)
-  (some(low), some(high)) = (nices.min(), nices.max()) else panic("a job has a thread")
-  if low == high { "{low}" } else { "{low} to {high}" }
 }
 
 fn signed_processors(gap: Int) -> Text {

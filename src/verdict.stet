@@ -4,6 +4,7 @@ import ./explain { Explanation }
 import ./fair { Share }
 import ./machine { Machine, resolution }
 import ./model
+import ./offer { ChosenNice, Offer }
 import ./search { Split }
 
 pub type Percent = Int where 0 <= it <= 100, "has to be from 0 to 100"
@@ -19,10 +20,13 @@ pub fn margin(machine: Machine, percent: Percent) -> Share {
 }
 
 // What the user asked to have suggested.
-pub type Request = remedies | plan(split: Split, max_changes: Int)
+pub type Request = remedies | offers(ChosenNice) | plan(split: Split, max_changes: Int)
 
-// Remedies are alternatives, one for each job. A plan's changes are to be made together.
-pub type Suggestion = remedies(List<Change?>) | plan(split: Split, changes: List<Change>)
+// Remedies and offers are alternatives, one for each job. A plan's changes are to be made together.
+pub type Suggestion =
+  | remedies(List<Change?>)
+  | offers(nice: ChosenNice, offers: List<Offer>)
+  | plan(split: Split, changes: List<Change>)
 
 pub data Advice { explanations: List<Explanation>, suggestion: Suggestion }
 
@@ -57,6 +61,8 @@ fn advise(machine: Machine, request: Request) -> Advice {
 
   suggestion: Suggestion = match request {
     :remedies => :remedies(List.filled_by(machine.jobs.size, job => explain.remedy(machine, job)))
+    :offers(nice) =>
+      :offers(nice, List.filled_by(machine.jobs.size, job => offer.offer(machine, job, nice)))
     :plan(split, max_changes) => :plan(split, search.closest(machine, split, max_changes))
   }
 
@@ -71,6 +77,11 @@ pub spec fn is_safe(machine: Machine, advice: Advice) -> Bool {
         only_lowers(machine, change) and lasts(machine, change) and concerns(machine, change, job)
       }
     }
+    :offers(_, offers) => every job, offered in offers {
+      if offered is :lower(change) {
+        only_lowers(machine, change) and lasts(machine, change) and concerns(machine, change, job)
+      }
+    }
     :plan(_, changes) => is_safe_plan(machine, changes)
   }
 }
@@ -78,6 +89,8 @@ pub spec fn is_safe(machine: Machine, advice: Advice) -> Bool {
 spec fn answers(machine: Machine, request: Request, advice: Advice) -> Bool {
   advice.explanations.size == machine.jobs.size and match advice.suggestion {
     :remedies(remedies) => request is :remedies and remedies.size == machine.jobs.size
+    :offers(nice, offers) =>
+      request is :offers(asked) and nice == asked and offers.size == machine.jobs.size
     :plan(split, _) => request is :plan(asked, _) and split == asked
   }
 }

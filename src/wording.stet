@@ -3,6 +3,7 @@ import printf
 import unicode/wrapping
 import ./fair { one_processor }
 import ./machine { Group, Job }
+import ./priority { Nice }
 
 const line_width = 80
 
@@ -22,3 +23,8 @@ pub fn process_label(process: Int, name: Str) -> Text {
 pub fn group_name(group: Group) -> Text { printf.replace_control_chars(group.name) }
 
 pub fn processors(share: Int) -> Text { (F64(share) / F64(one_processor)).to_fixed(2) }
+
+pub fn nice_range(nices: [Nice]) -> Text {
+  (some(low), some(high)) = (nices.min(), nices.max()) else panic("a job has a thread")
+  if low == high { "{low}" } else { "{low} to {high}" }
+}
