@@ -1,7 +1,7 @@
 // Words the explanations and the suggestions.
 import unicode
 import ./changes { Change }
-import ./explain { Explanation, Obstacle }
+import ./explain { Explanation, Obstacle, Reason }
 import ./machine { Machine, noticeable }
 import ./model
 import ./offer { ChosenNice, Offer }
@@ -25,7 +25,7 @@ pub fn render(machine: Machine, advice: Advice) -> Text {
     }
 
     if advice.suggestion is :offers(nice, offers) {
-      text.add(offer_text(machine, job, nice, offers[job]))
+      text.add(offer_text(machine, job, nice, offers[job], explanation.reason))
     }
 
     text.add(long_frame_warnings(machine, job))
@@ -34,7 +34,8 @@ pub fn render(machine: Machine, advice: Advice) -> Text {
     is_planned =
       advice.suggestion is :plan(_, plan) and plan.any(change => affects(machine, change, job))
     if explanation.obstacle is some(obstacle) and not is_planned {
-      text.add(paragraph(obstacle_text(obstacle), indent))
+      is_offered = advice.suggestion is :offers(_, offers) and offers[job] is :lower(_)
+      text.add(paragraph(obstacle_text(obstacle, is_offered), indent))
     }
   }
 
@@ -50,8 +51,9 @@ fn affects(machine: Machine, change: Change, job: Size) -> Bool {
   }
 }
 
-fn obstacle_text(obstacle: Obstacle) -> Text {
-  passing = "of its own, so no change would last."
+fn obstacle_text(obstacle: Obstacle, is_offered: Bool) -> Text {
+  // A renice that's offered does last, even where it does nothing.
+  passing = "of its own, so no {if is_offered { "change to that" } else { "change" }} would last."
   useless = "No lasting change would lower it, because"
   match obstacle {
     :own_sessions => "Each frame starts a session {passing}"
@@ -140,9 +142,15 @@ fn remedy_text(machine: Machine, job: Size, change: Change) -> Text {
     + current_frame_lines(machine, [change])
 }
 
-fn offer_text(machine: Machine, job: Size, nice: ChosenNice, offered: Offer) -> Text {
+fn offer_text(
+  machine: Machine,
+  job: Size,
+  nice: ChosenNice,
+  offered: Offer,
+  reason: Reason,
+) -> Text {
   refusal: Text = match offered {
-    :lower(change) => return renice_text(machine, job, nice, change)
+    :lower(change) => return renice_text(machine, job, nice, change, reason)
     :there_already => "It's at nice {nice} already."
     :beyond_already => "It's at nice {nice_range(offer.nices(machine.later(), job))}. There's no "
       + "command for nice {nice}, because that would raise a priority."
@@ -154,7 +162,13 @@ fn offer_text(machine: Machine, job: Size, nice: ChosenNice, offered: Offer) -> 
   paragraph(refusal, indent)
 }
 
-fn renice_text(machine: Machine, job: Size, nice: ChosenNice, change: Change) -> Text {
+fn renice_text(
+  machine: Machine,
+  job: Size,
+  nice: ChosenNice,
+  change: Change,
+  reason: Reason,
+) -> Text {
   after = changes.applied(machine, [change])
   nices = offer.nices(after, job)
   var text = ""
@@ -163,7 +177,13 @@ fn renice_text(machine: Machine, job: Size, nice: ChosenNice, change: Change) ->
     text.add(paragraph("Its threads would be at nice {nice_range(nices)}, because {why}.", indent))
   }
 
-  heading = "At nice {nice} it would get {processors(model.job_shares(after)[job])}:"
+  // The model has nothing to say of work that it couldn't follow.
+  heading = if reason is :short_lived {
+    "There's no telling what it would get at nice {nice}, but this sets it:"
+  } else {
+    "At nice {nice} it would get {processors(model.job_shares(after)[job])}:"
+  }
+
   text
     + paragraph(heading, indent)
     + command_lines(machine, change, [job])

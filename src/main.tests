@@ -993,3 +993,93 @@ test "a wrong --nice is refused before anything is measured" with scenarios {
     expect result.exit_code == 2 and result.stdout == "" and result.stderr.contains("--nice")
   })
 }
+
+test "a chosen value is what later frames run at, whatever their script adds" with scenarios {
+  with_tool(() => {
+    var studio = Studio.open([Script { adds: 5 }, rival(7)])
+    advice = section(studio.measure("100 200 --nice 10"), 100)
+    expect advice == """
+      100 script
+        It works frame by frame. Its starter is 100 script.
+        Nice 5 is working. At nice 0 the job would get 0.50.
+        At nice 10 it would get 0.10:
+          # Lowers what starts the frames of 100 script, and so its later frames.
+          renice 5 -p 100
+          # Lowers the current frame too. If that has ended, renice may complain of a
+          # missing thread, which does no harm.
+          renice 10 -p 1003
+
+      """
+    expect studio.follow(advice) == 0 and is_about(studio.share_over(300, 100), 10)
+    expect section(studio.measure("100 200 --nice 10"), 100).ends_with("It's at nice 10 already.\n")
+  })
+}
+
+test "a script that works between its frames is told where its threads would be" with scenarios {
+  with_tool(() => {
+    var studio = Studio.open([Script { adds: 5, pause: 50, works_in_pauses: true }, rival(7)])
+    result = studio.measure("100 --nice 12")
+    expect prose(result).contains(
+      "Its threads would be at nice 12 to 17, because they have to move together. "
+        + "At nice 12 it would get 0.04:"
+    )
+    expect studio.follow(result.stdout) == 0 and is_about(studio.share_over(300, 100), 4)
+  })
+}
+
+test "a script that can't take its frames to the chosen value gets no command" with scenarios {
+  with_tool(() => {
+    var studio = Studio.open([Script { nice: 5, adds: -5 }, rival(7)])
+    expect prose(studio.measure("100 --nice 15"))
+      .ends_with("There's no command for nice 15, because its starter can't be reniced far enough.")
+  })
+}
+
+test "a script whose frames start sessions is offered its renice, which lasts" with scenarios {
+  with_tool(() => {
+    var studio = Studio.open([Script { kind: :session }, rival(8)])
+    result = studio.measure("100 --nice 10")
+    expect result.stdout.contains("\n  At nice 10 it would get 0.50:\n")
+    expect result.stdout.contains("\n    renice 10 -p 100\n")
+    expect prose(result)
+      .ends_with("Each frame starts a session of its own, so no change to that would last.")
+  })
+}
+
+test "a long frame's offer keeps its warning" with scenarios {
+  with_tool(() => {
+    var studio = Studio.open([Script { adds: 5, frame: 3000 }, rival(7)])
+    expect studio.measure("100 --nice 10").stdout
+      .contains("  At nice 10 it would get 0.10:\n    renice 10 -p 100 1000\n  Warning: its busy")
+    expect studio.measure("100 --nice 5").stdout
+      .contains("  It's at nice 5 already.\n  Warning: its busy")
+  })
+}
+
+test "work that's too brief to follow is offered its renice without a figure" with scenarios {
+  with_tool(() => {
+    var studio = Studio.open([Script { frame: 1 }, rival(8)])
+    expect section(studio.measure("100 200 --margin 100 --nice 10"), 100).ends_with(
+      "\n  There's no telling what it would get at nice 10, but this sets it:\n"
+        + "    renice 10 -p 100 {studio.next_id - 1}\n"
+    )
+  })
+}
+
+test "an offer says what it leaves alone, and a job that's asleep gets one too" with scenarios {
+  (job, ending) = each(
+    (
+      Running { id: 100, percent: 100, nices: [0, 15] },
+      "Its threads would be at nice 10 to 15, because none is raised. "
+        + "At nice 10 it would get 2.00: renice 10 -p 100",
+    ),
+    (
+      Running { id: 100, percent: 100, policy: :idle },
+      "There's no command for nice 10, because its scheduling policy ignores it.",
+    ),
+    (Running { id: 100, percent: 0 }, "At nice 10 it would get 0.00: renice 10 -p 100"),
+  )
+  with_tool(() => {
+    expect prose(measure([job], "100 --nice 10")).ends_with(ending)
+  })
+}
