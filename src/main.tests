@@ -1083,3 +1083,85 @@ test "an offer says what it leaves alone, and a job that's asleep gets one too" 
     expect prose(measure([job], "100 --nice 10")).ends_with(ending)
   })
 }
+
+// Returns the figure in a job's offer, if it has one.
+fn offered_share(advice: Str, nice: Int) -> Text? {
+  rest = try advice.cut_text("At nice {nice} it would get ").1
+  Text(rest.cut(':').0)
+}
+
+test "an offer sets just its own job's threads to the chosen value, and gives what it says" (
+  office: Office,
+  nice: ChosenNice,
+) with scenarios {
+  with_tool(() => {
+    before = office.world()
+    usual = before.measure(trusting)
+    result = before.measure("{trusting} --nice {nice}")
+    expect result.exit_code == 0
+    expect result.stdout.cut_text("margin").0 == usual.stdout.cut_text("margin").0
+
+    for (job, ids) in [(100, [100, 300]), (200, [200, 200])] {
+      advice = section(result, job)
+      usual_advice = section(usual, job)
+      (explained, warning) = usual_advice.cut_text("  Warning:")
+      expect advice.starts_with(explained.cut_text("  This would bring it down").0)
+      expect advice.cut_text("  Warning:").1 == warning
+
+      own = before.processes.filter(each => ids.has(each.id))
+      busy = own.filter(each => each.is_starved)
+      is_due = (if busy.is_empty() { own } else { busy }).any(each => {
+        each.policy is :other | :batch and each.nices.any(value => value < nice)
+      })
+
+      var expected = copy before, after = copy before
+      for edit process in expected.processes {
+        if is_due and ids.has(process.id) and process.policy is :other | :batch {
+          process.nices = process.nices.map(value => max(value, nice))
+        }
+      }
+
+      after.follow(advice, ids)
+      expect after == expected
+      expect offered_share(advice, nice)
+        == if is_due { some(cell(after.measure(trusting).stdout, job, 3)) } else { none }
+    }
+  })
+}
+
+test "later frames run at the chosen value and get what was offered, whenever it's run" (
+  renders: [Render; 2],
+  rival_session: Session,
+  nice: ChosenNice,
+  head_start: HeadStart,
+  delay: u8,
+) with scenarios {
+  with_tool(() => {
+    script = renders[0].script(100)
+    var studio = Studio.open(
+      [script, renders[1].script(300), rival(rival_session + 1)],
+      head_start: head_start,
+    )
+    result = studio.measure("100 300 --nice {nice}")
+    expect result.exit_code == 0
+
+    advice = section(result, 100)
+    now = min(script.nice + script.adds, 19)
+    expect advice.contains("It's at nice {nice} already.") == (now == nice)
+    expect (offered_share(advice, nice) is not none) == (now < nice <= 19 + script.adds)
+    promise = offered_share(advice, nice) else {
+      expect not advice.contains("\n    ")
+      return
+    }
+
+    var at_once = copy studio
+    expect at_once.follow(advice) == 0
+    studio.pass(delay)
+    if studio.follow(advice) > 0 { expect advice.contains("may complain") }
+
+    studio.pass(150)
+    expect (studio.share_over(300, 100) * 100.0 - F64(hundredths(promise))).abs() <= 2.0
+    while not studio.tasks.any(task => task.script == 100 and task.is_frame) { studio.pass(1) }
+    expect studio.tasks.all(task => task.script != 100 or not task.is_frame or task.nice == nice)
+  })
+}
