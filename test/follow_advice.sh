@@ -51,6 +51,17 @@ ask $first $second
 expect_split 75
 kill $first $second
 
+echo '== A chosen nice value gives what was offered'
+start; first=$job
+start; second=$job
+ask $first $second --nice 10
+expect_split 50
+grep "^    renice 10 -p $first " out | sh -e
+ask $first $second --nice 10
+expect_split 10
+grep -q "It's at nice 10 already" out
+kill $first $second
+
 echo '== Between sessions, it does nothing'
 start setsid nice -n 19; first=$job
 start setsid; second=$job

@@ -151,6 +151,13 @@ with running("A script that uses nice", niced, RIVAL, same_session=True) as jobs
     time.sleep(1)
     expect_shares(jobs, [0.1, 0.9])
 
+with running("A chosen value for its frames", niced, RIVAL, same_session=True) as jobs:
+    advice = expect_shares(jobs, [0.25, 0.75], "--nice", "10").partition(f"\n{jobs[1]} bash\n")[0]
+    assert abs(float(advice.partition("At nice 10 it would get ")[2][:4]) - 0.1) <= 0.02
+    follow(advice, after=0)
+    time.sleep(1)
+    assert "It's at nice 10 already." in expect_shares(jobs, [0.1, 0.9], "--nice", "10")
+
 with running("A long frame", script("nice -n 5 " + busy(30)), RIVAL, same_session=True) as jobs:
     report = prose(expect_shares(jobs, [0.25, 0.75]))
     assert "renice 9 -p" in report and f"started by {jobs[0]} sh, which is at nice 0." in report

@@ -16,3 +16,4 @@ code=0
 grep -F 'no running process has the ID 4194305' err
 
 "$PROGRAM" --help | grep usage
+"$PROGRAM" --help | grep -F -- '--nice N'
