@@ -162,6 +162,13 @@ pub fn renice_to(machine: Machine, job: Size, nice: Nice) -> Change? {
       and only_lowers(machine, change)
   }
 
+  // It leaves none out.
+  claim every at, thread in machine.threads {
+    if thread.job == job and can_renice(thread, nice) {
+      result is some(:renice(_, threads, _)) and threads.has(at)
+    }
+  }
+
   // renice sets a value, and so would raise a thread that's already below it.
   threads = List.filled_by(machine.threads.size, at => Size(at)).filter(at => {
     thread = machine.threads[at]
@@ -197,6 +204,11 @@ pub fn shift_to(machine: Machine, job: Size, nice: Nice) -> Change? {
     change is :shift(shifted, _) and shifted == job and only_lowers(machine, change)
   }
 
+  claim if result is some(:shift(_, steps)) {
+    reaches(machine, job, steps, nice)
+      and (steps == 1 or not reaches(machine, job, steps - 1, nice))
+  }
+
   if not can_shift(machine, job) { return none }
 
   threads = machine.main_threads(job).filter(thread => thread.policy is :normal)
@@ -205,6 +217,12 @@ pub fn shift_to(machine: Machine, job: Size, nice: Nice) -> Change? {
   }
 
   none
+}
+
+pub spec fn reaches(machine: Machine, job: Size, steps: Size, nice: Nice) -> Bool {
+  every thread in machine.main_threads(job) {
+    if thread.policy is :normal { shifted_nice(thread, steps) >= nice }
+  }
 }
 
 fn can_shift(machine: Machine, job: Size) -> Bool {

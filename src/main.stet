@@ -102,6 +102,14 @@ fn main() -> u8 {
     last observe.observe returned machine and verdict.is_safe(machine, advice)
   }
 
+  // It's made of offers exactly when a nice value was chosen, and they're of that value.
+  claim before advice_report.render(_, advice) {
+    last cli.read<Options> returned options and match advice.suggestion {
+      :offers(nice, _) => options.nice == nice
+      else => options.nice is none
+    }
+  }
+
   // Beyond the margin, no command or explanation is even put into words.
   claim never uses changes.command except [advice_report.render]
   claim never uses advice_report.explanation_text except [advice_report.render]

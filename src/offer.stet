@@ -1,5 +1,5 @@
 // Works out what to offer a job when the user has chosen the nice value.
-import ./changes { Change, concerns, lasts, only_lowers }
+import ./changes { Change, concerns, lasts, only_lowers, reaches }
 import ./machine { Machine }
 import ./priority { Nice, lowest_nice }
 
@@ -18,6 +18,13 @@ pub fn offer(machine: Machine, job: Size, nice: ChosenNice) -> Offer {
     only_lowers(machine, change) and lasts(machine, change) and concerns(machine, change, job)
   }
 
+  claim if result is :lower(change) { goes_to(machine, change, job, nice) }
+
+  // A steady job that's short of the value always gets a command, whatever that does to its share.
+  claim if not machine.works_in_frames(job) {
+    (result is :lower(_)) == nices(machine.later(), job).any(each => each < nice)
+  }
+
   now = nices(machine.later(), job)
   if now.is_empty() { return :ignores_nice }
   if now.all(each => each == nice) { return :there_already }
@@ -29,6 +36,20 @@ pub fn offer(machine: Machine, job: Size, nice: ChosenNice) -> Offer {
   }
 
   :lower(changes.renice_to(machine, job, nice) else panic("a steady job's threads are still there"))
+}
+
+// Says that a change takes a job to a value. A renice leaves none of its threads short of it, and a
+// shift is the gentlest that leaves no main thread short in later frames.
+pub spec fn goes_to(machine: Machine, change: Change, job: Size, nice: Nice) -> Bool {
+  match change {
+    :renice(_, threads, value) => value == nice and every at, thread in machine.threads {
+      is_short = thread.policy is :normal and thread.nice < nice
+      if thread.job == job and thread.ids.size > 0 and is_short { threads.has(at) }
+    }
+    :shift(_, steps) => reaches(machine, job, steps, nice)
+      and (steps == 1 or not reaches(machine, job, steps - 1, nice))
+    :regroup(_, _) => false
+  }
 }
 
 // Returns the nice values of a job's main threads, leaving out any whose policy ignores it.

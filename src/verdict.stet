@@ -4,7 +4,7 @@ import ./explain { Explanation }
 import ./fair { Share }
 import ./machine { Machine, resolution }
 import ./model
-import ./offer { ChosenNice, Offer }
+import ./offer { ChosenNice, Offer, goes_to }
 import ./search { Split }
 
 pub type Percent = Int where 0 <= it <= 100, "has to be from 0 to 100"
@@ -77,9 +77,12 @@ pub spec fn is_safe(machine: Machine, advice: Advice) -> Bool {
         only_lowers(machine, change) and lasts(machine, change) and concerns(machine, change, job)
       }
     }
-    :offers(_, offers) => every job, offered in offers {
+    :offers(nice, offers) => every job, offered in offers {
       if offered is :lower(change) {
-        only_lowers(machine, change) and lasts(machine, change) and concerns(machine, change, job)
+        only_lowers(machine, change)
+          and lasts(machine, change)
+          and concerns(machine, change, job)
+          and goes_to(machine, change, job, nice)
       }
     }
     :plan(_, changes) => is_safe_plan(machine, changes)
