@@ -173,8 +173,8 @@ fn renice_text(
   nices = offer.nices(after, job)
   var text = ""
   if nices.any(each => each > nice) {
-    why = if change is :shift(_, _) { "they have to move together" } else { "none is raised" }
-    text.add(paragraph("Its threads would be at nice {nice_range(nices)}, because {why}.", indent))
+    why = if change is :shift(_, _) { "its threads move together" } else { "no thread is raised" }
+    text.add(paragraph("It would be at nice {nice_range(nices)}, because {why}.", indent))
   }
 
   // The model has nothing to say of work that it couldn't follow.

@@ -1020,7 +1020,7 @@ test "a script that works between its frames is told where its threads would be"
     var studio = Studio.open([Script { adds: 5, pause: 50, works_in_pauses: true }, rival(7)])
     result = studio.measure("100 --nice 12")
     expect prose(result).contains(
-      "Its threads would be at nice 12 to 17, because they have to move together. "
+      "It would be at nice 12 to 17, because its threads move together. "
         + "At nice 12 it would get 0.04:"
     )
     expect studio.follow(result.stdout) == 0 and is_about(studio.share_over(300, 100), 4)
@@ -1070,7 +1070,7 @@ test "an offer says what it leaves alone, and a job that's asleep gets one too" 
   (job, ending) = each(
     (
       Running { id: 100, percent: 100, nices: [0, 15] },
-      "Its threads would be at nice 10 to 15, because none is raised. "
+      "It would be at nice 10 to 15, because no thread is raised. "
         + "At nice 10 it would get 2.00: renice 10 -p 100",
     ),
     (
