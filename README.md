@@ -41,8 +41,26 @@ To get commands that divide the jobs' time one to three:
 
     out/why-nice $jobs --split 1:3
 
+To see what each job would get with its busy threads at nice 10, and the renice for that in place of
+its remedy:
+
+    out/why-nice $jobs --nice 10
+
+```
+4518 timeout
+  Nice would do nothing. Linux divides time among groups first, and nice only
+  ranks the threads within session 4518, where nothing else is waiting for time.
+  At nice 10 it would get 0.50:
+    renice 10 -p 4518 4520
+```
+
+These are alternatives too, and are shown even if the share wouldn't change. A job that's at that
+value already is told so, and gets no command. Nor does one that's beyond it, since no priority is
+ever raised, or one whose scheduling policy ignores nice.
+
 | Option | Meaning | Default |
 |-|-|-|
+| `--nice N` | Offer each job a renice to N, from 0 to 19. It can't go with `--split` | |
 | `--split A:B` | Search for this split, with one part for each job | |
 | `--changes N` | The most changes to suggest for a split | 3 |
 | `--over TIME` | How long to measure for, from 1s | 3s |
@@ -80,6 +98,10 @@ To come close to the requested split, run:
 Here the script starts each frame by `nice -n 5`. Later frames are taken to add as much as the
 latest one did. If each frame starts a session of its own, no change would last, and the report says
 so.
+
+With `--nice`, the value is the one that later frames run at, so those are the commands for
+`--nice 10`. All of such a job's threads move by the same steps. If its busy ones differ, the least
+nice of them goes to that value and the rest go beyond it, and the report gives their range.
 
 ## Limits
 
@@ -130,6 +152,12 @@ proofs cover runs that finish, and don't rule out a panic.
   that adds what it's taken to. A group that's marked as one frame's is never lowered. Finding those
   groups, the starter and what its frames add is only tested. So is that the commands name the
   starter, and that later frames get the promised share.
+- With `--nice N`, each job has an offer or a reason for none, and an offer never lowers a group or
+  another job. Its renice is to N, and leaves out none of the job's threads that it could lower. For
+  a job that works frame by frame, it's the fewest steps that leave no busy thread short of N in
+  later frames. A steady job gets one if a busy thread that heeds nice is short of N. Picking out
+  those threads, the figure, the reason for no offer, and that a frame-by-frame job gets one when it
+  could, are only tested.
 - A `renice` command has the change's value and exactly its threads' IDs. An `echo` has the new
   value and the group's own file. Quoting that file's path, and placing each command in the report,
   are only tested. So is suggesting anything at all when something would help.
