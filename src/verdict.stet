@@ -92,8 +92,13 @@ pub spec fn is_safe(machine: Machine, advice: Advice) -> Bool {
 spec fn answers(machine: Machine, request: Request, advice: Advice) -> Bool {
   advice.explanations.size == machine.jobs.size and match advice.suggestion {
     :remedies(remedies) => request is :remedies and remedies.size == machine.jobs.size
-    :offers(nice, offers) =>
-      request is :offers(asked) and nice == asked and offers.size == machine.jobs.size
+    :offers(nice, offers) => request is :offers(asked)
+      and nice == asked
+      and offers.size == machine.jobs.size
+      and every job in 0..machine.jobs.size {
+        is_short = offer.nices(machine.later(), job).any(each => each < nice)
+        if is_short and not machine.works_in_frames(job) { offers[job] is :lower(_) }
+      }
     :plan(split, _) => request is :plan(asked, _) and split == asked
   }
 }
