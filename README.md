@@ -122,45 +122,54 @@ nice of them goes to that value and the rest go beyond it, and the report gives 
 
 ## What's proved
 
-The proofs start from the threads and how long they were there, the groups, priorities, capacity and
-measured shares. Working those out from the kernel's files is only tested. Where work comes and
-goes, threads that are alike are predicted together, and the proofs are about their total. The
-proofs cover runs that finish, and don't rule out a panic.
+The proofs are about the model. They start from the threads and how long they were there, the
+groups, priorities, capacity and measured shares. Where work comes and goes, threads that are alike
+are predicted together, and the proofs are about their total. They cover runs that finish, and don't
+rule out a panic. Three things that the rules below rely on are only tested:
+
+- Working out those starting facts from the kernel's files.
+- Guessing how later frames will start: which process starts them, what they add to its nice value,
+  and which groups last for just one frame. "Later frames" below means that guess.
+- That running a command gives the share that's shown beside it. The margin doesn't check that
+  either, since it only compares the model with the jobs as they are now.
+
+[REVIEWS.md](REVIEWS.md) has cases in which the last two are wrong.
 
 **The predictions**
 
 - No thread is predicted more than one processor for the time it was there, or more than it would
   use.
-- A job is predicted exactly what its own threads are, and the remainder is other work. Together
-  they're no more than the machine's capacity.
-- A group's threads are never predicted more than its quota. They also stay within each affinity
-  limit that was found, though finding those is only tested.
-- At any one time, a thread is only predicted less than it would use if the machine is used up, or
-  one of its quotas or affinity limits is, apart from rounding. That time is handed out fairly, and
-  that none is lost in taking the average, are only tested.
+- A job's prediction is the sum of its own threads', and the rest is other work. Together they're no
+  more than the machine's capacity.
+- A group's threads are never predicted more than its quota. Pinned threads stay within each limit
+  that was found for their processors, though finding those limits is only tested.
+- At any one time, a thread is only predicted less than it would use if the machine, its quota or
+  the processors that it's pinned to are used up, apart from rounding. It's only tested that the
+  time is divided fairly, and that averaging over the measurement loses none.
 
 **The suggestions**
 
-- Every command comes from a change that names at least one thread or group, and that lowers the
-  scheduling weight of each, from the priority that was read.
+- Each command names at least one thread or group, and lowers all that it names, from the priority
+  that was read.
 - A renice is only for one job's own threads, and never for a real-time or idle one. A group is only
   lowered if it holds a job's thread, and never to a negative nice value or a weight of 0.
 - A job's remedy is a change to that job or to one of its groups. A plan changes no job, thread or
   group twice.
-- A job that works frame by frame is only reniced by a number of steps. Each of those commands
-  lowers what it names, to the value that the steps give it, and the steps never raise a later frame
-  that adds what it's taken to. A group that's marked as one frame's is never lowered. Finding those
-  groups, the starter and what its frames add is only tested. So is that the commands name the
-  starter, and that later frames get the promised share.
+- A job that works frame by frame is only reniced by moving its threads down by the same number of
+  steps, stopping at 19, with the current frame set to match later ones. That never raises later
+  frames. A group that lasts for just one frame is never lowered. It's only tested that the commands
+  leave out no thread, such as the starter.
 - With `--nice N`, each job has an offer or a reason for none, and an offer never lowers a group or
-  another job. Its renice is to N, and leaves out none of the job's threads that it could lower. For
-  a job that works frame by frame, it's the fewest steps that leave no busy thread short of N in
-  later frames. A steady job gets one if a busy thread that heeds nice is short of N. Picking out
-  those threads, the figure, the reason for no offer, and that a frame-by-frame job gets one when it
-  could, are only tested.
-- A `renice` command has the change's value and exactly its threads' IDs. An `echo` has the new
-  value and the group's own file. Quoting that file's path, and placing each command in the report,
-  are only tested. So is suggesting anything at all when something would help.
+  another job. A steady job gets one if it has a busy thread whose nice value is less than N, and
+  that isn't real-time or idle. It's only tested that the busy threads are picked out rightly, that
+  the reason for no offer is the right one, and that a frame-by-frame job gets an offer when it
+  could.
+- An offer either sets all of the job's threads that it can lower to N, or moves them down by the
+  fewest steps that put every busy one at N or beyond in later frames. So some may end well beyond
+  N. It's only tested that a steady job gets the first kind.
+- A `renice` command has the intended value and exactly the intended threads' IDs. An `echo` has the
+  new value and the group's own file. It's only tested that the file's path is quoted properly, that
+  each command is in its place in the report, and that something is suggested when it would help.
 
 **The margin**
 
