@@ -1,6 +1,6 @@
 // These tests run the real main on a simulated machine.
 import sim
-import server/scenarios { CommandResult, run_command, write_file }
+import server/scenarios { CommandResult, main_host, run_command, write_file }
 import ./fake_proc { Running, SchedulingPolicy, group_sessions, measure, measure_while }
 import ./fake_shell { World }
 import ./fake_studio { ControlGroup, FrameKind, Script, Studio, Task, rival }
@@ -1163,5 +1163,24 @@ test "later frames run at the chosen value and get what was offered, whenever it
     expect (studio.share_over(300, 100) * 100.0 - F64(hundredths(promise))).abs() <= 2.0
     while not studio.tasks.any(task => task.script == 100 and task.is_frame) { studio.pass(1) }
     expect studio.tasks.all(task => task.script != 100 or not task.is_frame or task.nice == nice)
+  })
+}
+
+// There are about this many calls in a second's measurement of the jobs below.
+type FileCall = Int where 0 <= it <= 2700
+
+// A call that races with a thread's end gives an error, and so may the next if its process ends.
+test "a passing error changes nothing in the report, whichever call it hits" (
+  call: FileCall,
+  is_repeated: Bool,
+) with scenarios {
+  with_tool(() => {
+    var studio = Studio.open([Script { frame: 50, threads: 2 }, rival(8)])
+    usual = studio.measure("100 200 --over 1s")
+    main_host().edit_disk(disk => {
+      disk.failing_calls = if is_repeated { [call, call + 1] } else { [call] }
+    })
+
+    expect usual.exit_code == 0 and studio.measure("100 200 --over 1s") == usual
   })
 }
