@@ -1,7 +1,6 @@
 // Reads the processor settings of control groups, at the places where they're normally mounted.
-import io
 import ./fair { Share, one_processor }
-import ./kernel_files { Malformed, read, read_as }
+import ./kernel_files { Malformed, exists, read, read_as }
 import ./machine { Group }
 import ./priority { CpuShares, CpuWeight }
 
@@ -39,7 +38,7 @@ pub fn read_group(version: Version, names: [Text]) -> Group? {
   folder: Path = if names.is_empty() { mount } else { try mount.inside(names.join("/")) }
   match version {
     :one => {
-      if io.exists("{folder}/release_agent") { return none }  // Only the machine's top has this.
+      if exists("{folder}/release_agent") { return none }  // Only the machine's top has this.
       shares = try read_as("{folder}/cpu.shares", text => CpuShares.of(try text.trim().to_int()))
       file = "{mount}/{(names + ["cpu.shares"]).join("/")}"
       Group { name, file, priority: :cpu_shares(shares), quota: version_one_quota(folder) }

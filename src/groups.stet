@@ -1,7 +1,6 @@
 // Finds the groups that the scheduler has put each thread in.
-import io
 import ./cgroups { Membership }
-import ./kernel_files { read, read_as }
+import ./kernel_files { exists, read, read_as }
 import ./machine { Group }
 import ./procfs
 import ./sample { ThreadReading }
@@ -47,7 +46,7 @@ pub fn Catalog.locate(edit self, id: Int, thread: ThreadReading) -> List<Size>? 
   if not is_controlled and @session(thread) is some(position) { positions.push(position) }
 
   // If the thread has ended, that's why its files were missing.
-  if io.exists(folder) { positions } else { none }
+  if exists(folder) { positions } else { none }
 }
 
 fn Catalog.control_group(edit self, version: cgroups.Version, names: [Text]) -> Size? {

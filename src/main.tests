@@ -1184,3 +1184,11 @@ test "a passing error changes nothing in the report, whichever call it hits" (
     expect usual.exit_code == 0 and studio.measure("100 200 --over 1s") == usual
   })
 }
+
+test "an error that doesn't pass is reported" with scenarios {
+  with_tool(() => {
+    var studio = Studio.open([steady(100)])
+    main_host().edit_disk(disk => { disk.failing_calls = List.filled(100, 0) })
+    expect studio.measure("100") == refusal("/proc/self/schedstat: the system reported an error")
+  })
+}

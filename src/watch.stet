@@ -2,11 +2,10 @@
 //
 // The time that this takes may come out of the jobs' shares, and reading every thread takes long.
 // So it only looks for threads when some have started or ended, and rereads a few at a time.
-import io
 import tasks
 import unix
 import ./groups { Catalog }
-import ./kernel_files { list_ids }
+import ./kernel_files { exists, list_ids }
 import ./lives { Ancestor, Life, in_millis }
 import ./machine { noticeable }
 import ./priority { Nice }
@@ -176,9 +175,7 @@ fn Watch.search(edit self, is_sweep: Bool) {
   missed_at = in_millis(now())
   for id in @live.keys() {
     if listed.has(id) { continue }
-    if not io.exists("/proc/{@live[id].latest.process}/task/{id}") {
-      @end(id, @all_seen, missed_at)
-    }
+    if not exists("/proc/{@live[id].latest.process}/task/{id}") { @end(id, @all_seen, missed_at) }
   }
 
   var found = List<(Int, ThreadReading)>()
@@ -264,7 +261,7 @@ fn Watch.reread(edit self, id: Int) -> Bool {
   process = @live[id].latest.process
   some(reading) = read_thread(process, id) else {
     // One that hasn't been waited for is still listed, so only its last reading showed it alive.
-    @end(id, if io.exists("/proc/{process}/task/{id}") { 0 } else { @all_seen }, in_millis(now()))
+    @end(id, if exists("/proc/{process}/task/{id}") { 0 } else { @all_seen }, in_millis(now()))
     return false
   }
 
