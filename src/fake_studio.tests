@@ -24,6 +24,7 @@ pub data Script {
   frame: Int = 100,
   pause: Int = 0,
   works_in_pauses: Bool = false,
+  burst: F64 = 0.0,  // If set, its threads sleep for an instant after each turn of this much work.
 }
 
 // One thread that never sleeps or ends.
@@ -44,6 +45,8 @@ pub data Task {
   sleeps: Int = 0,
   ran: F64 = 0.0,  // in ticks
   waited: F64 = 0.0,
+  owed: F64 = 0.0,     // what it will run for when its turn comes
+  waiting: F64 = 0.0,  // Linux only counts a wait then.
 }
 
 pub data Studio {
@@ -241,8 +244,14 @@ fn Studio.schedule(edit self) {
     part = weight(@session_nices.get(task.session) else 0) / total * weight(task.nice)
       / loads[task.session]
     share = min(part * F64(@processors), 1.0)
-    task.ran += share
-    task.waited += 1.0 - share
+    task.owed += share
+    task.waiting += 1.0 - share
+    burst = @scripts.first_where(script => script.id == task.script)?.burst else 0.0
+    if task.owed < burst { continue }
+
+    task.ran += replace(edit task.owed, 0.0)
+    task.waited += replace(edit task.waiting, 0.0)
+    if burst > 0.0 { task.sleeps += 1 }
   }
 }
 

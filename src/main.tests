@@ -1192,3 +1192,17 @@ test "an error that doesn't pass is reported" with scenarios {
     expect studio.measure("100") == refusal("/proc/self/schedstat: the system reported an error")
   })
 }
+
+test "a job that's starved at nice 19 wants a processor, though it sleeps for an instant"
+    with scenarios {
+  with_tool(() => {
+    starved = Script { ..steady(200, nice: 19), burst: 0.5 }
+    var studio = Studio.open([steady(100, threads: 4), starved])
+    for _ in 0..10 {
+      result = studio.measure("100 200 --nice 19")
+      expect cell(result.stdout, 200, 5) == "1"
+      expect section(result, 100).contains("Nice would work.")
+      expect offered_share(section(result, 100), 19) == "0.80"
+    }
+  })
+}
