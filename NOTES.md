@@ -2,13 +2,7 @@
 
 ## Open questions about the spec
 
-1. `--nice N` offers each job a renice to N, but rule 3 forbids raising one that's beyond N. For now
-   it's told where it is, and gets no command and no figure. Should it get the figure alone?
-2. A frame-by-frame job's threads have to move by the same steps for rule 6 to hold, so busy ones
-   with different nice values can't all end at N. For now the least nice of them goes to N and the
-   rest go beyond it, which the report says. Should the nicest stop at N, and the rest fall short?
-
-The owner has settled the earlier ones, which are under "Other rules".
+None. The owner has settled the earlier ones, which are under "Other rules".
 
 ## Rules that must always hold
 
@@ -21,6 +15,8 @@ The owner has settled the earlier ones, which are under "Other rules".
 6. A change suggested for a job that was seen working frame by frame still gives the promised share
    in later frames.
 7. Running what a job is offered for `--nice` gives it the share that's shown there.
+8. No process's end costs me the report, unless I named it.
+9. A job that waits for a processor nearly all the time is never taken to want almost nothing.
 
 ## Other rules
 
@@ -38,6 +34,8 @@ The owner has settled the earlier ones, which are under "Other rules".
   further will raise it.
 - It prints commands, and doesn't apply them.
 - Each figure is rounded to the nearest hundredth, so the rounded ones needn't fit the capacity.
+- With `--nice N`, a job that's beyond N gets no figure and no command. Where later frames differ,
+  the least nice goes to N, and the rest beyond it.
 
 ### Frames
 
@@ -94,6 +92,9 @@ The owner has settled the earlier ones, which are under "Other rules".
 
 - A thread is busy if it would use a hundredth of a processor or more. One that sleeps at times is
   taken to want what it would use if it never had to wait.
+- A thread is starved if it waits for nine tenths of the time, and so are a job's threads that do
+  between them. Only time that can't have been a wait then counts as sleep, and they're taken to
+  want at least a tenth of a processor.
 - Real-time threads are predicted what they got, and are never reniced. Nor are SCHED_IDLE ones.
 - Time that a hypervisor takes isn't part of the capacity.
 - A job's measured share includes its threads and children that ended during the measurement.

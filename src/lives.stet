@@ -6,6 +6,7 @@ import ./procfs { Nanos, Stat, Status, Times, nanos_per_tick }
 import ./sample { ThreadReading }
 import ./timeline { Millis, Span }
 import ./usage { Usage }
+import ./waits { Waits }
 
 // Work that's briefer than this is too seldom seen, and then too roughly, to be modeled.
 const shortest_followed: Millis = 100
@@ -26,6 +27,7 @@ pub data Life {
   latest: ThreadReading,
   pace: ThreadShare,         // what it was using when it was last read
   stretches: List<Stretch>,  // from when it was born or the measurement began, to `latest`
+  waits: Waits = Waits {},
   groups: List<Size>? = none,
   ending: Span? = none,  // from when it was last known to be there, to when it was missed
 }
@@ -62,6 +64,7 @@ fn at_birth(reading: ThreadReading) -> ThreadReading {
 pub fn Life.record(edit self, take reading: ThreadReading) {
   interval = usage.of_interval(@latest, reading)
   extend(edit @stretches, Span { from: in_millis(@latest.at), to: in_millis(reading.at) }, interval)
+  @waits.record(@latest, reading)
   @pace = interval.used
   @latest = reading
 }
@@ -105,6 +108,8 @@ pub fn Life.stretches_until(self, end: Millis) -> List<Stretch> {
 
   var stretches = @stretches
   extend(edit stretches, Span { from: in_millis(@latest.at), to: end }, rest)
+  least = @waits.least_want()
+  for edit stretch in stretches { stretch.usage = stretch.usage.wanting(least) }
   stretches
 }
 

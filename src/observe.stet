@@ -8,6 +8,7 @@ import ./sample { Sample, ThreadReading }
 import ./timeline { Span, Stint, Timeline }
 import ./usage { Usage }
 import ./watch { Watch }
+import ./waits
 
 pub type ObserveError = no_such_process(Int) | job_ended(Int) | interrupted
 
@@ -39,15 +40,17 @@ type Measurement {
   after: read Sample,
   watch: read Watch,
   whole: Span,
-  lasting: Set<Int>,    // the processes that were there throughout
-  visits: List<Visit>,  // only those of work that goes frame by frame
+  usages: Map<Int, Usage>,  // over the whole measurement, for each thread that was there at its end
+  lasting: Set<Int>,        // the processes that were there throughout
+  visits: List<Visit>,      // only those of work that goes frame by frame
 }
 
 fn Measurement.new(roots: [Int], before: Sample, after: Sample, watch: Watch) -> Measurement {
   whole = Span { from: in_millis(before.at), to: in_millis(after.at) }
+  usages = whole_usages(roots, before, after, watch)
   var has_steady_work = Set<Size?>()
   for id, reading in after.threads {
-    if not watch.live[id].is_new and usage.of_thread(before, id, reading).want >= noticeable {
+    if not watch.live[id].is_new and usages[id].want >= noticeable {
       has_steady_work.add(after.job_of(reading.process, roots))
     }
   }
@@ -62,7 +65,22 @@ fn Measurement.new(roots: [Int], before: Sample, after: Sample, watch: Watch) ->
   }
 
   lasting = sample.lasting_processes(before, after)
-  Measurement { roots, before, after, watch, whole, lasting, visits }
+  Measurement { roots, before, after, watch, whole, usages, lasting, visits }
+}
+
+fn whole_usages(roots: [Int], before: Sample, after: Sample, watch: Watch) -> Map<Int, Usage> {
+  var usages =
+    Map.of_pairs(after.threads.map((id, reading) => { (id, usage.of_thread(before, id, reading)) }))
+
+  lasting = usages.keys().filter(id => not watch.live[id].is_new)
+  for _, ids in lasting.group_by(id => after.job_of(after.threads[id].process, roots)) {
+    together = waits.least_wants(ids.map(id => watch.live[id].waits))
+    for at, id in ids {
+      usages[id] = usages[id].wanting(max(together[at], watch.live[id].waits.least_want()))
+    }
+  }
+
+  usages
 }
 
 fn Measurement.machine(self) -> Machine {
@@ -121,7 +139,7 @@ fn Measurement.stints(self, edit catalog: Catalog) -> List<Stint> {
   for id in ids {
     reading = @after.threads[id]
     job = @after.job_of(reading.process, @roots)
-    steady = usage.of_thread(@before, id, reading)
+    steady = @usages[id]
     stretches: List<Stretch> = if unplaced.get(id) is some(visit) {
       visit.stretches
     } else if starters.has(reading.process) and lives.is_busy(steady) {

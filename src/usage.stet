@@ -6,6 +6,10 @@ import ./sample { Sample, ThreadReading }
 
 pub data Usage { used: ThreadShare, want: ThreadShare }
 
+pub fn Usage.wanting(self, least: ThreadShare) -> Usage {
+  Usage { ..self, want: max(@want, least) }
+}
+
 // `reading` is the thread's in the later sample.
 pub fn of_thread(before: Sample, id: Int, reading: ThreadReading) -> Usage {
   // Real-time threads have an order of their own, which the model takes as it finds it.
@@ -55,7 +59,7 @@ fn between(earlier: ThreadReading, later: ThreadReading) -> Usage {
 }
 
 // The kernel's counters lag by up to a tick, so `part` can come out a little above `whole`.
-fn fraction(part: Int, whole: Int) -> ThreadShare {
+pub fn fraction(part: Int, whole: Int) -> ThreadShare {
   if part == 0 { return 0 }
   if part >= whole { return one_processor }
   rate(part, whole)

@@ -3,6 +3,7 @@
 import contextlib
 import fcntl
 import os
+import re
 import shlex
 import signal
 import subprocess
@@ -30,6 +31,14 @@ import threading, time
 for _ in range(371): threading.Thread(target=time.sleep, args=(40,), daemon=True).start()
 end = time.monotonic() + 40
 while time.monotonic() < end: pass
+"""
+
+STARVED = """
+import time
+while True:
+    end = time.thread_time() + 0.005
+    while time.thread_time() < end: pass
+    time.sleep(0.00005)
 """
 
 
@@ -122,6 +131,11 @@ def prose(report):
     return " ".join(report.split())
 
 
+def offered(report):
+    """Returns the first job's figure for --nice."""
+    return float(re.search(r"At nice \d+ it would get ([\d.]+):", report)[1])
+
+
 def follow(advice, after):
     """Runs the commands late, and says whether they all succeeded."""
     time.sleep(after)
@@ -153,7 +167,7 @@ with running("A script that uses nice", niced, RIVAL, same_session=True) as jobs
 
 with running("A chosen value for its frames", niced, RIVAL, same_session=True) as jobs:
     advice = expect_shares(jobs, [0.25, 0.75], "--nice", "10").partition(f"\n{jobs[1]} bash\n")[0]
-    assert abs(float(advice.partition("At nice 10 it would get ")[2][:4]) - 0.1) <= 0.02
+    assert abs(offered(advice) - 0.1) <= 0.02
     follow(advice, after=0)
     time.sleep(1)
     assert "It's at nice 10 already." in expect_shares(jobs, [0.1, 0.9], "--nice", "10")
@@ -161,6 +175,12 @@ with running("A chosen value for its frames", niced, RIVAL, same_session=True) a
 with running("A long frame", script("nice -n 5 " + busy(30)), RIVAL, same_session=True) as jobs:
     report = prose(expect_shares(jobs, [0.25, 0.75]))
     assert "renice 9 -p" in report and f"started by {jobs[0]} sh, which is at nice 0." in report
+
+four, starved = f"{busy(40)} & " * 4 + "wait", "exec nice -n 19 " + python(STARVED)
+with running("A starved job", "sleep 0.3; " + four, starved, same_session=True) as jobs:
+    for _ in range(3):
+        report = expect_shares(jobs, [1, 0], "--nice", "19")
+        assert "Nice would work" in report and abs(offered(report) - 0.8) <= 0.05
 
 with running("Work that's too brief", "while :; do /bin/true; done", RIVAL) as jobs:
     result = ask(jobs, "--over", "1s")
