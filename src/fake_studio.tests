@@ -23,6 +23,8 @@ pub data Script {
   threads: Int = 1,
   frame: Int = 100,
   pause: Int = 0,
+  relay: Int? = none,  // If set, a frame works in one new thread after another, for this long each.
+  slot: Int = 0,       // Scripts with one ID are the slots of a pool.
   works_in_pauses: Bool = false,
   burst: F64 = 0.0,  // If set, its threads sleep for an instant after each turn of this much work.
 }
@@ -40,6 +42,7 @@ pub data Task {
   nice: Int,
   started: Int,
   is_frame: Bool,
+  slot: Int = 0,
   cgroup: Text = "",
   is_busy: Bool = true,
   sleeps: Int = 0,
@@ -76,7 +79,8 @@ pub fn Studio.open(
 
   now = main_host().run_function(() => Process.read_clock(:since_boot)) / 10_000_000
   var studio = Studio { scripts, processors, began: now, now }
-  for Script { id, session, nice, threads, frame, .. } in copy studio.scripts {
+  for Script { id, session, nice, threads, frame, slot, .. } in copy studio.scripts {
+    if slot > 0 { continue }
     for at in 0..if frame == 0 { threads } else { 1 } {
       studio.tasks.push(Task {
         id: id + at,
@@ -189,12 +193,12 @@ fn Studio.run_script(edit self, script: Script) {
   position = (@now - @began) % (script.frame + script.pause)
   if position == 0 or position == script.frame {
     for task in @tasks {
-      if task.script == script.id and task.is_frame {
-        @ended_ticks.get_or_insert(script.id, 0.0) += task.ran
-      }
+      if task.is_frame_of(script) { @ended_ticks.get_or_insert(script.id, 0.0) += task.ran }
     }
 
-    @tasks.retain(task => task.script != script.id or not task.is_frame)
+    @tasks.retain(task => not task.is_frame_of(script))
+  } else if script.relay is some(leg) and position < script.frame and position % leg == 0 {
+    @hand_over(script)
   }
 
   edit starter = @tasks.first_where(task => task.id == script.id) else panic("a script lasts")
@@ -221,11 +225,41 @@ fn Studio.run_script(edit self, script: Script) {
       nice,
       started: @now,
       is_frame: true,
+      slot: script.slot,
       cgroup,
     })
 
     @next_id += 1
   }
+
+  if script.relay is not none { @hand_over(script) }
+}
+
+fn Task.is_frame_of(self, script: Script) -> Bool {
+  @is_frame and @script == script.id and @slot == script.slot
+}
+
+// A frame's first thread ends its worker, starts another, and sleeps.
+fn Studio.hand_over(edit self, script: Script) {
+  if @tasks.find_where(task => task.is_frame_of(script) and task.id != task.process) is some(at) {
+    @ended_ticks.get_or_insert(script.id, 0.0) += @tasks.remove(at).ran
+  }
+
+  edit first = @tasks.first_where(task => task.is_frame_of(script)) else panic("it's in a frame")
+  first.is_busy = false
+  first.sleeps += 1
+  @tasks.push(Task { ..first, id: @next_id, started: @now, is_busy: true, sleeps: 0 })
+  @next_id += 1
+}
+
+pub fn Studio.renice(edit self, nice: Int, is_chosen: fn(Task) -> Bool) {
+  for edit task in @tasks {
+    if is_chosen(task) { task.nice = nice }
+  }
+}
+
+pub fn Studio.nice_of(self, id: Int) -> Int {
+  @tasks.first_where(task => task.id == id)?.nice else panic("there's no thread {id}")
 }
 
 fn weight(nice: Int) -> F64 { 0.8.powi(nice) }

@@ -1229,3 +1229,47 @@ test "a job that's always waiting is busy, and its rival gets what it's offered"
     expect (studio.share_over(300, 100) * 100.0 - F64(hundredths(promise))).abs() <= 2.0
   })
 }
+
+// Its frames take 10s, and each works in one new thread after another.
+const relay = Script { frame: 1000, relay: 100 }
+
+test "a script that was reniced during a long frame stays there, and the frame is lowered"
+    with scenarios {
+  with_tool(() => {
+    var studio = Studio.open([relay, rival(7)])
+    studio.renice(10, task => task.id == 100)
+    if each(true, false) {
+      advice = section(studio.measure("100 200 --nice 10"), 100)
+      expect offered_share(advice, 10) == "0.10" and studio.follow(advice) == 0
+    } else {
+      expect studio.follow(studio.measure("100 200 --split 1:9").stdout) == 0
+    }
+
+    expect studio.tasks.all(task => task.nice == if task.script == 100 { 10 } else { 0 })
+    for _ in 0..3 { expect is_about(studio.share_over(500, 100), 10) }
+  })
+}
+
+test "so does a pool with one long frame among short ones" with scenarios {
+  with_tool(() => {
+    short = Script { kind: each(:process, :threads) }
+    var studio = Studio.open([short, Script { ..short, frame: 800, slot: 1 }, rival(7)])
+    studio.renice(10, task => task.id == 100)
+    advice = section(studio.measure("100 200 --nice 10"), 100)
+    expect offered_share(advice, 10) == "0.18" and studio.follow(advice) == 0
+    expect studio.tasks.all(task => task.nice <= 10)
+    for _ in 0..3 { expect is_about(studio.share_over(300, 100), 18) }
+  })
+}
+
+test "a long frame that was reniced gets the warning, though its threads come and go"
+    with scenarios {
+  with_tool(() => {
+    arguments = each("100 200", "100 200 --nice 10")
+    var studio = Studio.open([relay, rival(7)])
+    expect not studio.measure(arguments).stdout.contains("Warning")
+
+    studio.renice(10, task => task.is_frame)
+    expect prose(studio.measure(arguments)).contains("only hold for the current frame. 200 script")
+  })
+}
