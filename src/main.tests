@@ -1273,3 +1273,53 @@ test "a long frame that was reniced gets the warning, though its threads come an
     expect prose(studio.measure(arguments)).contains("only hold for the current frame. 200 script")
   })
 }
+
+// Only a pool's short frames can show what a long one added before its script was reniced.
+type LongFrame = alone | in_a_pool(adds: ChosenNice, has_relay: Bool)
+
+test "a reniced script is only lowered as far as later frames need, and they get what was offered" (
+  shape: LongFrame,
+  reniced: ChosenNice,
+  nice: ChosenNice,
+  head_start: HeadStart,
+) with scenarios {
+  with_tool(() => {
+    adds = if shape is :in_a_pool(added, _) { added } else { 0 }
+    long = Script {
+      adds,
+      frame: 700,
+      relay: if shape is :in_a_pool(_, false) { none } else { 100 },
+    }
+
+    var scripts: List<Script> = [long, rival(7)]
+    if shape is not :alone { scripts.push(Script { adds, slot: 1 }) }
+    var studio = Studio.open(scripts, head_start: head_start)
+    studio.renice(reniced, task => task.id == 100)
+
+    advice = section(studio.measure("100 200 --nice {nice}"), 100)
+    expect studio.follow(advice) == 0 and studio.nice_of(100) == max(reniced, nice - adds)
+
+    promise = offered_share(advice, nice)
+    expect (promise is not none) == (adds < nice and min(reniced + adds, 19) <= nice)
+    some(figure) = promise else return
+    for _ in 0..3 {
+      expect is_about(studio.share_over(300, 100), hundredths(figure))
+    }
+  })
+}
+
+test "a plan for a reniced script comes true in its long frame, and in the next" (
+  reniced: ChosenNice,
+  parts: (u8, u8),
+) with scenarios {
+  with_tool(() => {
+    var studio = Studio.open([Script { ..relay, frame: 700 }, rival(7)])
+    studio.renice(reniced, task => task.id == 100)
+    report = studio.measure("100 200 --split {Int(parts.0) + 1}:{parts.1}").stdout
+    (_, some(promises)) = report.cut_text("Processors\n") else panic("{report}")
+    expect studio.follow(report) == 0
+    for _ in 0..3 {
+      expect is_about(studio.share_over(300, 100), hundredths(cell(promises, 100, 1)))
+    }
+  })
+}
