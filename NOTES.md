@@ -17,6 +17,7 @@ None. The owner has settled the earlier ones, which are under "Other rules".
 7. Running what a job is offered for `--nice` gives it the share that's shown there.
 8. No process's end costs me the report, unless I named it.
 9. A job that waits for a processor nearly all the time is never taken to want almost nothing.
+10. A script that I've reniced is only lowered further if its later frames need it.
 
 ## Other rules
 
@@ -56,6 +57,8 @@ None. The owner has settled the earlier ones, which are under "Other rules".
   report says so and why, and has no command for it but the one that `--nice` asks for.
 - A steady job whose busy threads have a higher nice value than the process of the job that started
   their process gets a warning that the figures only hold for the current frame.
+- So does a frame-by-frame job whose starter is nicer than one of its ancestors in the job, or that
+  has such a lasting thread at a nice value that none of its short frames has.
 - Watching mustn't push steady jobs beyond the margin, and eight jobs with 2,600 threads between
   them are answered within ten seconds.
 - Threads that came and went only make a job frame by frame if together they'd use a hundredth of a
@@ -65,8 +68,15 @@ None. The owner has settled the earlier ones, which are under "Other rules".
   command for each value. Commands for the current frame come last.
 - If a frame runs several programs, each is taken to add what the latest with its name did. A frame
   that's older than the measurement is taken to have added no less than 0.
-- Explanations and remedies start from what later frames would do with no change. The first table,
-  and "Now" in a plan's, are of the measurement.
+- In a frame-by-frame job, a lasting process that's less nice than its parent is a long frame that's
+  behind its script's renice. So is a starter's busy thread that's less nice than the first thread,
+  if the frames aren't. Any renice of the job brings it level with later frames, and may do just that.
+  A plan leaves it alone only if `--changes` leaves no room.
+- A sleeping first thread that alone was reniced, and whose frames didn't follow, stays where it is
+  until the rest of its process passes it.
+- Explanations and remedies start from what later frames would do with no change, except that a job
+  whose own long frame is behind is taken as it is. The first table, and "Now" in a plan's, are of
+  the measurement.
 - A control group that holds only frames is lowered if at least two were seen in it and it's still
   there. Where frames make sessions, only the starter's or its ancestors' session is lowered.
 - Missed work is blamed for a gap if there's enough of it to bring the gap within the margin: the

@@ -63,12 +63,16 @@ fn obstacle_text(obstacle: Obstacle, is_offered: Bool) -> Text {
   }
 }
 
-// A job that looks steady may be partway through a long frame, which a script started by `nice`.
+// A job may be partway through a long frame, which was reniced or which a script started by `nice`.
 fn long_frame_warnings(machine: Machine, job: Size) -> Text {
-  if machine.works_in_frames(job) { return "" }
+  // If short frames were seen to start at a long one's nice value, so will the next.
+  busy = machine.busy_threads(job)
+  confirmed = busy.filter(thread => thread.frame is not none).map(thread => thread.later_nice())
+  doubtful =
+    busy.filter(thread => thread.frame is not none or not confirmed.has(thread.later_nice()))
 
   var text = ""
-  for parent in Set.of(machine.busy_threads(job).filter_map(thread => thread.lowered_from)) {
+  for parent in Set.of(doubtful.filter_map(thread => thread.lowered_from)) {
     label = process_label(parent.process, parent.name)
     text.add(
       paragraph(
@@ -86,7 +90,11 @@ fn long_frame_warnings(machine: Machine, job: Size) -> Text {
 fn frames_text(machine: Machine, job: Size) -> Text {
   labels = machine.starters(job).map(starter => process_label(starter.process, starter.name))
   subject = if labels.size == 1 { "starter is" } else { "starters are" }
-  "It works frame by frame. Its {subject} {labels.join(" and ")}."
+  text = "It works frame by frame. Its {subject} {labels.join(" and ")}."
+  if not machine.has_frame_behind(job) { return text }
+
+  "{text} An earlier renice missed part of it, which seems to be a long frame. Every job's "
+    + "suggestions are for later frames, which will have that renice."
 }
 
 fn explanation_text(machine: Machine, job: Size, explanation: Explanation) -> Text {

@@ -11,7 +11,8 @@ pub type Change =
   | shift(job: Size, steps: Steps)
   | regroup(group: Size, priority: GroupPriority)
 
-pub type Steps = Int where 1 <= it <= 39
+// A shift of 0 only lowers a long frame to where later ones will be.
+pub type Steps = Int where 0 <= it <= 39
 
 // The settings that one job or one group could be lowered to, gentlest first.
 pub type Lever = List<Change>
@@ -27,8 +28,9 @@ pub spec fn only_lowers(machine: Machine, change: Change) -> Bool {
         and machine.threads[at].policy is :normal
         and machine.threads[at].nice < nice
     }
-    :shift(job, _) => any thread in machine.threads {
-      thread.job == job and thread.frame is none and can_renice(thread, lowest_nice)
+    :shift(job, steps) => any thread in machine.threads {
+      furthest = if steps == 0 { thread.later_nice() } else { lowest_nice }
+      thread.job == job and thread.frame is none and can_renice(thread, furthest)
     }
     :regroup(group, lowered) => group < machine.groups.size
       and is_below(lowered, machine.groups[group].priority)
@@ -189,6 +191,7 @@ fn shift_lever(machine: Machine, job: Size) -> Lever {
 
   busy = machine.busy_threads(job).filter(thread => thread.policy is :normal)
   var lever = Lever()
+  if machine.has_frame_behind(job) { lever.push(:shift(job, 0)) }
   for steps in 1..=39 {
     if busy.any(thread => shifted_nice(thread, steps) > shifted_nice(thread, steps - 1)) {
       lever.push(:shift(job, steps))
@@ -206,17 +209,22 @@ pub fn shift_to(machine: Machine, job: Size, nice: Nice) -> Change? {
 
   claim if result is some(:shift(_, steps)) {
     reaches(machine, job, steps, nice)
-      and (steps == 1 or not reaches(machine, job, steps - 1, nice))
+      and (steps == fewest_steps(machine, job) or not reaches(machine, job, steps - 1, nice))
   }
 
   if not can_shift(machine, job) { return none }
 
   threads = machine.main_threads(job).filter(thread => thread.policy is :normal)
-  for steps in 1..=39 {
+  for steps in fewest_steps(machine, job)..=39 {
     if threads.all(thread => shifted_nice(thread, steps) >= nice) { return :shift(job, steps) }
   }
 
   none
+}
+
+// Returns the least shift that would lower anything.
+pub fn fewest_steps(machine: Machine, job: Size) -> Steps {
+  if machine.has_frame_behind(job) { 0 } else { 1 }
 }
 
 pub spec fn reaches(machine: Machine, job: Size, steps: Size, nice: Nice) -> Bool {
@@ -233,7 +241,9 @@ fn can_shift(machine: Machine, job: Size) -> Bool {
 
 // Returns a thread's nice value after a shift, or for a frame's, that of the later ones.
 fn shifted_nice(thread: Thread, steps: Size) -> Nice {
-  some(frame) = thread.frame else return min(thread.nice + steps, lowest_nice)
+  some(frame) = thread.frame
+    else return max(thread.nice, min((thread.basis else thread.nice) + steps, lowest_nice))
+
   starter = frame.starter
   frame.later_nice(
     if starter.can_be_reniced { min(starter.nice + steps, lowest_nice) } else { starter.nice }
@@ -249,7 +259,7 @@ pub proof fn shifting_raises_nothing(thread: Thread, steps: Steps) {
   }
 
   claim if thread.frame is some(frame) and frame.starter.can_be_reniced {
-    starter = Thread { ..thread, frame: none, nice: frame.starter.nice }
+    starter = Thread { ..thread, frame: none, basis: none, nice: frame.starter.nice }
     shifted_nice(thread, steps) == max(min(shifted_nice(starter, steps) + frame.added, 19), -20)
   }
 }

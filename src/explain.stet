@@ -33,7 +33,7 @@ pub data Explanation {
 }
 
 pub fn explain(machine: Machine, job: Size) -> Explanation {
-  later = machine.later()
+  later = machine.later_for(job)
   nice = intended_nice(later, job)
   Explanation { nice, reason: reason(later, job, nice), obstacle: obstacle(machine, job) }
 }
@@ -166,7 +166,7 @@ pub fn remedy(machine: Machine, job: Size) -> Change? {
     candidates.append(changes.group_lever(machine, group))
   }
 
-  share = model.job_shares(machine.later())[job]
+  share = model.job_shares(machine.later_for(job))[job]
   after = candidates.map(change => model.job_shares(changes.applied(machine, [change]))[job])
   best = try (after.find_where(left => left * 2 <= share) else after.find_min_by(left => left))
   if is_clearly_less(after[best], share) { candidates[best] } else { none }

@@ -98,7 +98,11 @@ pub fn describe(take own: List<Visit>, live: Map<Int, Life>, after: Sample) -> L
   for process, started in own.group_by(visit => visit.starter else panic("a job's visit has one")) {
     starter = Frozen.of(read_starter(process, live, after))
     nice_now = after.processes[process].stat.nice
-    additions = later_additions(started, started.map(visit => addition(visit, starter, nice_now)))
+    origins = frame_origins(started, nice_now)
+    additions = later_additions(started, started.map(visit => {
+      addition(visit, origins[visit.frame_id()], starter, nice_now)
+    }))
+
     for at, visit in started {
       described.push(Visit { ..visit, frame: Frame { starter, added: additions[at] } })
     }
@@ -126,15 +130,31 @@ fn read_starter(process: Int, live: Map<Int, Life>, after: Sample) -> Starter {
   }
 }
 
+// How a frame began. All of its threads have their nice values from then, whenever they start.
+data Origin { is_new: Bool, starter_nice: Nice }
+
+fn frame_origins(started: [Visit], nice_now: Nice) -> Map<Int, Origin> {
+  var origins = Map<Int, Origin>()
+  for at in List.filled_by(started.size, at => at).sorted_by(at => started[at].life.born) {
+    Visit { life, starter, .. } = started[at]
+    starter_nice = life.ancestors.first_where(each => each.process == starter)?.nice else nice_now
+    _ = origins.get_or_insert(started[at].frame_id(), Origin { is_new: life.is_new, starter_nice })
+  }
+
+  origins
+}
+
 // Returns what a thread added to its starter's nice value, which may have changed since.
-fn addition(visit: Visit, starter: Starter, nice_now: Nice) -> Added {
-  then =
-    visit.life.ancestors.first_where(each => each.process == starter.process)?.nice else nice_now
-  added = visit.life.latest.stat.nice + (nice_now - then) - starter.nice
+fn addition(visit: Visit, origin: Origin, starter: Starter, nice_now: Nice) -> Added {
+  added = visit.life.latest.stat.nice + (nice_now - origin.starter_nice) - starter.nice
 
   // If it's older than the measurement, it's far likelier that its starter was reniced since.
-  if visit.life.is_new { added } else { max(added, 0) }
+  if origin.is_new { added } else { max(added, 0) }
 }
+
+// Says whether a frame can be this many steps less nice than newer ones just because its starter
+// was reniced after it began.
+pub fn predates_renice(steps: Int, starter_nice: Nice) -> Bool { 0 < steps <= starter_nice }
 
 // Takes the visits of one starter, and what each added. Later ones add what the latest frame did.
 // A frame may run several programs, each with a nice value of its own, so they're told apart by

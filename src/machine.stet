@@ -12,7 +12,9 @@ pub data Processor { number: Int, capacity: ThreadShare }
 pub data Starter {
   process: Int,
   name: Text,
-  nice: Nice,  // the least of its threads', since any of them may be the one that starts frames
+  // The least of its threads', since any of them may be the one that starts frames. If it's a long
+  // frame itself, this is what the next one's would be.
+  nice: Nice,
   can_be_reniced: Bool = true,
 }
 
@@ -43,7 +45,11 @@ pub data Thread {
   nice: Nice,
   want: ThreadShare,  // what each would use while it's there, if it never had to wait
   frame: Frame? = none,
-  lowered_from: Frozen<Parent>? = none,  // set if its nice value is higher than this one's
+  // The nice value that a shift counts from, if it lasted in a job that works frame by frame.
+  // That's more than its own if its script's renice has yet to reach it, and less if only it was
+  // reniced.
+  basis: Nice? = none,
+  lowered_from: Frozen<Parent>? = none,  // set if it, or its starter, is nicer than this one
   leads_to_frames: Bool = false,         // whether it lasted, in a starter or in an ancestor of one
 }
 
@@ -145,13 +151,40 @@ pub fn Machine.works_in_frames(self, job: Size) -> Bool {
   @threads.any(thread => thread.job == job and thread.frame is not none)
 }
 
+// Returns the nice value of a thread, or of what takes its place, if nothing is changed.
+pub fn Thread.later_nice(self) -> Nice {
+  some(frame) = @frame else return max(@nice, @basis else @nice)
+  frame.later_nice(frame.starter.nice)
+}
+
+// Says whether a job's script was reniced after a long frame had begun.
+pub fn Machine.has_frame_behind(self, job: Size) -> Bool {
+  @threads.any(thread => {
+    thread.job == job
+      and thread.frame is none
+      and thread.policy is :normal
+      and thread.ids.size > 0
+      and (thread.is_busy() or thread.leads_to_frames)
+      and thread.nice < thread.later_nice()
+  })
+}
+
 // Returns the machine as it will be in later frames, if nothing is changed.
 pub fn Machine.later(take self) -> Machine {
-  for edit thread in @threads {
-    if thread.frame is some(frame) { thread.nice = frame.later_nice(frame.starter.nice) }
+  for edit thread in @threads { thread.nice = thread.later_nice() }
+  self
+}
+
+// The same, but a job whose long frame is behind stays as it is, since that's what its owner sees.
+pub fn Machine.later_for(self, job: Size) -> Machine {
+  var later = @later()
+  if not @has_frame_behind(job) { return later }
+
+  for at, thread in @threads {
+    if thread.job == job { later.threads[at].nice = thread.nice }
   }
 
-  self
+  later
 }
 
 // Returns a machine with about the same shares and at most `size` phases. It keeps those that

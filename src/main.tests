@@ -629,6 +629,11 @@ test "the explanation is of what later frames will do" with scenarios {
 
 fn is_about(share: F64, hundredths: Int) -> Bool { (share * 100.0 - F64(hundredths)).abs() <= 1.0 }
 
+// A figure is rounded, and so are the kernel's weights, which the fake scheduler's aren't.
+fn comes_true(figure: Str, share: F64) -> Bool {
+  (share * 100.0 - F64(hundredths(figure))).abs() <= 2.0
+}
+
 test "a session's remedy works five frames later" with scenarios {
   with_tool(() => {
     var studio = Studio.open([Script { nice: 19, threads: 2, frame: 50 }, rival(8)])
@@ -741,9 +746,7 @@ test "later frames get what a remedy or a plan promised, whenever it's run" (
     if studio.follow(commands) > 0 { expect commands.contains("may complain") }
 
     studio.pass(150)
-    for (job, promise) in promises {
-      expect (studio.share_over(300, job) * 100.0 - F64(hundredths(promise))).abs() <= 2.0
-    }
+    for (job, promise) in promises { expect comes_true(promise, studio.share_over(300, job)) }
   })
 }
 
@@ -1160,7 +1163,7 @@ test "later frames run at the chosen value and get what was offered, whenever it
     if studio.follow(advice) > 0 { expect advice.contains("may complain") }
 
     studio.pass(150)
-    expect (studio.share_over(300, 100) * 100.0 - F64(hundredths(promise))).abs() <= 2.0
+    expect comes_true(promise, studio.share_over(300, 100))
     while not studio.tasks.any(task => task.script == 100 and task.is_frame) { studio.pass(1) }
     expect studio.tasks.all(task => task.script != 100 or not task.is_frame or task.nice == nice)
   })
@@ -1226,7 +1229,7 @@ test "a job that's always waiting is busy, and its rival gets what it's offered"
 
     _ = studio.follow(section(result, 100))
     promise = offered_share(section(result, 100), 19) else panic("{result.stdout}")
-    expect (studio.share_over(300, 100) * 100.0 - F64(hundredths(promise))).abs() <= 2.0
+    expect comes_true(promise, studio.share_over(300, 100))
   })
 }
 
@@ -1302,9 +1305,7 @@ test "a reniced script is only lowered as far as later frames need, and they get
     promise = offered_share(advice, nice)
     expect (promise is not none) == (adds < nice and min(reniced + adds, 19) <= nice)
     some(figure) = promise else return
-    for _ in 0..3 {
-      expect is_about(studio.share_over(300, 100), hundredths(figure))
-    }
+    for _ in 0..3 { expect comes_true(figure, studio.share_over(300, 100)) }
   })
 }
 
@@ -1319,7 +1320,60 @@ test "a plan for a reniced script comes true in its long frame, and in the next"
     (_, some(promises)) = report.cut_text("Processors\n") else panic("{report}")
     expect studio.follow(report) == 0
     for _ in 0..3 {
-      expect is_about(studio.share_over(300, 100), hundredths(cell(promises, 100, 1)))
+      expect comes_true(cell(promises, 100, 1), studio.share_over(300, 100))
     }
+  })
+}
+
+test "a script that was reniced during a long frame is told what that missed" with scenarios {
+  with_tool(() => {
+    var studio = Studio.open([relay, rival(7)])
+    studio.renice(10, task => task.id == 100)
+    expect section(studio.measure("100 200"), 100) == """
+      100 script
+        It works frame by frame. Its starter is 1000 render. An earlier renice missed
+        part of it, which seems to be a long frame. Every job's suggestions are for
+        later frames, which will have that renice.
+        Nice 10 missed 1 busy thread. Each thread has its own nice value, and renice
+        changes only those that it's given. With all of them at 10, the job would get
+        0.10.
+        This would bring it down to 0.10:
+          # Lowers what starts the frames of 100 script, and so its later frames.
+          renice 10 -p 1000
+          # Lowers the current frame too. If that has ended, renice may complain of a
+          # missing thread, which does no harm.
+          renice 10 -p 1004
+
+      """
+
+    // With room for just one change, the plan is for later frames.
+    expect studio.follow(studio.measure("100 200 --split 1:1 --changes 1").stdout) == 0
+    expect [100, 1000, 200].map(id => studio.nice_of(id)) == [10, 0, 10]
+  })
+}
+
+test "a long frame's script is lowered with it, if nothing was reniced" with scenarios {
+  with_tool(() => {
+    var studio = Studio.open([relay, rival(7)])
+    advice = section(studio.measure("100 200 --nice 10"), 100)
+    expect offered_share(advice, 10) == "0.10" and studio.follow(advice) == 0
+    for _ in 0..3 { expect is_about(studio.share_over(500, 100), 10) }
+  })
+}
+
+test "a renice counts once if the long frame ends during the measurement" with scenarios {
+  with_tool(() => {
+    var studio = Studio.open([Script { ..relay, pause: 50 }, rival(7)], head_start: 710)
+    studio.renice(10, task => task.id == 100)
+    expect section(studio.measure("100 --nice 10"), 100).ends_with("It's at nice 10 already.\n")
+  })
+}
+
+test "a renice counts once if it took in the script and the frame's first thread" with scenarios {
+  with_tool(() => {
+    var studio = Studio.open([Script {}, Script { frame: 800, threads: 2, slot: 1 }, rival(7)])
+    studio.renice(10, task => task.id == 100 or task.id == 1001)
+    expect studio.follow(studio.measure("100 --nice 10").stdout) == 0
+    expect studio.tasks.all(task => task.script != 100 or task.nice == 10)
   })
 }

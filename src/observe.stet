@@ -3,6 +3,7 @@ import ./fair { Share }
 import ./frames { Visit }
 import ./groups { Catalog }
 import ./lives { Stretch, in_millis }
+import ./long_frames { LongFrames }
 import ./machine { Frame, Group, Job, Machine, Parent, Thread, clear_excess, noticeable }
 import ./sample { Sample, ThreadReading }
 import ./timeline { Span, Stint, Timeline }
@@ -135,6 +136,8 @@ fn Measurement.stints(self, edit catalog: Catalog) -> List<Stint> {
     if visit.life.ending is none { unplaced[visit.life.id] = visit } else { gone.push(visit) }
   }
 
+  long_frames = LongFrames(@after, @roots, @visits)
+  framed = Set.of(@visits.filter_map(visit => visit.job))
   var stints = List<Stint>()
   for id in ids {
     reading = @after.threads[id]
@@ -153,10 +156,16 @@ fn Measurement.stints(self, edit catalog: Catalog) -> List<Stint> {
     within = catalog.locate(id, reading) else continue
     frame = unplaced.swap_remove(id)?.frame
     leads_to_frames = job is not none and frame is none and leading.has(reading.process)
-    thread = Thread {
+    var thread = Thread {
       ..sleeping_thread([id], reading, job, within, frame),
       leads_to_frames,
       lowered_from: @lowered_from(reading, job),
+    }
+
+    if frame is not none {
+      thread = long_frames.passing(thread)
+    } else if job is some(position) and framed.has(position) {
+      thread = long_frames.lasting(id, thread, lives.is_busy(steady))
     }
 
     stints.append(@stints_of(thread, stretches))
@@ -167,7 +176,7 @@ fn Measurement.stints(self, edit catalog: Catalog) -> List<Stint> {
     seen_in = visit.life.groups else continue
     within = seen_in.map(group => catalog.adopt(@watch.catalog, group))
     thread = sleeping_thread([], visit.life.latest, visit.job, within, visit.frame)
-    stints.append(@stints_of(thread, visit.stretches))
+    stints.append(@stints_of(long_frames.passing(thread), visit.stretches))
   }
 
   stints

@@ -27,8 +27,12 @@ pub fn offer(machine: Machine, job: Size, nice: ChosenNice) -> Offer {
 
   now = nices(machine.later(), job)
   if now.is_empty() { return :ignores_nice }
-  if now.all(each => each == nice) { return :there_already }
-  if now.all(each => each >= nice) { return :beyond_already }
+
+  // Later frames may be at the value while a long one isn't yet.
+  is_behind = machine.works_in_frames(job) and machine.has_frame_behind(job) and now.has(nice)
+  if not is_behind and now.all(each => each >= nice) {
+    return if now.all(each => each == nice) { :there_already } else { :beyond_already }
+  }
 
   if machine.works_in_frames(job) {
     shift = changes.shift_to(machine, job, nice) else return :fixed_starter
@@ -47,7 +51,8 @@ pub spec fn goes_to(machine: Machine, change: Change, job: Size, nice: Nice) -> 
       if thread.job == job and thread.ids.size > 0 and is_short { threads.has(at) }
     }
     :shift(_, steps) => reaches(machine, job, steps, nice)
-      and (steps == 1 or not reaches(machine, job, steps - 1, nice))
+      and (steps == changes.fewest_steps(machine, job)
+        or not reaches(machine, job, steps - 1, nice))
     :regroup(_, _) => false
   }
 }

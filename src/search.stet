@@ -55,6 +55,7 @@ pub fn closest(machine: Machine, split: Split, max_changes: Int) -> List<Change>
   levers = changes.levers(machine)
   sketch = machine.sketch(phases_kept)
   plan = Search { machine: sketch, split, levers }.best_plan(max_changes)
+  picks = with_long_frames(plan.picks, levers, max_changes)
 
   var chosen = List<Change>()
   for at, lever in levers {
@@ -62,12 +63,20 @@ pub fn closest(machine: Machine, split: Split, max_changes: Int) -> List<Change>
       only_lowers(machine, change) and lasts(machine, change) and target(machine, change) < at
     }
 
-    if plan.picks.first_where(pick => pick.lever == at) is some(pick) {
-      chosen.push(lever[pick.step])
-    }
+    if picks.first_where(pick => pick.lever == at) is some(pick) { chosen.push(lever[pick.step]) }
   }
 
   chosen
+}
+
+// A plan is for later frames. If it has room, it lowers any long frame that's behind them too.
+fn with_long_frames(take picks: List<Pick>, levers: [Lever], max_changes: Int) -> List<Pick> {
+  for lever, settings in levers {
+    if picks.size >= max_changes or picks.any(pick => pick.lever == lever) { continue }
+    if settings.first() is some(:shift(_, 0)) { picks.push(Pick { lever, step: 0 }) }
+  }
+
+  picks
 }
 
 type Search { machine: read Machine, split: read Split, levers: [Lever] }

@@ -176,6 +176,14 @@ with running("A long frame", script("nice -n 5 " + busy(30)), RIVAL, same_sessio
     report = prose(expect_shares(jobs, [0.25, 0.75]))
     assert "renice 9 -p" in report and f"started by {jobs[0]} sh, which is at nice 0." in report
 
+relay = script(python(RENDERER, 1, 1, 10))
+with running("A script that was reniced during a frame", relay, RIVAL, same_session=True) as jobs:
+    os.setpriority(os.PRIO_PROCESS, jobs[0], 10)
+    advice = ask(jobs[:1], "--nice", "10", "--margin", "100").stdout
+    follow(advice, after=0)
+    assert os.getpriority(os.PRIO_PROCESS, jobs[0]) == 10 and abs(offered(advice) - 0.1) <= 0.05
+    expect_shares(jobs, [0.1, 0.9])
+
 four, starved = f"{busy(40)} & " * 4 + "wait", "exec nice -n 19 " + python(STARVED)
 with running("A starved job", "sleep 0.3; " + four, starved, same_session=True) as jobs:
     for _ in range(3):
