@@ -26,6 +26,7 @@ pub data Script {
   relay: Int? = none,  // If set, a frame works in one new thread after another, for this long each.
   slot: Int = 0,       // Scripts with one ID are the slots of a pool.
   works_in_pauses: Bool = false,
+  begins: Int = 0,   // It sleeps until this long after the studio opens.
   burst: F64 = 0.0,  // If set, its threads sleep for an instant after each turn of this much work.
 }
 
@@ -190,7 +191,8 @@ fn Studio.ticks_of(self, script: Int) -> F64 {
 }
 
 fn Studio.run_script(edit self, script: Script) {
-  position = (@now - @began) % (script.frame + script.pause)
+  age = @now - @began - script.begins
+  position = if age < 0 { -1 } else { age % (script.frame + script.pause) }
   if position == 0 or position == script.frame {
     for task in @tasks {
       if task.is_frame_of(script) { @ended_ticks.get_or_insert(script.id, 0.0) += task.ran }

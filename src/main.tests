@@ -1377,3 +1377,31 @@ test "a renice counts once if it took in the script and the frame's first thread
     expect studio.tasks.all(task => task.script != 100 or task.nice == 10)
   })
 }
+
+// Does one frame of this many ticks, from that tick of the first measurement.
+fn once(from: Int, ticks: Int = 100_000) -> Script {
+  Script { begins: 37 + from, frame: ticks, pause: 100_000 }
+}
+
+fn is_told_to_ask_again(result: CommandResult) -> Bool {
+  result.exit_code == 0
+    and prose(result).contains("No advice, as work began during the measurement")
+    and prose(result).contains("ask again")
+    and not result.stdout.contains("\n  ")
+}
+
+test "a job that has just begun doesn't get its rival reniced" with scenarios {
+  with_tool(() => {
+    var studio = Studio.open([once(from: 150), rival(7)])
+    expect is_told_to_ask_again(studio.measure("100 200 --split 1:1"))
+    expect studio.measure("100 200 --split 1:1").stdout.contains("already close")
+  })
+}
+
+test "a job isn't promised the time before its rival began" with scenarios {
+  with_tool(() => {
+    var studio = Studio.open([once(from: 200), rival(7)])
+    expect is_told_to_ask_again(studio.measure("200 --nice 10"))
+    expect offered_share(studio.measure("200 --nice 10").stdout, 10) == "0.10"
+  })
+}
