@@ -1405,3 +1405,49 @@ test "a job isn't promised the time before its rival began" with scenarios {
     expect offered_share(studio.measure("200 --nice 10").stdout, 10) == "0.10"
   })
 }
+
+type Midway = Int where 40 <= it <= 260
+
+type Turnover = starts | ends | wakes | starts_frames | comes_and_goes
+
+fn Turnover.script(self, tick: Midway) -> Script {
+  match self {
+    :starts => once(from: tick)
+    :ends => once(from: -30, ticks: 30 + tick)
+    :wakes => Script { ..steady(100), begins: 37 + tick }
+    :starts_frames => Script { frame: 50, begins: 37 + tick }
+    :comes_and_goes => once(from: 20, ticks: tick)
+  }
+}
+
+test "whatever starts or ends meanwhile, a figure that's given comes true within the margin" (
+  turnover: Turnover,
+  tick: Midway,
+  nices: [ChosenNice; 2],
+  is_named: Bool,
+) with scenarios {
+  with_tool(() => {
+    var studio = Studio.open([Script { ..turnover.script(tick), nice: nices[0] }, rival(7)])
+    result = studio.measure(if is_named { "100 200 --split 1:1" } else { "200 --nice {nices[1]}" })
+    planned = result.stdout.cut_text("Processors\n").1.map(promises => cell(promises, 200, 1))
+    some(promise) = (planned else offered_share(result.stdout, nices[1])) else {
+      expect result.exit_code != 2 and not result.stdout.contains("\n    ")
+      return
+    }
+
+    _ = studio.follow(result.stdout)
+    expect (studio.share_over(300, 200) * 100.0 - F64(hundredths(promise))).abs() <= 6.0
+  })
+}
+
+test "work that's too small to move a figure doesn't cost the advice" (
+  turnover: Turnover,
+  tick: Midway,
+) with scenarios {
+  with_tool(() => {
+    small = Script { ..turnover.script(tick), nice: 19 }
+    var studio = Studio.open([small, rival(7), Script { id: 300, frame: 50, pause: 50 }])
+    result = studio.measure("200 300 --nice 3")
+    expect [200, 300].all(job => offered_share(section(result, job), 3) is not none)
+  })
+}
