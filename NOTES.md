@@ -83,6 +83,18 @@ None. The owner has settled the earlier ones, which are under "Other rules".
   job's own if it got more than predicted, and anyone's, other work's too, if it got less.
 - The warning about long frames is withheld along with the advice.
 
+### Work that begins or ends
+
+- Work has begun or ended if it's idle at that end of the measurement for longer than 0.15s plus one
+  and a half times its longest pause in between. A lasting thread is also allowed twice the longest
+  time between its readings. A second thread at once is other work than the first, and so on.
+- Threads carry on each other's work if they have the same nice value, policy and affinity, and are
+  in the same job. In other work they need the same starter.
+- All advice is withheld if a job's predicted share, or one that the advice states, would move beyond
+  the margin had that work been all along as it was at the end. The exit code is still 0.
+- Beyond the margin, if a job's own work began meanwhile, the report says so in place of the usual
+  causes.
+
 ### A chosen nice value
 
 - `--nice N` takes a whole number from 0 to 19, and can't go with `--split`.

@@ -93,6 +93,16 @@ fn reason(machine: Machine, job: Size, nice: Nice) -> Reason {
   }
 }
 
+// Returns what the share that an explanation states comes to on a machine, if it states one.
+pub fn stated_share(machine: Machine, job: Size, explanation: Explanation) -> Share? {
+  match explanation.reason {
+    :missed_threads(_, _) => share_with(machine.later_for(job), job, _ => explanation.nice)
+    :worked(_) => share_with(machine.later_for(job), job, current => min(current, 0))
+    :needs_more(_) => share_with(machine.later_for(job), job, _ => lowest_nice)
+    else => none
+  }
+}
+
 // A change of up to a twentieth counts as nothing.
 fn is_clearly_less(after: Share, before: Share) -> Bool { (before - after) * 20 > before }
 

@@ -61,9 +61,22 @@ pub fn group_sessions(is_on: Bool) {
 pub fn measure_while(processes: [Running], arguments: Str, meanwhile: fn()) -> CommandResult {
   write_proc(processes, 10)
   command = start_command(arguments)
-  _ = tasks.sleep(1s)
-  write_proc(processes, 13)
-  meanwhile()
+  for step in 1..=60 {
+    _ = tasks.sleep(49ms)
+    if step == 20 {
+      write_proc(processes, 13)
+      meanwhile()
+    }
+
+    // A real-time thread wants what it got, so its time can't all come at once.
+    for process in processes.filter(each => each.policy is :fifo) {
+      ran = process.percent * (10_000 + 50 * step) * 10_000
+      for at in 0..process.nices.size {
+        write_file("/proc/{process.id}/task/{process.id + at}/schedstat", "{ran} 0 1\n")
+      }
+    }
+  }
+
   exit_code = command.wait_for_exit(1m) else panic("the program ends")
   CommandResult { exit_code, stdout: command.stdout(), stderr: command.stderr() }
 }

@@ -28,6 +28,7 @@ pub data Life {
   pace: ThreadShare,         // what it was using when it was last read
   stretches: List<Stretch>,  // from when it was born or the measurement began, to `latest`
   waits: Waits = Waits {},
+  longest_unread: Millis = 0,
   groups: List<Size>? = none,
   ending: Span? = none,  // from when it was last known to be there, to when it was missed
 }
@@ -63,7 +64,9 @@ fn at_birth(reading: ThreadReading) -> ThreadReading {
 // Takes a later reading of the same thread.
 pub fn Life.record(edit self, take reading: ThreadReading) {
   interval = usage.of_interval(@latest, reading)
-  extend(edit @stretches, Span { from: in_millis(@latest.at), to: in_millis(reading.at) }, interval)
+  unread = Span { from: in_millis(@latest.at), to: in_millis(reading.at) }
+  extend(edit @stretches, unread, interval)
+  @longest_unread = max(@longest_unread, unread.length())
   @waits.record(@latest, reading)
   @pace = interval.used
   @latest = reading
@@ -72,12 +75,17 @@ pub fn Life.record(edit self, take reading: ThreadReading) {
 fn extend(edit stretches: List<Stretch>, span: Span, added: Usage) {
   if span.length() == 0 { return }
 
-  if edit stretches.last() is some(last) and is_busy(last.usage) == is_busy(added) {
+  if edit stretches.last() is some(last) and are_alike(last.usage, added) {
     joined = Span { from: last.span.from, to: span.to }
     last = Stretch { span: joined, usage: average([last, Stretch { span, usage: added }], joined) }
   } else {
     stretches.push(Stretch { span, usage: added })
   }
+}
+
+// A thread that goes from polling to working flat out was busy all along, but has begun something.
+fn are_alike(first: Usage, second: Usage) -> Bool {
+  is_busy(first) == is_busy(second) and (first.want - second.want).abs() < one_processor * 3 / 4
 }
 
 pub fn is_busy(usage: Usage) -> Bool { usage.want >= noticeable }

@@ -90,3 +90,8 @@ test "stretches follow one another, and none wants less than was used" (
 
   expect reached == now + 50
 }
+
+test "a thread that polls and then works flat out has a stretch for each" {
+  life = life_of([reading(1505, "S", 10, 5), reading(1605, "R", 60, 6), reading(1705, "R", 160, 6)])
+  expect wants(life, 2000) == [(1005, 1605, 10), (1605, 2000, 100)]
+}

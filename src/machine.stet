@@ -90,7 +90,15 @@ pub data Machine {
   phases: Phases,
   limits: List<Limit>,
   other_missed: Share = 0,  // what went to other work that was too brief to follow
+  outlooks: List<Outlook> = [],
 }
+
+// Why the measurement may not show what comes next.
+pub type Doubt =
+  | turnover  // Work began or ended.
+
+// What may come next instead. It has the same jobs and groups as the machine that was measured.
+pub data Outlook { doubt: Doubt, machine: Frozen<Machine> }
 
 pub fn Machine.new(
   take processors: List<Processor>,

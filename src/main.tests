@@ -1446,8 +1446,33 @@ test "work that's too small to move a figure doesn't cost the advice" (
 ) with scenarios {
   with_tool(() => {
     small = Script { ..turnover.script(tick), nice: 19 }
-    var studio = Studio.open([small, rival(7), Script { id: 300, frame: 50, pause: 50 }])
+    paused = Script { id: 300, frame: 50, pause: 50 }
+    var studio = Studio.open([small, rival(7), paused, steady(400)])
     result = studio.measure("200 300 --nice 3")
     expect [200, 300].all(job => offered_share(section(result, job), 3) is not none)
+  })
+}
+
+test "frames that pause for as long as they work still get their advice" with scenarios {
+  with_tool(() => {
+    var studio =
+      Studio.open([Script { frame: 50, pause: 50 }, rival(7)], head_start: each(1, 45, 51, 95))
+    expect offered_share(studio.measure("100 200 --nice 10").stdout, 10) == "0.05"
+  })
+}
+
+test "work that begins on a spare processor doesn't cost the advice" with scenarios {
+  with_tool(() => {
+    var studio = Studio.open([once(from: 150), rival(7)], processors: 2)
+    expect offered_share(studio.measure("200 --nice 10").stdout, 10) == "1.00"
+  })
+}
+
+test "a gap that's left by a job's waking up is put down to that" with scenarios {
+  with_tool(() => {
+    var studio = Studio.open([Turnover.wakes.script(150), rival(7)])
+    result = studio.measure("100 200 --split 1:1")
+    expect result.exit_code == 1
+    expect result.stdout.ends_with("Some work began during the measurement, so please ask again.\n")
   })
 }

@@ -4,9 +4,12 @@ import ./frames { Visit }
 import ./groups { Catalog }
 import ./lives { Stretch, in_millis }
 import ./long_frames { LongFrames }
-import ./machine { Frame, Group, Job, Machine, Parent, Thread, clear_excess, noticeable }
+import ./machine {
+  Doubt, Frame, Group, Job, Machine, Outlook, Parent, Thread, clear_excess, noticeable,
+}
 import ./sample { Sample, ThreadReading }
 import ./timeline { Span, Stint, Timeline }
+import ./turnover
 import ./usage { Usage }
 import ./watch { Watch }
 import ./waits
@@ -101,7 +104,18 @@ fn Measurement.machine(self) -> Machine {
   })
 
   modeled = Machine.new(usage.processors(@before, @after), jobs, groups, threads, phases)
-  Machine { ..modeled, other_missed: @spent(none).missed }
+  var outlooks = List<Outlook>()
+  if turnover.settled(stints, @whole) is some(ahead) {
+    outlooks.push(@outlook(:turnover, modeled, ahead))
+  }
+
+  Machine { ..modeled, other_missed: @spent(none).missed, outlooks }
+}
+
+fn Measurement.outlook(self, doubt: Doubt, modeled: Machine, stints: [Stint]) -> Outlook {
+  Timeline { threads, phases } = Timeline(stints, @whole)
+  ahead = Machine.new(modeled.processors, modeled.jobs, modeled.groups, threads, phases)
+  Outlook { doubt, machine: Frozen.of(ahead) }
 }
 
 data Spent { measured: Share, missed: Share }
@@ -143,14 +157,17 @@ fn Measurement.stints(self, edit catalog: Catalog) -> List<Stint> {
     reading = @after.threads[id]
     job = @after.job_of(reading.process, @roots)
     steady = @usages[id]
-    stretches: List<Stretch> = if unplaced.get(id) is some(visit) {
+    life = @watch.live[id]
+    source = unplaced.get(id)?.starter else reading.process
+    followed: List<Stretch>? = if unplaced.get(id) is some(visit) {
       visit.stretches
     } else if starters.has(reading.process) and lives.is_busy(steady) {
-      @watch.live[id].stretches  // A starter may do its own work between the frames.
+      life.stretches  // A starter may do its own work between the frames.
     } else {
-      [Stretch { span: @whole, usage: steady }]
+      none
     }
 
+    stretches = followed else [Stretch { span: @whole, usage: steady }]
     if job is none and stretches.all(stretch => stretch.usage.want == 0) { continue }
 
     within = catalog.locate(id, reading) else continue
@@ -168,7 +185,13 @@ fn Measurement.stints(self, edit catalog: Catalog) -> List<Stint> {
       thread = long_frames.lasting(id, thread, lives.is_busy(steady))
     }
 
-    stints.append(@stints_of(thread, stretches))
+    var own = @stints_of(thread, stretches, source)
+    if followed is none and not life.is_new and life.stretches.size > 1 {
+      own[0].stretches = life.stretches_until(life.last_seen())
+      own[0].blur = 2 * life.longest_unread
+    }
+
+    stints.append(own)
   }
 
   // Some may have ended as the second sample was read.
@@ -176,7 +199,7 @@ fn Measurement.stints(self, edit catalog: Catalog) -> List<Stint> {
     seen_in = visit.life.groups else continue
     within = seen_in.map(group => catalog.adopt(@watch.catalog, group))
     thread = sleeping_thread([], visit.life.latest, visit.job, within, visit.frame)
-    stints.append(@stints_of(long_frames.passing(thread), visit.stretches))
+    stints.append(@stints_of(long_frames.passing(thread), visit.stretches, visit.starter))
   }
 
   stints
@@ -273,10 +296,11 @@ fn sleeping_thread(
 }
 
 // Returns a stint for each stretch in which a thread wanted time. Only the last has its ID.
-fn Measurement.stints_of(self, thread: Thread, stretches: [Stretch]) -> List<Stint> {
+fn Measurement.stints_of(self, thread: Thread, stretches: [Stretch], source: Int?) -> List<Stint> {
   var stints = stretches.filter(stretch => stretch.usage.want > 0).map(stretch => Stint {
     thread: Thread { ..thread, ids: Frozen.of([]), want: stretch.usage.want },
     span: stretch.span.within(@whole),
+    source,
   })
 
   if edit stints.last() is some(last) {

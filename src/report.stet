@@ -2,13 +2,14 @@
 import unicode
 import ./advice_report
 import ./fair { Share }
-import ./machine { Group, Job, Machine }
+import ./machine { Doubt, Group, Job, Machine }
 import ./model
 import ./verdict { Verdict }
 import ./wording { group_name, job_label, nice_range, paragraph, processors }
 
 pub fn render(machine: Machine, duration: Duration, margin: Share, verdict: Verdict) -> Text {
-  // The report goes by the verdict: it has either the advice, or the gaps and nothing more.
+  // The report goes by the verdict: it has the advice, the doubt or the gaps and nothing more.
+  claim if verdict is :unsettled(doubt) { result.ends_with(doubt_text(doubt)) }
   claim if verdict is :agrees(advice) { result.ends_with(advice_report.render(machine, advice)) }
   claim if verdict is :disagrees(jobs) {
     result.bytes
@@ -20,13 +21,33 @@ pub fn render(machine: Machine, duration: Duration, margin: Share, verdict: Verd
   var text = shares_table(machine, duration) + "\n"
   match verdict {
     :agrees(advice) => {
-      text.add("The measurements are within the margin of {processors(margin)}.\n")
+      text.add(agreement(margin))
       text.add(advice_report.render(machine, advice))
+    }
+    :unsettled(doubt) => {
+      text.add(agreement(margin) + "\n")
+      text.add(doubt_text(doubt))
     }
     :disagrees(jobs) => text.add(disagreement(machine, margin, jobs))
   }
 
   text
+}
+
+fn agreement(margin: Share) -> Text {
+  "The measurements are within the margin of {processors(margin)}.\n"
+}
+
+fn doubt_text(doubt: Doubt) -> Text {
+  match doubt {
+    :turnover => paragraph(
+      "No advice, as work began during the measurement, or ended, and one start or end can't "
+        + "show what comes next."
+    )
+      + paragraph(
+        "Please ask again. If it keeps happening, use an --over that spans several frames."
+      )
+  }
 }
 
 fn disagreement(machine: Machine, margin: Share, jobs: [Size]) -> Text {
@@ -57,6 +78,10 @@ fn causes(machine: Machine, margin: Share, jobs: [Size]) -> Text {
       + "Linux also can't always spread a few threads evenly over the processors."
   explained = jobs.count(job => is_due_to_missed_work(machine, margin, job))
   if explained == 0 {
+    if has_work_begun(machine, margin) {
+      return paragraph("Some work began during the measurement, so please ask again.")
+    }
+
     return paragraph("{usual} Try a longer --over, or accept a wider --margin.")
   }
 
@@ -85,6 +110,12 @@ fn causes(machine: Machine, margin: Share, jobs: [Size]) -> Text {
   }
 
   text
+}
+
+// A lasting thread is modeled by its average, so one that wakes partway through can leave a gap.
+fn has_work_begun(machine: Machine, margin: Share) -> Bool {
+  outlook = machine.outlooks.first_where(each => each.doubt == :turnover) else return false
+  any job in 0..machine.jobs.size { outlook.machine.want_of(job) - machine.want_of(job) > margin }
 }
 
 // A job's own missed work gives it more than was predicted, and anyone's may leave it less.

@@ -2,6 +2,7 @@
 //
 // The model is run for each phase of each change that's tried. So threads that are alike become one
 // entry with a count, and times with the same counts become one phase.
+import ./lives { Stretch }
 import ./machine { PhaseLength, Phases, Thread, noticeable }
 
 // A time since the machine started, or a length of time.
@@ -16,8 +17,25 @@ pub fn Span.within(self, whole: Span) -> Span {
   Span { from: @from.clamp(whole.from, whole.to), to: @to.clamp(whole.from, whole.to) }
 }
 
+// Returns where its part inside `window` would be if the window were stretched to fill `whole`.
+pub fn Span.magnified(self, window: Span, whole: Span) -> Span? {
+  inside = @within(window)
+  if inside.length() == 0 { return none }
+
+  Span {
+    from: whole.from + (inside.from - window.from) * whole.length() / window.length(),
+    to: whole.from + (inside.to - window.from) * whole.length() / window.length(),
+  }
+}
+
 // A single thread, and a part of the measurement in which it wanted the same.
-pub data Stint { thread: Thread, span: Span }
+pub data Stint {
+  thread: Thread,
+  span: Span,
+  source: Int? = none,  // the nearest process that was there throughout, its own or an ancestor
+  stretches: List<Stretch> = [],  // if its want is only an average, what that's made of
+  blur: Millis = 0,  // the longest pause that those may miss
+}
 
 pub data Timeline { threads: List<Thread>, phases: Phases }
 
@@ -76,7 +94,7 @@ fn phase_lengths(cohorts: [List<Stint>], whole: Span) -> Map<List<Size>, Int> {
 // Between them, the threads want just what they did apart.
 fn merged(stints: [Stint], take counts: List<Size>) -> Thread {
   var time = 0, wanted = 0
-  for Stint { thread, span } in stints {
+  for Stint { thread, span, .. } in stints {
     time += span.length()
     wanted += thread.want * span.length()
   }
@@ -94,7 +112,7 @@ fn merged(stints: [Stint], take counts: List<Size>) -> Thread {
 // and one that has none is left alone.
 pub fn reuse_groups(edit stints: [Stint], kinds: [Int?]) {
   var spans = Map<Size, Span>()
-  for Stint { thread, span } in stints {
+  for Stint { thread, span, .. } in stints {
     some(group) = thread.groups.last() else continue
     if kinds[group] is none { continue }
     edit known = spans.get_or_insert(group, span)

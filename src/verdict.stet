@@ -2,7 +2,8 @@
 import ./changes { Change, concerns, is_safe_plan, lasts, only_lowers }
 import ./explain { Explanation }
 import ./fair { Share }
-import ./machine { Machine, resolution }
+import ./figures { drift }
+import ./machine { Doubt, Machine, resolution }
 import ./model
 import ./offer { ChosenNice, Offer, goes_to }
 import ./search { Split }
@@ -30,15 +31,31 @@ pub type Suggestion =
 
 pub data Advice { explanations: List<Explanation>, suggestion: Suggestion }
 
-pub type Verdict = agrees(Advice) | disagrees(jobs: List<Size>)
+pub type Verdict =
+  | agrees(Advice)
+  | unsettled(Doubt)  // The measurements agree with the model, but don't show what comes next.
+  | disagrees(jobs: List<Size>)
 
 pub fn judge(machine: Machine, margin: Share, request: Request = :remedies) -> Verdict {
-  // Advice is given exactly when every job is within the margin.
-  claim (result is :agrees(_)) == every job in 0..machine.jobs.size { gap(machine, job) <= margin }
+  // The measurements agree exactly when every job is within the margin.
+  claim (result is not :disagrees(_))
+    == every job in 0..machine.jobs.size { gap(machine, job) <= margin }
 
   // Otherwise, the jobs that aren't are named.
   claim if result is :disagrees(jobs) {
     every job in 0..machine.jobs.size { jobs.has(job) == (gap(machine, job) > margin) }
+  }
+
+  // No figure in the advice would move beyond the margin if any outlook came true. Nothing else
+  // withholds it where the measurements agree.
+  claim if result is :agrees(advice) {
+    every outlook in machine.outlooks { drift(machine, outlook, advice) <= margin }
+  }
+
+  claim if result is :unsettled(doubt) {
+    any outlook in machine.outlooks {
+      outlook.doubt == doubt and drift(machine, outlook, advise(machine, request)) > margin
+    }
   }
 
   // Suggestions only ever lower priorities, and a plan changes nothing twice.
@@ -52,7 +69,14 @@ pub fn judge(machine: Machine, margin: Share, request: Request = :remedies) -> V
     if (machine.jobs[job].measured - predicted).abs() > margin { outliers.push(job) }
   }
 
-  if outliers.is_empty() { :agrees(advise(machine, request)) } else { :disagrees(outliers) }
+  if not outliers.is_empty() { return :disagrees(outliers) }
+
+  advice = advise(machine, request)
+  for outlook in machine.outlooks {
+    if drift(machine, outlook, advice) > margin { return :unsettled(outlook.doubt) }
+  }
+
+  :agrees(advice)
 }
 
 fn advise(machine: Machine, request: Request) -> Advice {
