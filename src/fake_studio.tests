@@ -17,7 +17,8 @@ pub data Script {
   id: Int = 100,
   session: Int = 7,
   nice: Int = 0,
-  adds: Int = 0,  // as with `nice -n`
+  adds: Int = 0,           // as with `nice -n`
+  then_adds: Int? = none,  // If set, every other frame adds this instead.
   kind: FrameKind = :process,
   control_group: ControlGroup = :top,
   threads: Int = 1,
@@ -209,7 +210,9 @@ fn Studio.run_script(edit self, script: Script) {
   starter.is_busy = is_busy
   if position != 0 or script.frame == 0 { return }
 
-  nice = min(starter.nice + script.adds, 19)
+  is_odd = age / (script.frame + script.pause) % 2 == 1
+  adds = if is_odd { script.then_adds else script.adds } else { script.adds }
+  nice = min(starter.nice + adds, 19)
   process = if script.kind is :threads { script.id } else { @next_id }
   session = if script.kind is :session { process } else { script.session }
   cgroup = match script.control_group {

@@ -1476,3 +1476,15 @@ test "a gap that's left by a job's waking up is put down to that" with scenarios
     expect result.stdout.ends_with("Some work began during the measurement, so please ask again.\n")
   })
 }
+
+test "two steps with one name keep their nice values, whichever ran last" with scenarios {
+  with_tool(() => {
+    var studio = Studio.open([Script { then_adds: 10 }, rival(7)], head_start: each(37, 137))
+    offered = studio.measure("100 200 --nice 10 --over 4s")
+    expect offered_share(section(offered, 100), 10) == "0.06"
+
+    report = studio.measure("100 200 --split 1:1 --over 4s").stdout
+    expect studio.follow(report) == 0 and studio.nice_of(200) == 5
+    expect is_about(studio.share_over(800, 100), 50)
+  })
+}
