@@ -1488,3 +1488,29 @@ test "two steps with one name keep their nice values, whichever ran last" with s
     expect is_about(studio.share_over(800, 100), 50)
   })
 }
+
+type StepTicks = Int where 50 <= it <= 250
+type Seconds = Int where 3 <= it <= 6
+
+test "however two steps fall in the measurement, a plan comes true or nothing is promised" (
+  adds: [ChosenNice; 2],
+  step: StepTicks,
+  over: Seconds,
+  head_start: HeadStart,
+) with scenarios {
+  with_tool(() => {
+    script = Script { adds: adds[0], then_adds: adds[1], frame: step }
+    var studio = Studio.open([script, rival(7)], head_start: head_start)
+    result = studio.measure("100 200 --split 1:1 --over {over}s")
+    expect result.exit_code == 0
+    (_, some(promises)) = result.stdout.cut_text("Processors\n") else {
+      expect prose(result).contains("No advice, as") and adds[0] != adds[1]
+      return
+    }
+
+    _ = studio.follow(result.stdout)
+    promise = F64(hundredths(cell(promises, 100, 1)))
+    studio.pass(step)
+    expect (studio.share_over(4 * step, 100) * 100.0 - promise).abs() <= 6.0
+  })
+}
