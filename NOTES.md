@@ -48,8 +48,8 @@ None. The owner has settled the earlier ones, which are under "Other rules".
 - A job works frame by frame if something busy was seen to start or end in it. "Busy threads" is
   then the average number at once, to one decimal, and the advice names its starter: the nearest
   process, the frame's own or an ancestor, that was there throughout.
-- Advice is for later frames. They're taken to have the measured mix of work and pauses, and to add
-  as much to their starter's nice value as the latest frame did, stopping at 19.
+- Advice is for later frames. They're taken to have the measured mix of work and pauses, and each
+  step to add as much to its starter's nice value as it did, stopping at 19.
 - All the renicing of one job is one change.
 - Commands name nothing that had ended by the end of the measurement, and still do their job if the
   current frame ends first. The report says which may then complain of a missing thread.
@@ -66,8 +66,11 @@ None. The owner has settled the earlier ones, which are under "Other rules".
   busy. What ended within a tenth of a second of starting is left out.
 - A frame-by-frame job is reniced by moving all of its threads down by the same steps, with a
   command for each value. Commands for the current frame come last.
-- If a frame runs several programs, each is taken to add what the latest with its name did. A frame
-  that's older than the measurement is taken to have added no less than 0.
+- A frame that's older than the measurement is taken to have added no less than 0. If it's less nice
+  than newer ones with its name, by no more than its starter's nice value, it adds what they do.
+- If one program runs at different nice values in turn, the advice is withheld where a figure would
+  move beyond the margin with the mix of just the whole rounds of those steps. If there was no whole
+  round, each side of the first change and of the last is tried.
 - In a frame-by-frame job, a lasting process that's less nice than its parent is a long frame that's
   behind its script's renice. So is a starter's busy thread that's less nice than the first thread,
   if the frames aren't. Any renice of the job brings it level with later frames, and may do just that.

@@ -3,7 +3,6 @@ import ./fair { Share, one_processor }
 import ./lives { Life, Stretch, average, in_millis, is_busy }
 import ./machine { Added, Frame, Starter, noticeable }
 import ./priority { Nice }
-import ./procfs { nanos_per_tick }
 import ./sample { Sample }
 import ./timeline { Millis, Span }
 
@@ -98,11 +97,7 @@ pub fn describe(take own: List<Visit>, live: Map<Int, Life>, after: Sample) -> L
   for process, started in own.group_by(visit => visit.starter else panic("a job's visit has one")) {
     starter = Frozen.of(read_starter(process, live, after))
     nice_now = after.processes[process].stat.nice
-    origins = frame_origins(started, nice_now)
-    additions = later_additions(started, started.map(visit => {
-      addition(visit, origins[visit.frame_id()], starter, nice_now)
-    }))
-
+    additions = later_additions(started, starter, nice_now)
     for at, visit in started {
       described.push(Visit { ..visit, frame: Frame { starter, added: additions[at] } })
     }
@@ -144,46 +139,52 @@ fn frame_origins(started: [Visit], nice_now: Nice) -> Map<Int, Origin> {
   origins
 }
 
-// Returns what a thread added to its starter's nice value, which may have changed since.
-fn addition(visit: Visit, origin: Origin, starter: Starter, nice_now: Nice) -> Added {
-  added = visit.life.latest.stat.nice + (nice_now - origin.starter_nice) - starter.nice
-
-  // If it's older than the measurement, it's far likelier that its starter was reniced since.
-  if origin.is_new { added } else { max(added, 0) }
-}
-
 // Says whether a frame can be this many steps less nice than newer ones just because its starter
 // was reniced after it began.
 pub fn predates_renice(steps: Int, starter_nice: Nice) -> Bool { 0 < steps <= starter_nice }
 
-// Takes the visits of one starter, and what each added. Later ones add what the latest frame did.
-// A frame may run several programs, each with a nice value of its own, so they're told apart by
-// name.
-fn later_additions(started: [Visit], additions: [Added]) -> List<Added> {
+// Takes the visits of one starter, and returns what each will add in later frames. That's what it
+// did add, unless the starter seems to have been reniced since.
+fn later_additions(started: [Visit], starter: Starter, nice_now: Nice) -> List<Added> {
+  origins = frame_origins(started, nice_now)
+  is_new = started.map(visit => origins[visit.frame_id()].is_new)
+  additions = started.map(visit => {
+    reniced_by = nice_now - origins[visit.frame_id()].starter_nice
+    Added(visit.life.latest.stat.nice + reniced_by - starter.nice)
+  })
+
   has_busy = started.any(visit => visit.is_busy and not visit.life.is_brief())
   working = List
     .filled_by(started.size, at => at)
     .filter(at => started[at].is_busy == has_busy and not started[at].life.is_brief())
     .sorted_by(at => started[at].life.born)
 
-  var later = copy additions
-  for _, positions in working.group_by(at => copy started[at].life.latest.stat.name) {
-    latest = positions[positions.size - 1]
+  // A renice from before the measurement wasn't seen, and nor was one just after a frame began.
+  // It's far likelier than a frame that takes away, and newer frames of the program show what it
+  // hid.
+  var later = List.filled_by(started.size, at => {
+    Added(if is_new[at] { additions[at] } else { max(additions[at], 0) })
+  })
 
-    // The threads that were there with the latest one are of the same frame. A start is only known
-    // to a tick.
-    since = started[latest].life.born + in_millis(nanos_per_tick)
-    in_latest =
-      Set.of(positions.filter(at => started[at].life.last_seen() > since).map(at => additions[at]))
+  for _, positions in working.group_by(at => copy started[at].life.latest.stat.name) {
+    seen = Set.of(positions.filter(at => is_new[at]).map(at => additions[at])).keys()
     for at in positions {
-      if not in_latest.has(additions[at]) { later[at] = additions[latest] }
+      if is_new[at] and additions[at] >= 0 { continue }
+      fitting = seen.filter(added => {
+        predates_renice(added - additions[at], nice_now)
+          or (not is_new[at] and added == additions[at])
+      })
+
+      later[at] = fitting.min() else later[at]
     }
   }
 
   // One that has only just started may not have set its nice value yet.
+  latest = working.last() else return later
+  known = Set.of(working.map(at => (copy started[at].life.latest.stat.name, later[at])))
   for at, visit in started {
-    if visit.life.is_brief() and working.last() is some(latest) {
-      later[at] = max(later[at], additions[latest])
+    if visit.life.is_brief() and not known.has((visit.life.latest.stat.name, later[at])) {
+      later[at] = max(later[at], later[latest])
     }
   }
 

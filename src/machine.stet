@@ -95,7 +95,8 @@ pub data Machine {
 
 // Why the measurement may not show what comes next.
 pub type Doubt =
-  | turnover  // Work began or ended.
+  | turnover          // Work began or ended.
+  | steps(job: Size)  // It ran one program at different nice values in turn.
 
 // What may come next instead. It has the same jobs and groups as the machine that was measured.
 pub data Outlook { doubt: Doubt, machine: Frozen<Machine> }

@@ -616,7 +616,8 @@ test "the explanation is of what later frames will do" with scenarios {
       if tick == 100 { meanwhile.scripts[0].adds = 2 }
     })
 
-    expect prose(changed).contains("Nice 2 is working.")
+    expect prose(changed).contains("No advice, as 100 script ran one program at different nice")
+    expect prose(studio.measure("100 200")).contains("Nice 2 is working.")
 
     // It's reniced after the last frame that's seen has started.
     reniced = studio.measure_while("100 200", (tick, edit meanwhile) => {
@@ -1512,5 +1513,13 @@ test "however two steps fall in the measurement, a plan comes true or nothing is
     promise = F64(hundredths(cell(promises, 100, 1)))
     studio.pass(step)
     expect (studio.share_over(4 * step, 100) * 100.0 - promise).abs() <= 6.0
+  })
+}
+
+test "a frame from before its script's renice isn't taken for a step" with scenarios {
+  with_tool(() => {
+    var studio = Studio.open([Script { adds: 5, frame: each(100, 200) }, rival(7)])
+    studio.renice(5, task => task.id == 100)
+    expect section(studio.measure("100 --nice 10"), 100).ends_with("It's at nice 10 already.\n")
   })
 }

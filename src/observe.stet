@@ -8,6 +8,7 @@ import ./machine {
   Doubt, Frame, Group, Job, Machine, Outlook, Parent, Thread, clear_excess, noticeable,
 }
 import ./sample { Sample, ThreadReading }
+import ./steps
 import ./timeline { Span, Stint, Timeline }
 import ./turnover
 import ./usage { Usage }
@@ -104,12 +105,27 @@ fn Measurement.machine(self) -> Machine {
   })
 
   modeled = Machine.new(usage.processors(@before, @after), jobs, groups, threads, phases)
+  Machine { ..modeled, other_missed: @spent(none).missed, outlooks: @outlooks(modeled, stints) }
+}
+
+fn Measurement.outlooks(self, modeled: Machine, stints: [Stint]) -> List<Outlook> {
   var outlooks = List<Outlook>()
+  for job in 0..@roots.size {
+    for window in steps.other_mixes(@visits.filter(visit => visit.job == job), @whole) {
+      ahead = stints.filter_map(stint => {
+        if stint.thread.job != job { return some(stint) }
+        Stint { ..stint, span: try stint.span.magnified(window, @whole) }
+      })
+
+      outlooks.push(@outlook(:steps(job), modeled, ahead))
+    }
+  }
+
   if turnover.settled(stints, @whole) is some(ahead) {
     outlooks.push(@outlook(:turnover, modeled, ahead))
   }
 
-  Machine { ..modeled, other_missed: @spent(none).missed, outlooks }
+  outlooks
 }
 
 fn Measurement.outlook(self, doubt: Doubt, modeled: Machine, stints: [Stint]) -> Outlook {

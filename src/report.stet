@@ -9,7 +9,7 @@ import ./wording { group_name, job_label, nice_range, paragraph, processors }
 
 pub fn render(machine: Machine, duration: Duration, margin: Share, verdict: Verdict) -> Text {
   // The report goes by the verdict: it has the advice, the doubt or the gaps and nothing more.
-  claim if verdict is :unsettled(doubt) { result.ends_with(doubt_text(doubt)) }
+  claim if verdict is :unsettled(doubt) { result.ends_with(doubt_text(machine, doubt)) }
   claim if verdict is :agrees(advice) { result.ends_with(advice_report.render(machine, advice)) }
   claim if verdict is :disagrees(jobs) {
     result.bytes
@@ -26,7 +26,7 @@ pub fn render(machine: Machine, duration: Duration, margin: Share, verdict: Verd
     }
     :unsettled(doubt) => {
       text.add(agreement(margin) + "\n")
-      text.add(doubt_text(doubt))
+      text.add(doubt_text(machine, doubt))
     }
     :disagrees(jobs) => text.add(disagreement(machine, margin, jobs))
   }
@@ -38,8 +38,12 @@ fn agreement(margin: Share) -> Text {
   "The measurements are within the margin of {processors(margin)}.\n"
 }
 
-fn doubt_text(doubt: Doubt) -> Text {
+fn doubt_text(machine: Machine, doubt: Doubt) -> Text {
   match doubt {
+    :steps(job) => paragraph(
+      "No advice, as {job_label(machine.jobs[job])} ran one program at different nice values, and "
+        + "the measurement can't show how much of each later frames will have."
+    ) + paragraph("Please ask again, with an --over that spans several whole frames.")
     :turnover => paragraph(
       "No advice, as work began during the measurement, or ended, and one start or end can't "
         + "show what comes next."

@@ -188,6 +188,11 @@ with running("A job that has just begun", f"sleep 2.2; {busy(40)}; :", RIVAL, sa
     report = ask(jobs, "--split", "1:1", "--margin", "20").stdout
     assert "No advice" in report and "renice" not in report
 
+two_steps = script(f"{busy(1)}; nice -n 10 {busy(1)}")
+with running("Two steps with one name", two_steps, RIVAL, same_session=True) as jobs:
+    follow(expect_shares(jobs, [0.3, 0.7], "--split", "1:1", over="4s"), after=0)
+    expect_shares(jobs, [0.5, 0.5], over="4s")
+
 four, starved = f"{busy(40)} & " * 4 + "wait", "exec nice -n 19 " + python(STARVED)
 with running("A starved job", "sleep 0.3; " + four, starved, same_session=True) as jobs:
     for _ in range(3):
