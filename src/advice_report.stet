@@ -261,6 +261,8 @@ fn ceiling_note(after: Machine, split: Split, job: Size) -> Text {
 // Returns a change's command, after comments on what else there is to know before running it.
 // `intended` are the jobs that the reader expects it to affect.
 fn command_lines(machine: Machine, change: Change, intended: [Size]) -> Text {
+  if change is :shift(_, 0) { return "" }  // All of that is for the current frame.
+
   var lines = List<Text>()
   if change is :regroup(position, lowered) {
     name = group_name(machine.groups[position])
@@ -298,9 +300,12 @@ fn current_frame_lines(machine: Machine, plan: [Change]) -> Text {
   var lines = List<Text>()
   for change in plan {
     :shift(job, steps) = change else continue
-    for renice in changes.renices(machine, job, steps, leads_to_frames: false) {
-      lines.push(changes.command(machine, renice))
+    var renices = changes.renices(machine, job, steps, leads_to_frames: false)
+    if steps == 0 {
+      renices = changes.renices(machine, job, 0, leads_to_frames: true) + renices
     }
+
+    for renice in renices { lines.push(changes.command(machine, renice)) }
   }
 
   if lines.is_empty() { return "" }

@@ -1339,10 +1339,9 @@ test "a script that was reniced during a long frame is told what that missed" wi
         changes only those that it's given. With all of them at 10, the job would get
         0.10.
         This would bring it down to 0.10:
-          # Lowers what starts the frames of 100 script, and so its later frames.
-          renice 10 -p 1000
           # Lowers the current frame too. If that has ended, renice may complain of a
           # missing thread, which does no harm.
+          renice 10 -p 1000
           renice 10 -p 1004
 
       """
