@@ -209,7 +209,7 @@ pub fn shift_to(machine: Machine, job: Size, nice: Nice) -> Change? {
 
   claim if result is some(:shift(_, steps)) {
     reaches(machine, job, steps, nice)
-      and (steps == fewest_steps(machine, job) or not reaches(machine, job, steps - 1, nice))
+      and (steps <= fewest_steps(machine, job) or not reaches(machine, job, steps - 1, nice))
   }
 
   if not can_shift(machine, job) { return none }
@@ -262,6 +262,11 @@ pub proof fn shifting_raises_nothing(thread: Thread, steps: Steps) {
     starter = Thread { ..thread, frame: none, basis: none, nice: frame.starter.nice }
     shifted_nice(thread, steps) == max(min(shifted_nice(starter, steps) + frame.added, 19), -20)
   }
+}
+
+// A shift of 0 takes no thread further than later frames would have been with no change.
+pub proof fn leveling_adds_nothing(thread: Thread) {
+  claim shifted_nice(thread, 0) == thread.later_nice()
 }
 
 // Returns the renices that make a shift, either of the threads that lead to frames or of the rest.

@@ -20,6 +20,12 @@ pub fn offer(machine: Machine, job: Size, nice: ChosenNice) -> Offer {
 
   claim if result is :lower(change) { goes_to(machine, change, job, nice) }
 
+  // If later frames won't be short of the value, they're left as they would have been.
+  tested claim if result is :lower(change)
+      and nices(machine.later(), job).all(each => each >= nice) {
+    change is :shift(_, 0)
+  }
+
   // A steady job that's short of the value always gets a command, whatever that does to its share.
   claim if not machine.works_in_frames(job) {
     (result is :lower(_)) == nices(machine.later(), job).any(each => each < nice)
@@ -51,7 +57,7 @@ pub spec fn goes_to(machine: Machine, change: Change, job: Size, nice: Nice) -> 
       if thread.job == job and thread.ids.size > 0 and is_short { threads.has(at) }
     }
     :shift(_, steps) => reaches(machine, job, steps, nice)
-      and (steps == changes.fewest_steps(machine, job)
+      and (steps <= changes.fewest_steps(machine, job)
         or not reaches(machine, job, steps - 1, nice))
     :regroup(_, _) => false
   }
