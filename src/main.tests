@@ -1522,3 +1522,14 @@ test "a frame from before its script's renice isn't taken for a step" with scena
     expect section(studio.measure("100 --nice 10"), 100).ends_with("It's at nice 10 already.\n")
   })
 }
+
+test "a pool's long frame gets the warning if it's nicer than the short ones" with scenarios {
+  with_tool(() => {
+    var studio =
+      Studio.open([Script { adds: 5 }, Script { adds: 5, frame: 800, slot: 1 }, rival(7)])
+    expect not section(studio.measure("100"), 100).contains("Warning")
+
+    studio.renice(10, task => task.slot == 1)
+    expect section(studio.measure("100"), 100).contains("Warning")
+  })
+}

@@ -2,9 +2,9 @@
 # Runs $PROGRAM many times while processes that aren't named end as it reads their files.
 set -eu
 
-# Don't run during several_processors.py, which needs a quiet machine.
+# This fills the machine, so don't run beside the scripts that measure shares.
 exec 9< "$PROGRAM"
-flock --shared 9
+flock 9
 
 started=
 trap 'kill $started 2> /dev/null || true' EXIT

@@ -184,7 +184,8 @@ with running("A script that was reniced during a frame", relay, RIVAL, same_sess
     assert os.getpriority(os.PRIO_PROCESS, jobs[0]) == 10 and abs(offered(advice) - 0.1) <= 0.05
     expect_shares(jobs, [0.1, 0.9])
 
-with running("A job that has just begun", f"sleep 2.2; {busy(40)}; :", RIVAL, same_session=True) as jobs:
+late = f"sleep 2.2; {busy(40)}; :"
+with running("A job that has just begun", late, RIVAL, same_session=True) as jobs:
     report = ask(jobs, "--split", "1:1", "--margin", "20").stdout
     assert "No advice" in report and "renice" not in report
 
