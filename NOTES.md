@@ -2,7 +2,12 @@
 
 ## Open questions about the spec
 
-None. The owner has settled the earlier ones, which are under "Other rules".
+1. Rule 10 can't be kept for certain where a script starts long frames by `nice` and was reniced
+   during one. A frame at 5 under a script at 10 may have added 5 or nothing. For now it's taken to
+   have added nothing, so `--nice 15` lowers the script although later frames may be at 15 already.
+   Should such a job get the warning about long frames, or no command?
+
+The owner has settled the earlier ones, which are under "Other rules".
 
 ## Rules that must always hold
 
@@ -73,8 +78,8 @@ None. The owner has settled the earlier ones, which are under "Other rules".
   round, each side of the first change and of the last is tried.
 - In a frame-by-frame job, a lasting process that's less nice than its parent is a long frame that's
   behind its script's renice. So is a starter's busy thread that's less nice than the first thread,
-  if the frames aren't. Any renice of the job brings it level with later frames, and may do just that.
-  A plan leaves it alone only if `--changes` leaves no room.
+  if the frames aren't. Any renice of the job brings it level with later frames, and may do just
+  that. A plan leaves it alone only if `--changes` leaves no room.
 - A sleeping first thread that alone was reniced, and whose frames didn't follow, stays where it is
   until the rest of its process passes it.
 - Explanations and remedies start from what later frames would do with no change, except that a job
@@ -93,8 +98,8 @@ None. The owner has settled the earlier ones, which are under "Other rules".
   time between its readings. A second thread at once is other work than the first, and so on.
 - Threads carry on each other's work if they have the same nice value, policy and affinity, and are
   in the same job. In other work they need the same starter.
-- All advice is withheld if a job's predicted share, or one that the advice states, would move beyond
-  the margin had that work been all along as it was at the end. The exit code is still 0.
+- All advice is withheld if a job's predicted share, or one that the advice states, would move
+  beyond the margin had that work been all along as it was at the end. The exit code is still 0.
 - Beyond the margin, if a job's own work began meanwhile, the report says so in place of the usual
   causes.
 

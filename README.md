@@ -68,6 +68,7 @@ ever raised, or one whose scheduling policy ignores nice.
 
 It exits with 0 if the measurements agree with the model, and with 1 if they don't, in which case it
 shows the gap and gives no advice. 2 means that it couldn't measure, and 3 that output was lost.
+If they agree but can't show what comes next, it exits with 0, gives no advice and says why.
 
 ## The model
 
@@ -95,9 +96,11 @@ To come close to the requested split, run:
     renice 10 -p 4611
 ```
 
-Here the script starts each frame by `nice -n 5`. Later frames are taken to add as much as the
-latest one did. If each frame starts a session of its own, no change would last, and the report says
-so.
+Here the script starts each frame by `nice -n 5`. Each step of a later frame is taken to add as much
+as it did. If each frame starts a session of its own, no change would last, and the report says so.
+
+If you've reniced a script during a long frame, later frames have that value already. The commands
+then lower the current frame to match, and only lower the script if later frames need more.
 
 With `--nice`, the value is the one that later frames run at, so those are the commands for
 `--nice 10`. All of such a job's threads move by the same steps. If its busy ones differ, the least
@@ -110,6 +113,24 @@ nice of them goes to that value and the rest go beyond it, and the report gives 
 - **Long frames.** If no frame starts or ends during the measurement, the job looks steady, and its
   figures only hold for the current frame. There's a warning if its busy threads have a higher nice
   value than the process that started theirs. Measure for longer than a frame to get lasting advice.
+  A long frame whose threads come and go gets the same warning.
+- **An earlier renice.** A long frame that's no nicer than its script is taken to have added nothing
+  to the script's value, unless shorter frames with its name show otherwise. If the script does use
+  `nice`, later frames get less than was promised. A renderer that's never replaced, under a wrapper
+  that alone was reniced, looks the same. Other jobs' figures then only hold once it's lowered too.
+- **Work that begins or ends.** If work is idle at the start or the end of the measurement for
+  clearly longer than it paused in between, it has begun or ended. If that could move a figure
+  beyond the margin, there's no advice, and you're told to ask again. So frames that pause need an
+  `--over` that spans a whole pause with work on both sides. It doesn't notice a change in the last
+  0.15s, or a thread that only gets somewhat busier, and it takes work that stops and starts again
+  to repeat.
+- **One program at several nice values.** Later frames are taken to have the measured mix of those
+  steps. There's no advice if whole rounds of them would move a figure beyond the margin, or might,
+  where no whole round was seen. Use an `--over` that spans several. A step that never ran during
+  the measurement isn't known, and the mix of steps that overlap or have other names isn't checked.
+- **Starved jobs.** A job that waits nine tenths of the time runs too little to show its short
+  sleeps. It's taken to want the most that fits the readings, and at least 0.10. If it would really
+  use less, a rival that's lowered gets more than was promised.
 - **Pauses that don't keep their proportion.** Later frames are taken to have the measured mix of
   work and pauses. A frame with a fixed amount of work takes longer once it's lowered, while its
   pause doesn't, so the job then gets more than was promised.
@@ -118,7 +139,9 @@ nice of them goes to that value and the rest go beyond it, and the report gives 
   to match, the advice may be a renice that does nothing.
 - **Very many threads.** To stay cheap, it rereads older threads a few at a time. Among hundreds
   that are asleep, it can miss one that wakes, works and ends within the measurement. Thousands of
-  new threads a second are only followed roughly, and take much of a processor to watch.
+  new threads a second are only followed roughly, and take much of a processor to watch. The less
+  often a thread is read, the harder it is to see it wake, or take turns with another that's
+  starved.
 
 ## What's proved
 
@@ -129,7 +152,8 @@ rule out a panic. Three things that the rules below rely on are only tested:
 
 - Working out those starting facts from the kernel's files.
 - Guessing how later frames will start: which process starts them, what they add to its nice value,
-  and which groups last for just one frame. "Later frames" below means that guess.
+  what was reniced earlier, and which groups last for just one frame. "Later frames" below means
+  that guess.
 - That running a command gives the share that's shown beside it. The margin doesn't check that
   either, since it only compares the model with the jobs as they are now.
 
@@ -156,9 +180,10 @@ rule out a panic. Three things that the rules below rely on are only tested:
 - A job's remedy is a change to that job or to one of its groups. A plan changes no job, thread or
   group twice.
 - A job that works frame by frame is only reniced by moving its threads down by the same number of
-  steps, stopping at 19, with the current frame set to match later ones. That never raises later
-  frames. A group that lasts for just one frame is never lowered. It's only tested that the commands
-  leave out no thread, such as the starter.
+  steps from where later frames would be, stopping at 19, with the current frame set to match. That
+  never raises later frames, and a move of no steps leaves them as they would have been. A group
+  that lasts for just one frame is never lowered. It's only tested that the commands leave out no
+  thread, such as the starter, and that a script is left alone if its later frames are at N already.
 - With `--nice N`, each job has an offer or a reason for none, and an offer never lowers a group or
   another job. A steady job gets one if it has a busy thread whose nice value is less than N, and
   that isn't real-time or idle. It's only tested that the busy threads are picked out rightly, that
@@ -176,9 +201,12 @@ rule out a panic. Three things that the rules below rely on are only tested:
 - The margin is the stated percentage of the jobs' combined prediction, or 0.02 if that's more.
 - If it's asked to measure, and can measure and print, the program exits with 0 if every job's gap
   is within the margin, and with 1 if not. It prints the report on that verdict, and nothing else.
-- Within the margin, the report ends with the advice. Beyond it, the report has a line for each job
-  that's outside, and no command or explanation is written at all. The wording, and the figures in
-  the tables and those lines, are only tested.
+- Within the margin, the report ends with the advice or with the reason for none. There's none just
+  when a guess at what comes next is found to move a figure beyond the margin. Making those guesses,
+  and working out how far the figures move, are only tested.
+- Beyond the margin, the report has a line for each job that's outside, and no command or
+  explanation is written at all. The wording, and the figures in the tables and those lines, are
+  only tested.
 
 The compiler also checks that the program writes no file and starts no other program.
 
@@ -193,6 +221,10 @@ The compiler also checks that the program writes no file and starts no other pro
 - Following frames: against a simulated scheduler, where generated scripts get the suggested
   commands late and are measured again, and on one processor of the real kernel. That test also
   checks what the watching costs, and that 2,600 threads are answered in ten seconds.
+- Earlier renices, work that begins or ends, steps with one name and starved jobs: on generated
+  scripts under that scheduler, and on the real kernel.
+- That no other process's end costs the report: by failing file calls at random, and by 180 real
+  runs beside processes that keep ending.
 - The explanations, and reading /proc, which includes odd names and threads that end meanwhile.
 - Control groups, only against imitations of their files.
 - How close the search comes, and that it keeps to `--changes`. It doesn't try every plan, but in

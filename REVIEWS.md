@@ -1,5 +1,7 @@
 # Reviews
 
+Bugs 1, 2, 4 and 6 have since been mended, and so has the owner's item 4.
+
 ## 2027-01-09, of 78830a8
 
 I read all of the program, and ran the built tool on a real kernel with four processors. Where it
