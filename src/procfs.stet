@@ -65,11 +65,11 @@ pub fn parse_schedstat(text: Str) -> Times? {
 }
 
 // What's needed from a thread's `status`.
-pub data Status { sleeps: Int, affinity: List<Int> }
+pub data Status { sleeps: Size, affinity: List<Int> }
 
 pub fn parse_status(text: Str) -> Status? {
   Status {
-    sleeps: try (try status_field(text, "voluntary_ctxt_switches:")).to_int(),
+    sleeps: try Size.of(try (try status_field(text, "voluntary_ctxt_switches:")).to_int()),
     affinity: try parse_processor_list(try status_field(text, "Cpus_allowed_list:")),
   }
 }

@@ -5,15 +5,16 @@
 // are followed, and time only counts as sleep once it can't be part of a wait.
 import ./fair { one_processor }
 import ./machine { ThreadShare }
+import ./procfs { Nanos }
 import ./sample { ThreadReading }
 import ./usage { fraction }
 
-// How a thread has spent its time since it was first read, in nanoseconds.
+// How a thread has spent its time since it was first read.
 pub data Waits {
-  elapsed: Size = 0,
-  ran: Size = 0,
-  slept: Size = 0,    // at least
-  pending: Size = 0,  // the most that may belong to a wait that hasn't ended
+  elapsed: Nanos = 0,
+  ran: Nanos = 0,
+  slept: Nanos = 0,    // at least
+  pending: Nanos = 0,  // the most that may belong to a wait that hasn't ended
   is_seen_waiting: Bool = false,
 }
 
@@ -21,7 +22,9 @@ pub data Waits {
 pub fn Waits.record(edit self, earlier: ThreadReading, later: ThreadReading) {
   elapsed = later.at - earlier.at
   ran = later.times.ran - earlier.times.ran
-  waited = later.times.waited - earlier.times.waited
+
+  // The count can fall if another thread calls exec, and so takes over this one's ID.
+  waited = max(later.times.waited - earlier.times.waited, 0)
 
   // A wait that began before the first reading is counted in full, so this can be negative.
   unexplained = max(@pending + elapsed - ran - waited, 0)
@@ -41,11 +44,11 @@ pub fn Waits.record(edit self, earlier: ThreadReading, later: ThreadReading) {
   if later.stat.policy is :real_time { return }
 
   // One that's seldom read may just happen to be awake both times, so its waits have to fit.
-  turns = later.status.sleeps - earlier.status.sleeps + 1
+  turns = max(later.status.sleeps - earlier.status.sleeps, 0) + 1
   is_still_waiting = earlier.stat.is_runnable
     and later.stat.is_runnable
     and (waited * 2 >= elapsed or (turns <= 3 and waited >= ran))
-  if is_still_waiting or waited >= turns * long_wait { @is_seen_waiting = true }
+  if is_still_waiting or waited / long_wait >= turns { @is_seen_waiting = true }
 }
 
 const long_wait = 100_000_000
@@ -66,7 +69,7 @@ pub fn least_wants(threads: [Waits]) -> List<ThreadShare> {
   ran = waiting.sum(at => threads[at].ran)
   awake = waiting.sum(at => threads[at].awake())
   unhindered = ran + max(elapsed - awake, 0)  // how long it would have taken with no waits
-  if unhindered * 10 >= elapsed { return wants }
+  if unhindered >= elapsed / 10 { return wants }
 
   want = if unhindered == 0 { one_processor } else { max(fraction(ran, unhindered), starved_want) }
   wants[longest] = want

@@ -84,3 +84,15 @@ test "nor is one that's only read twice, and has just woken" {
   from = each(1, 500)
   expect cycle.watched(from, looks: 1, period: 3001 - from).least_want() == 0
 }
+
+test "counters that jump or fall don't stop the measurement" {
+  cycle = Cycle { waits: 1000, runs: 1, sleeps: 0 }
+  var odd = cycle.reading(60)
+  odd.times.waited = 358_855_326_218_426_074
+  odd.status.sleeps = 1 << 50
+
+  var waits = Waits {}
+  waits.record(cycle.reading(0), odd)
+  waits.record(odd, cycle.reading(120))
+  expect waits.least_want() == one_processor
+}
