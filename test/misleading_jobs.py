@@ -20,8 +20,9 @@ with running("A script that was reniced during a frame", relay, RIVAL, same_sess
     os.setpriority(os.PRIO_PROCESS, jobs[0], 10)
     advice = ask(jobs[:1], "--nice", "10", "--margin", "100").stdout
     follow(advice, after=0)
-    assert os.getpriority(os.PRIO_PROCESS, jobs[0]) == 10 and abs(offered(advice) - 0.1) <= 0.05
+    assert os.getpriority(os.PRIO_PROCESS, jobs[0]) == 10
     expect_shares(jobs, [0.1, 0.9])
+    assert abs(offered(advice) - 0.1) <= 0.05
 
 late = f"sleep 2.2; {busy(40)}; :"
 with running("A job that has just begun", late, RIVAL, same_session=True) as jobs:
