@@ -1,14 +1,5 @@
 # Notes
 
-## Open questions about the spec
-
-1. Rule 10 can't be kept for certain where a script starts long frames by `nice` and was reniced
-   during one. A frame at 5 under a script at 10 may have added 5 or nothing. For now it's taken to
-   have added nothing, so `--nice 15` lowers the script although later frames may be at 15 already.
-   Should such a job get the warning about long frames, or no command?
-
-The owner has settled the earlier ones, which are under "Other rules".
-
 ## Rules that must always hold
 
 1. No thread is predicted more than one processor for the time it was there.
@@ -22,7 +13,9 @@ The owner has settled the earlier ones, which are under "Other rules".
 7. Running what a job is offered for `--nice` gives it the share that's shown there.
 8. No process's end costs me the report, unless I named it.
 9. A job that waits for a processor nearly all the time is never taken to want almost nothing.
-10. A script that I've reniced is only lowered further if its later frames need it.
+10. A script that I've reniced is only lowered further if its later frames need it. This rests on a
+    guess: a long frame that's no nicer than its script is taken to have added nothing, unless
+    shorter frames show otherwise.
 
 ## Other rules
 
