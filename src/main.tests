@@ -5,6 +5,10 @@ import ./fake_proc { Running, SchedulingPolicy, group_sessions, measure, measure
 import ./fake_shell { World }
 import ./fake_studio { ControlGroup, FrameKind, Script, Studio, Task, rival }
 import ./priority { CpuWeight, Nice }
+import ./reports {
+  cell, comes_true, comes_true_within_margin, expect_predicted, hundredths, is_about, offered_share,
+  planned_share, prose, refusal, remedy_share, row, section,
+}
 
 fn with_tool(scene: fn()) {
   sim.set_max_delay(0ms)  // The fake counters advance by exactly 3 seconds.
@@ -19,17 +23,6 @@ const two_sessions: List<Running> = [
   Running { id: 100, session: 7, nices: [19, 19, 19, 19], percent: 25, name: "blender" },
   Running { id: 200, session: 8, nices: [0, 0], percent: 50, name: "ffmpeg" },
 ]
-
-// Returns the cells of a job's row in the table, with one space between words.
-fn row(result: CommandResult, job: Int) -> Text {
-  line =
-    result.stdout.lines().first_where(each => each.starts_with("{job} ")) else return result.stderr
-  line.words().list().join(" ")
-}
-
-fn refusal(message: Str) -> CommandResult {
-  CommandResult { exit_code: 2, stderr: "why-nice: {message}\n" }
-}
 
 test "nice does nothing between two sessions" with scenarios {
   with_tool(() => {
@@ -111,7 +104,7 @@ test "a job includes its descendants, and work that wasn't named still competes"
       "50",
     )
     expect row(result, 50) == "50 script session 7 (nice 0) 4 19 1.00 1.00 0.00"
-    expect result.stdout.words().list().join(" ").contains("other work 1.00")
+    expect prose(result).contains("other work 1.00")
   })
 }
 
@@ -352,14 +345,6 @@ fn Office.world(self) -> World {
   World { processes, weights: Map.of_pairs(weights) }
 }
 
-// Returns a cell of a job's row, counting from 1 at the right.
-fn cell(table_text: Str, job: Int, from_right: Int) -> Text {
-  line =
-    table_text.lines().first_where(each => each.starts_with("{job} ")) else panic("{table_text}")
-  cells = line.words().list()
-  cells[cells.size - from_right]
-}
-
 const trusting = "100 200 --margin 100"
 
 test "each remedy lowers its own job, by as much as it says" (office: Office) with scenarios {
@@ -369,13 +354,12 @@ test "each remedy lowers its own job, by as much as it says" (office: Office) wi
     expect result.exit_code == 0
 
     for (job, processes) in [(100, [100, 300]), (200, [200, 200])] {
-      advice = result.stdout.split_text("\n\n").first_where(part => part.starts_with("{job} "))
-        else panic("{result.stdout}")
-      (_, some(promise)) = advice.cut_text("This would bring it down to ") else continue
+      advice = section(result, job)
+      promise = remedy_share(advice) else continue
       var after = copy before
       after.follow(advice, processes)
       expect after != before
-      expect cell(after.measure(trusting).stdout, job, 3) == promise.cut(':').0
+      expect cell(after.measure(trusting), job, :predicted) == promise
     }
   })
 }
@@ -390,16 +374,12 @@ test "a plan lowers only the jobs, step by step, to the shares that it says" (
     expect result.exit_code == 0
 
     (_, some(advice)) = result.stdout.cut_text("within the margin") else panic("{result.stdout}")
-    (_, some(promises)) = advice.cut_text("Processors\n") else panic("{advice}")
     world.follow(advice, [100, 200, 300])
-    again = world.measure(trusting).stdout
-    for job in [100, 200] { expect cell(again, job, 3) == cell(promises, job, 1) }
+    again = world.measure(trusting)
+    for job in [100, 200] {
+      expect planned_share(result, job) == cell(again, job, :predicted)
+    }
   })
-}
-
-// Reads a figure such as 1.25.
-fn hundredths(figure: Str) -> Int {
-  figure.replace(".", "").to_int() else panic("{figure} isn't a figure")
 }
 
 type ThreadPercent = Int where 0 <= it <= 100
@@ -420,11 +400,11 @@ test "beyond the margin, a report has the gaps and no advice" (
 
     // Every process has two threads, and the first job has two processes.
     measured = [2 * (percents[0] + percents[2]), 2 * percents[1]]
-    predicted = [100, 200].map(job => hundredths(cell(shares, job, 3)))
+    predicted = [100, 200].map(job => hundredths(cell(result, job, :predicted)))
     allowed = max(predicted.sum() * margin / 100, 2)
     var gap_lines = ""
     for at, job in [100, 200] {
-      expect hundredths(cell(shares, job, 2)) == measured[at]
+      expect hundredths(cell(result, job, :measured)) == measured[at]
 
       // The predictions were rounded, so a gap within 0.02 of the margin could go either way.
       gap = (measured[at] - predicted[at]).abs()
@@ -432,7 +412,7 @@ test "beyond the margin, a report has the gaps and no advice" (
       expect is_named == (gap > allowed) or (gap - allowed).abs() <= 2
 
       if not is_named { continue }
-      shown = cell(shares, job, 1)
+      shown = cell(result, job, :gap)
       direction = if shown.starts_with("-") { "less" } else { "more" }
       expect (hundredths(shown) - (measured[at] - predicted[at])).abs() <= 1
       gap_lines.add("  {job} render got {shown[1..]} {direction} than predicted.\n")
@@ -470,7 +450,7 @@ test "affinities and stolen time reach the prediction" with scenarios {
     })
 
     expect result.stdout.contains("with 1.50 processors available")
-    expect [100, 200].map(job => cell(result.stdout, job, 3)) == ["0.50", "1.00"]
+    expect [100, 200].map(job => cell(result, job, :predicted)) == ["0.50", "1.00"]
   })
 }
 
@@ -488,33 +468,20 @@ test "version 1's remedy is its shares, and a quota that can't be read is an err
   })
 }
 
-// Checks that the jobs are within the margin, and that these rows are predicted these hundredths.
-fn expect_predicted(result: CommandResult, rows: [(Str, Int)]) {
-  if result.exit_code != 0 { panic("{result.stdout}{result.stderr}") }
-
-  for (label, expected) in rows {
-    line = result.stdout.lines().first_where(each => each.starts_with("{label} "))
-      else panic("{result.stdout}")
-    cells = line.words().list()
-    predicted = hundredths(cells[cells.size - if label == "other" { 1 } else { 3 }])
-    expect (predicted - expected).abs() <= 1
-  }
-}
-
 test "frames of two seconds get half of four processors" with scenarios {
   with_tool(() => {
     var studio = Studio.open(
       [Script { nice: 19, threads: 4, frame: 200 }, rival(8, threads: 4)],
       processors: 4,
     )
-    expect_predicted(studio.measure("100 200"), [("100", 200), ("200", 200)])
+    expect_predicted(studio.measure("100 200"), [(100, 200), (200, 200)])
   })
 }
 
 test "other work only competes during its frames" with scenarios {
   with_tool(() => {
     var studio = Studio.open([Script { pause: 100 }, rival(8)])
-    expect_predicted(studio.measure("200 --over 6s"), [("200", 75), ("other", 25)])
+    expect_predicted(studio.measure("200 --over 6s"), [(200, 75)], other_work: 25)
   })
 }
 
@@ -522,12 +489,9 @@ test "a starter's own work between frames is counted when it's done" with scenar
   with_tool(() => {
     script = Script { kind: :threads, threads: 3, pause: 50, works_in_pauses: true }
     var studio = Studio.open([script, rival(8)], head_start: 137)
-    expect_predicted(studio.measure("100 200"), [("100", 50), ("200", 50)])
+    expect_predicted(studio.measure("100 200"), [(100, 50), (200, 50)])
   })
 }
-
-// Returns the report on one line, since its paragraphs may be wrapped anywhere.
-fn prose(result: CommandResult) -> Text { result.stdout.words().list().join(" ") }
 
 test "work that's too brief to follow isn't filled in, and a longer --over isn't suggested"
     with scenarios {
@@ -600,7 +564,7 @@ test "busy threads are averaged over the pauses too" with scenarios {
     var studio =
       Studio.open([Script { kind: each(:process, :threads), threads: 3, pause: 50 }, rival(8)])
     result = studio.measure("100 200")
-    expect cell(result.stdout, 100, 5) == "2.0"
+    expect cell(result, 100, :busy_threads) == "2.0"
     expect prose(result).contains("frame by frame. Its starter is 100 script.")
   })
 }
@@ -628,13 +592,6 @@ test "the explanation is of what later frames will do" with scenarios {
   })
 }
 
-fn is_about(share: F64, hundredths: Int) -> Bool { (share * 100.0 - F64(hundredths)).abs() <= 1.0 }
-
-// A figure is rounded, and so are the kernel's weights, which the fake scheduler's aren't.
-fn comes_true(figure: Str, share: F64) -> Bool {
-  (share * 100.0 - F64(hundredths(figure))).abs() <= 2.0
-}
-
 test "a session's remedy works five frames later" with scenarios {
   with_tool(() => {
     var studio = Studio.open([Script { nice: 19, threads: 2, frame: 50 }, rival(8)])
@@ -648,7 +605,7 @@ test "a plan for threads that are started for each frame works after they've end
   with_tool(() => {
     var studio = Studio.open([Script { kind: :threads, threads: 3 }, rival(7)])
     result = studio.measure("100 200 --split 1:1")
-    expect_predicted(result, [("100", 75), ("200", 25)])
+    expect_predicted(result, [(100, 75), (200, 25)])
     expect result.stdout.contains("""
       To come close to the requested split, run:
           # Lowers what starts the frames of 100 script, and so its later frames.
@@ -671,7 +628,7 @@ test "a script that adds to its nice value is lowered by less than its frames" w
   with_tool(() => {
     var studio = Studio.open([Script { adds: 5 }, rival(7)])
     result = studio.measure("100 200 --split 1:9 --changes 1")
-    expect_predicted(result, [("100", 25), ("200", 75)])
+    expect_predicted(result, [(100, 25), (200, 75)])
     expect studio.follow(result.stdout) == 0
     expect studio.tasks.map(task => (task.id, task.nice)) == [(100, 5), (200, 0), (1003, 10)]
     expect is_about(studio.share_over(300, 100), 10)
@@ -733,11 +690,11 @@ test "later frames get what a remedy or a plan promised, whenever it's run" (
 
     (_, some(advice)) = result.stdout.cut_text("within the margin") else panic("{result.stdout}")
     commands = if split is none { advice.cut_text("\n300 script\n").0 } else { advice }
-    promises: List<(Int, Text)> = if advice.cut_text("Processors\n").1 is some(expected) {
-      [100, 300].map(job => (job, cell(expected, job, 1)))
+    promises: List<(Int, Text)> = if split is none {
+      promise = remedy_share(commands) else return
+      [(100, promise)]
     } else {
-      (_, some(rest)) = commands.cut_text("bring it down to ") else return
-      [(100, Text(rest.cut(':').0))]
+      [100, 300].map(job => (job, planned_share(result, job) else panic("{result.stdout}")))
     }
 
     // Nothing is named that had ended, and what ends later is warned of.
@@ -755,7 +712,7 @@ test "a session that a frame made for itself is never lowered" with scenarios {
   with_tool(() => {
     var studio = Studio.open([Script { nice: each(0, 19), kind: :session }, rival(8)])
     result = studio.measure(each("100 200", "100 200 --split 1:3"))
-    expect_predicted(result, [("100", 50), ("200", 50)])
+    expect_predicted(result, [(100, 50), (200, 50)])
     expect row(result, 100).starts_with("100 script each frame's session (nice 0) 1.0 ")
     expect prose(result).contains(
       "within each frame's session, where nothing else is waiting for time. "
@@ -796,7 +753,7 @@ test "a long frame that was started by nice gets a steady job's advice, and a wa
   with_tool(() => {
     var studio = Studio.open([Script { adds: 5, frame: 3000 }, rival(7)])
     result = studio.measure("100 200")
-    expect_predicted(result, [("100", 25), ("200", 75)])
+    expect_predicted(result, [(100, 25), (200, 75)])
     expect row(result, 100).starts_with("100 script session 7 (nice 0) 1 5 ")
     expect result.stdout.contains("""
       100 script
@@ -888,13 +845,6 @@ test "a script that ends between its frames is an error" with scenarios {
   })
 }
 
-// Returns the part of a report that's about one job.
-fn section(result: CommandResult, job: Int) -> Text {
-  part = result.stdout.split_text("\n\n").first_where(each => each.starts_with("{job} "))
-    else panic("{result.stdout}{result.stderr}")
-  "{part.trim_end()}\n"
-}
-
 // A job that never sleeps or ends.
 fn steady(id: Int, nice: Int = 0, session: Int = 7, threads: Int = 1) -> Script {
   Script { ..rival(session, threads), id, nice }
@@ -958,7 +908,7 @@ test "an offer goes by the job's threads and their nice values" with scenarios {
   with_tool(() => {
     var studio = Studio.open([job, steady(200)])
     result = studio.measure("100 200 --nice {nice}")
-    expect_predicted(result, [("100", predicted), ("200", 100 - predicted)])
+    expect_predicted(result, [(100, predicted), (200, 100 - predicted)])
     expect section(result, 100).ends_with("\n  At nice {nice} it would get {first}\n")
     expect section(result, 200)
       .ends_with("\n  At nice {nice} it would get {second}:\n    renice {nice} -p 200\n")
@@ -1088,12 +1038,6 @@ test "an offer says what it leaves alone, and a job that's asleep gets one too" 
   })
 }
 
-// Returns the figure in a job's offer, if it has one.
-fn offered_share(advice: Str, nice: Int) -> Text? {
-  rest = try advice.cut_text("At nice {nice} it would get ").1
-  Text(rest.cut(':').0)
-}
-
 test "an offer sets just its own job's threads to the chosen value, and gives what it says" (
   office: Office,
   nice: ChosenNice,
@@ -1128,7 +1072,7 @@ test "an offer sets just its own job's threads to the chosen value, and gives wh
       after.follow(advice, ids)
       expect after == expected
       expect offered_share(advice, nice)
-        == if is_due { some(cell(after.measure(trusting).stdout, job, 3)) } else { none }
+        == if is_due { some(cell(after.measure(trusting), job, :predicted)) } else { none }
     }
   })
 }
@@ -1204,7 +1148,7 @@ test "a job that's starved at nice 19 wants a processor, though it sleeps for an
     var studio = Studio.open([steady(100, threads: 4), starved])
     for _ in 0..10 {
       result = studio.measure("100 200 --nice 19")
-      expect cell(result.stdout, 200, 5) == "1"
+      expect cell(result, 200, :busy_threads) == "1"
       expect section(result, 100).contains("Nice would work.")
       expect offered_share(section(result, 100), 19) == "0.80"
     }
@@ -1317,12 +1261,10 @@ test "a plan for a reniced script comes true in its long frame, and in the next"
   with_tool(() => {
     var studio = Studio.open([Script { ..relay, frame: 700 }, rival(7)])
     studio.renice(reniced, task => task.id == 100)
-    report = studio.measure("100 200 --split {Int(parts.0) + 1}:{parts.1}").stdout
-    (_, some(promises)) = report.cut_text("Processors\n") else panic("{report}")
-    expect studio.follow(report) == 0
-    for _ in 0..3 {
-      expect comes_true(cell(promises, 100, 1), studio.share_over(300, 100))
-    }
+    result = studio.measure("100 200 --split {Int(parts.0) + 1}:{parts.1}")
+    promise = planned_share(result, 100) else panic("{result.stdout}")
+    expect studio.follow(result.stdout) == 0
+    for _ in 0..3 { expect comes_true(promise, studio.share_over(300, 100)) }
   })
 }
 
@@ -1429,14 +1371,13 @@ test "whatever starts or ends meanwhile, a figure that's given comes true within
   with_tool(() => {
     var studio = Studio.open([Script { ..turnover.script(tick), nice: nices[0] }, rival(7)])
     result = studio.measure(if is_named { "100 200 --split 1:1" } else { "200 --nice {nices[1]}" })
-    planned = result.stdout.cut_text("Processors\n").1.map(promises => cell(promises, 200, 1))
-    some(promise) = (planned else offered_share(result.stdout, nices[1])) else {
+    some(promise) = (planned_share(result, 200) else offered_share(result.stdout, nices[1])) else {
       expect result.exit_code != 2 and not result.stdout.contains("\n    ")
       return
     }
 
     _ = studio.follow(result.stdout)
-    expect (studio.share_over(300, 200) * 100.0 - F64(hundredths(promise))).abs() <= 6.0
+    expect comes_true_within_margin(promise, studio.share_over(300, 200))
   })
 }
 
@@ -1503,15 +1444,14 @@ test "however two steps fall in the measurement, a plan comes true or nothing is
     var studio = Studio.open([script, rival(7)], head_start: head_start)
     result = studio.measure("100 200 --split 1:1 --over {over}s")
     expect result.exit_code == 0
-    (_, some(promises)) = result.stdout.cut_text("Processors\n") else {
+    some(promise) = planned_share(result, 100) else {
       expect prose(result).contains("No advice, as") and adds[0] != adds[1]
       return
     }
 
     _ = studio.follow(result.stdout)
-    promise = F64(hundredths(cell(promises, 100, 1)))
     studio.pass(step)
-    expect (studio.share_over(4 * step, 100) * 100.0 - promise).abs() <= 6.0
+    expect comes_true_within_margin(promise, studio.share_over(4 * step, 100))
   })
 }
 
