@@ -36,6 +36,11 @@ pub fn rival(session: Int, threads: Int = 1) -> Script {
   Script { id: 200, session, threads, frame: 0, pause: 1_000_000, works_in_pauses: true }
 }
 
+// A job that never sleeps or ends.
+pub fn steady(id: Int, nice: Int = 0, session: Int = 7, threads: Int = 1) -> Script {
+  Script { ..rival(session, threads), id, nice }
+}
+
 pub data Task {
   id: Int,
   process: Int,
@@ -64,6 +69,8 @@ pub data Studio {
   ended_ticks: Map<Int, F64> = Map(),  // of each script's frames
   next_id: Int = 1000,
 }
+
+pub type HeadStart = Int where 1 <= it <= 300
 
 // The scripts have been running for `head_start` ticks by the time that this returns.
 pub fn Studio.open(

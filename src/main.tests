@@ -1,16 +1,18 @@
-// These tests run the real main on a simulated machine.
+// These tests run the real main on a simulated machine. This file has the report as a whole, and
+// then the errors. Each other subject has a file in scenes/.
 import sim
 import server/scenarios { CommandResult, main_host, run_command, write_file }
-import ./fake_proc { Running, SchedulingPolicy, group_sessions, measure, measure_while }
-import ./fake_shell { World }
-import ./fake_studio { ControlGroup, FrameKind, Script, Studio, Task, rival }
-import ./priority { CpuWeight, Nice }
+import ./fake_proc { Running, group_sessions, measure, measure_while }
+import ./fake_studio { ControlGroup, FrameKind, HeadStart, Script, Studio, Task, rival, steady }
 import ./reports {
-  cell, comes_true, comes_true_within_margin, expect_predicted, hundredths, is_about, offered_share,
+  cell, comes_true, comes_true_within_margin, expect_predicted, is_about, offered_share,
   planned_share, prose, refusal, remedy_share, row, section,
 }
 
-fn with_tool(scene: fn()) {
+type Session = Int where 0 <= it <= 2
+
+// Runs a scene on a machine that groups threads by session.
+pub fn with_tool(scene: fn()) {
   sim.set_max_delay(0ms)  // The fake counters advance by exactly 3 seconds.
   scenarios.run(main, autostart: false, () => {
     group_sessions(true)
@@ -19,10 +21,13 @@ fn with_tool(scene: fn()) {
 }
 
 // One member has lowered a job, in a session of its own.
-const two_sessions: List<Running> = [
+pub const two_sessions: List<Running> = [
   Running { id: 100, session: 7, nices: [19, 19, 19, 19], percent: 25, name: "blender" },
   Running { id: 200, session: 8, nices: [0, 0], percent: 50, name: "ffmpeg" },
 ]
+
+// The same jobs, but the first gets 0.80 and not the 1.00 that's predicted.
+const short_changed: List<Running> = [Running { ..two_sessions[0], percent: 20 }, two_sessions[1]]
 
 test "nice does nothing between two sessions" with scenarios {
   with_tool(() => {
@@ -56,9 +61,6 @@ test "nice does nothing between two sessions" with scenarios {
   })
 }
 
-// The same jobs, but the first gets 0.80 and not the 1.00 that's predicted.
-const short_changed: List<Running> = [Running { ..two_sessions[0], percent: 20 }, two_sessions[1]]
-
 test "a gap beyond the margin is shown, and there's no advice" with scenarios {
   with_tool(() => {
     expect measure(short_changed, "100 200") == CommandResult {
@@ -89,13 +91,6 @@ test "a gap beyond the margin is shown, and there's no advice" with scenarios {
   })
 }
 
-test "sessions don't count when the kernel doesn't group them" with scenarios {
-  with_tool(() => {
-    group_sessions(false)
-    expect row(measure(two_sessions, "100"), 100) == "100 blender no group 4 19 0.06 1.00 +0.94"
-  })
-}
-
 test "a job includes its descendants, and work that wasn't named still competes" with scenarios {
   processes = two_sessions + [Running { id: 50, session: 7, percent: 0, name: "script" }]
   with_tool(() => {
@@ -108,92 +103,21 @@ test "a job includes its descendants, and work that wasn't named still competes"
   })
 }
 
-// Returns the two jobs, with these lines in their `cgroup` files.
-fn in_control_groups(first: Str, second: Str) -> List<Running> {
-  [Running { ..two_sessions[0], cgroup: first }, Running { ..two_sessions[1], cgroup: second }]
-}
-
-test "a control group overrides sessions, but only where the cpu controller is on" with scenarios {
-  processes = in_control_groups("0::/user/a", "0::/user/b")
+test "affinities and stolen time reach the prediction" with scenarios {
   with_tool(() => {
-    expect row(measure(processes, "100"), 100).contains(" session 7 (nice 0) 4 19 1.00 ")
+    // The first job is held to processor 1, and a hypervisor takes half of that one.
+    result = measure_while(two_sessions, "100 200", () => {
+      write_file("/proc/stat", "cpu0 0 0 0 0 0 0 0 0 0 0\ncpu1 0 0 0 0 0 0 0 150 0 0\n")
+      for thread in 100..104 {
+        write_file(
+          "/proc/100/task/{thread}/status",
+          "Cpus_allowed_list:\t1\nvoluntary_ctxt_switches:\t1\n",
+        )
+      }
+    })
 
-    write_file("/sys/fs/cgroup/user/cpu.weight", "100\n")
-    expect row(measure(processes, "100"), 100).contains(" group /user (weight 100) 4 19 0.06 ")
-
-    write_file("/sys/fs/cgroup/user/a/cpu.weight", "300\n")
-    write_file("/sys/fs/cgroup/user/b/cpu.weight", "100\n")
-    write_file("/sys/fs/cgroup/user/cpu.max", "max 100000\n")
-    expect row(measure(processes, "100"), 100).contains(" group /user/a (weight 300) 4 19 1.50 ")
-
-    write_file("/sys/fs/cgroup/user/cpu.max", "40000 100000\n")
-    expect row(measure(processes, "100"), 100).contains(" 4 19 0.30 ")
-  })
-}
-
-test "version 1 of control groups is read too" with scenarios {
-  processes = in_control_groups("1:cpu,cpuacct:/a", "1:cpu,cpuacct:/")
-  with_tool(() => {
-    write_file("/sys/fs/cgroup/cpu/release_agent", "")
-    write_file("/sys/fs/cgroup/cpu/cpu.shares", "1024\n")
-    expect row(measure(processes, "100"), 100).contains(" no group ")
-
-    write_file("/sys/fs/cgroup/cpu/a/cpu.shares", "3072\n")
-    write_file("/sys/fs/cgroup/cpu/a/cpu.cfs_quota_us", "-1\n")
-    result = measure(processes, "100 200")
-    expect row(result, 100).contains(" group /a (shares 3072) 4 19 1.50 ")
-    expect row(result, 200).contains(" session 8 (nice 0) 2 0 0.50 ")
-
-    write_file("/sys/fs/cgroup/cpu/a/cpu.cfs_quota_us", "25000\n")
-    write_file("/sys/fs/cgroup/cpu/a/cpu.cfs_period_us", "100000\n")
-    expect row(measure(processes, "100"), 100).contains(" 4 19 0.25 ")
-  })
-}
-
-test "sessions don't count inside a container's control group" with scenarios {
-  with_tool(() => {
-    write_file("/sys/fs/cgroup/cpu.weight", "100\n")
-    expect row(measure(two_sessions, "100"), 100).contains(" group / (weight 100) 4 19 0.06 ")
-  })
-}
-
-test "a remedy names the job's own process, and warns of others in the session" with scenarios {
-  processes = [
-    Running { id: 90, session: 7, nices: [19, 19], percent: 0 },
-    Running { id: 95, session: 7, nices: [19], percent: 50 },
-    Running { id: 100, session: 7, nices: [19], percent: 50 },
-    two_sessions[1],
-  ]
-  with_tool(() => {
-    expect measure(processes, "100").stdout.ends_with(
-      "    # That includes 1 busy thread of other work.\n    echo 5 > /proc/100/autogroup\n"
-    )
-  })
-}
-
-test "a control group's remedy is its weight" with scenarios {
-  with_tool(() => {
-    write_file("/sys/fs/cgroup/a/cpu.weight", "100\n")
-    expect measure(in_control_groups("0::/a", "0::/"), "100").stdout
-      .ends_with("    # It may need root.\n    echo 32 > /sys/fs/cgroup/a/cpu.weight\n")
-  })
-}
-
-test "a command names the control group that was read, whatever is in its name" with scenarios {
-  with_tool(() => {
-    // A command that named one of these look-alikes would raise it.
-    for other in ["a", "a\u{fffd}"] { write_file("/sys/fs/cgroup/{other}/cpu.weight", "1\n") }
-
-    (name, escaped) = each(
-      ("a\t", `a\011`),
-      ("a\r", `a\015`),
-      ("a\u{202e}", `a\342\200\256`),
-      ("'%s\\\u{1b}", `\047\045s\134\033`),
-      (system.decode_file_name(['a', 0xff])[..], `a\377`),
-    )
-    write_file("/sys/fs/cgroup/{name}/cpu.weight", "100\n")
-    expect measure(in_control_groups("0::/{name}", "0::/"), "100").stdout
-      .ends_with("\n    echo 32 > \"$(printf '/sys/fs/cgroup/{escaped}/cpu.weight')\"\n")
+    expect result.stdout.contains("with 1.50 processors available")
+    expect [100, 200].map(job => cell(result, job, :predicted)) == ["0.50", "1.00"]
   })
 }
 
@@ -239,45 +163,10 @@ test "a split that needs more threads than a job has is out of reach" with scena
   })
 }
 
-test "a script whose short children used time isn't said to be asleep" with scenarios {
-  processes = [Running { id: 100, session: 7, percent: 0, name: "script" }, two_sessions[1]]
-  with_tool(() => {
-    // Its children used 0.09 of a processor, and had all ended by the second sample.
-    stat = "100 (script) S 1 0 7 0 -1 0 0 0 0 0 0 0 27 0 20 0 1 0 77{" 0".repeat(30)}\n"
-    result = measure_while(processes, "100 200 --split 1:1 --margin 50", () => {
-      write_file("/proc/100/stat", stat)
-    })
-
-    expect result.exit_code == 0 and row(result, 100).ends_with(" 0.00 0.09 +0.09")
-    expect result.stdout.contains("100 script\n  There's no telling what nice does for this job")
-    expect not result.stdout.contains("hardly using")
-    expect not result.stdout.contains("too few busy threads")
-  })
-}
-
 test "a name can't send control characters to the terminal" with scenarios {
   with_tool(() => {
     result = measure([Running { id: 100, percent: 100, name: "a\u{1b}[2J" }], "100")
     expect result.stdout.contains("100 a\u{fffd}[2J") and not result.stdout.contains("\u{1b}")
-  })
-}
-
-test "a job that's missing, ends or is replaced is an error" with scenarios {
-  with_tool(() => {
-    expect measure(two_sessions, "100 300") == refusal("no running process has the ID 300")
-
-    stat = "200 (other) {each("Z", "R")} 1{" 0".repeat(48)}\n"
-    result = measure_while(two_sessions, "100 200", () => write_file("/proc/200/stat", stat))
-    expect result == refusal("process 200 ended while it was being measured")
-  })
-}
-
-test "a /proc that's missing or strange is an error" with scenarios {
-  with_tool(() => {
-    expect run_command("100")
-      == refusal("this needs Linux's /proc, with schedstat files (CONFIG_SCHED_INFO)")
-    expect measure_while(two_sessions, "100", () => write_file("/proc/200/stat", "?"))
-      == refusal("/proc/200/stat isn't in the expected format")
   })
 }
 
@@ -303,168 +192,88 @@ test "a wrong command line is refused" with scenarios {
   })
 }
 
-type Session = Int where 0 <= it <= 2
-
-// The last one's name needs quoting, and has a command in it for a careless reader of the report.
-table Place | path: Str {
-  top       | "/"
-  outer     | "/a"
-  inner     | "/a/b"
-  quoted    | "/it's $HOME;{" ".repeat(80)}renice -20 -p 400"
-}
-
-data Member {
-  session: Session,
-  place: Place,
-  policy: SchedulingPolicy,
-  nices: [Nice; 2],
-  is_asleep: Bool,
-}
-
-// Processes 100 and 200 are the jobs, 300 is a child of the first, and 400 is other work.
-data Office { members: [Member; 4], session_nices: [Nice; 3], weights: [CpuWeight; 3] }
-
-// Only real-time threads get any time, so no gap can be more than the jobs' combined prediction.
-fn Office.world(self) -> World {
-  processes = List.filled_by(4, at => {
-    Member { session, place, policy, nices, is_asleep } = @members[at]
-    Running {
-      id: 100 * (at + 1),
-      parent: if at == 2 { 100 } else { 1 },
-      percent: if policy is :fifo and not is_asleep { 10 } else { 0 },
-      is_starved: not is_asleep,
-      session,
-      session_nice: @session_nices[session],
-      policy,
-      cgroup: "0::{place.path}",
-      nices: nices.map(nice => Int(nice)),
-    }
-  })
-
-  weights = List.filled_by(3, at => (Text(Place.all[at + 1].path), Int(@weights[at])))
-  World { processes, weights: Map.of_pairs(weights) }
-}
-
-const trusting = "100 200 --margin 100"
-
-test "each remedy lowers its own job, by as much as it says" (office: Office) with scenarios {
+test "a wrong --nice is refused before anything is measured" with scenarios {
+  option = each("20", "-1", "2.5", "ten", "", "10 --split 1:1", "10 --split 1", "0 --split 1:1")
   with_tool(() => {
-    before = office.world()
-    result = before.measure(trusting)
-    expect result.exit_code == 0
-
-    for (job, processes) in [(100, [100, 300]), (200, [200, 200])] {
-      advice = section(result, job)
-      promise = remedy_share(advice) else continue
-      var after = copy before
-      after.follow(advice, processes)
-      expect after != before
-      expect cell(after.measure(trusting), job, :predicted) == promise
-    }
+    // There's no /proc, so measuring would have another error.
+    result = run_command("100 200 --nice {option}")
+    expect result.exit_code == 2 and result.stdout == "" and result.stderr.contains("--nice")
   })
 }
 
-test "a plan lowers only the jobs, step by step, to the shares that it says" (
-  office: Office,
-  parts: (u8, u8),
-) with scenarios {
+test "a job that's missing, ends or is replaced is an error" with scenarios {
   with_tool(() => {
-    var world = office.world()
-    result = world.measure("{trusting} --split {Int(parts.0) + 1}:{parts.1}")
-    expect result.exit_code == 0
+    expect measure(two_sessions, "100 300") == refusal("no running process has the ID 300")
 
-    (_, some(advice)) = result.stdout.cut_text("within the margin") else panic("{result.stdout}")
-    world.follow(advice, [100, 200, 300])
-    again = world.measure(trusting)
-    for job in [100, 200] {
-      expect planned_share(result, job) == cell(again, job, :predicted)
-    }
+    stat = "200 (other) {each("Z", "R")} 1{" 0".repeat(48)}\n"
+    result = measure_while(two_sessions, "100 200", () => write_file("/proc/200/stat", stat))
+    expect result == refusal("process 200 ended while it was being measured")
   })
 }
 
-type ThreadPercent = Int where 0 <= it <= 100
-
-test "beyond the margin, a report has the gaps and no advice" (
-  office: Office,
-  percents: [ThreadPercent; 4],
-  margin: Percent,
-  wants_split: Bool,
-) with scenarios {
+test "a script that ends between its frames is an error" with scenarios {
   with_tool(() => {
-    var world = office.world()
-    for at, percent in percents { world.processes[at].percent = percent }
-    split = if wants_split { " --split 1:3" } else { "" }
-    result = world.measure("100 200 --margin {margin}{split}")
-    [_, shares, verdict_part, _, ..] =
-      result.stdout.split_text("\n\n").list() else panic("{result.stdout}")
-
-    // Every process has two threads, and the first job has two processes.
-    measured = [2 * (percents[0] + percents[2]), 2 * percents[1]]
-    predicted = [100, 200].map(job => hundredths(cell(result, job, :predicted)))
-    allowed = max(predicted.sum() * margin / 100, 2)
-    var gap_lines = ""
-    for at, job in [100, 200] {
-      expect hundredths(cell(result, job, :measured)) == measured[at]
-
-      // The predictions were rounded, so a gap within 0.02 of the margin could go either way.
-      gap = (measured[at] - predicted[at]).abs()
-      is_named = verdict_part.contains("\n  {job} ")
-      expect is_named == (gap > allowed) or (gap - allowed).abs() <= 2
-
-      if not is_named { continue }
-      shown = cell(result, job, :gap)
-      direction = if shown.starts_with("-") { "less" } else { "more" }
-      expect (hundredths(shown) - (measured[at] - predicted[at])).abs() <= 1
-      gap_lines.add("  {job} render got {shown[1..]} {direction} than predicted.\n")
-    }
-
-    expect result.exit_code == if gap_lines.is_empty() { 0 } else { 1 }
-    if gap_lines.is_empty() { return }
-
-    (_, some(rest)) = result.stdout.cut_text("{shares}\n\n") else panic("{result.stdout}")
-    stated = rest.lines()[1].trim_suffix(":")
-    expect (hundredths(stated) - allowed).abs() <= 2
-    expect rest == """
-      No advice, as the measurements differ from the model by more than the margin of
-      {stated}:
-      {gap_lines}
-      Work may have started, stopped or changed priority meanwhile, or be hidden from
-      this user. Linux also can't always spread a few threads evenly over the
-      processors. Try a longer --over, or accept a wider --margin.
-
-      """
-  })
-}
-
-test "affinities and stolen time reach the prediction" with scenarios {
-  with_tool(() => {
-    // The first job is held to processor 1, and a hypervisor takes half of that one.
-    result = measure_while(two_sessions, "100 200", () => {
-      write_file("/proc/stat", "cpu0 0 0 0 0 0 0 0 0 0 0\ncpu1 0 0 0 0 0 0 0 150 0 0\n")
-      for thread in 100..104 {
-        write_file(
-          "/proc/100/task/{thread}/status",
-          "Cpus_allowed_list:\t1\nvoluntary_ctxt_switches:\t1\n",
-        )
+    var studio = Studio.open([rival(8), Script {}])
+    result = studio.measure_while("200 100", (tick, edit meanwhile) => {
+      if tick == 200 {
+        meanwhile.scripts.truncate(1)
+        meanwhile.tasks.retain(task => task.script != 100)
       }
     })
 
-    expect result.stdout.contains("with 1.50 processors available")
-    expect [100, 200].map(job => cell(result, job, :predicted)) == ["0.50", "1.00"]
+    expect result == refusal("process 100 ended while it was being measured")
   })
 }
 
-test "version 1's remedy is its shares, and a quota that can't be read is an error" with scenarios {
-  processes = in_control_groups("1:cpu:/a", "1:cpu:/")
+test "a /proc that's missing or strange is an error" with scenarios {
   with_tool(() => {
-    write_file("/sys/fs/cgroup/cpu/a/cpu.shares", "1024\n")
-    expect measure(processes, "100").stdout
-      .ends_with("\n    echo 335 > /sys/fs/cgroup/cpu/a/cpu.shares\n")
+    expect run_command("100")
+      == refusal("this needs Linux's /proc, with schedstat files (CONFIG_SCHED_INFO)")
+    expect measure_while(two_sessions, "100", () => write_file("/proc/200/stat", "?"))
+      == refusal("/proc/200/stat isn't in the expected format")
+  })
+}
 
-    write_file("/sys/fs/cgroup/cpu/a/cpu.cfs_quota_us", "lots\n")
-    write_file("/sys/fs/cgroup/cpu/a/cpu.cfs_period_us", "100000\n")
-    expect measure(processes, "100")
-      == refusal("/sys/fs/cgroup/cpu/a/cpu.cfs_quota_us isn't in the expected format")
+test "an error that doesn't pass is reported" with scenarios {
+  with_tool(() => {
+    var studio = Studio.open([steady(100)])
+    main_host().edit_disk(disk => { disk.failing_calls = List.filled(100, 0) })
+    expect studio.measure("100") == refusal("/proc/self/schedstat: the system reported an error")
+  })
+}
+
+// There are about this many calls in a second's measurement of the jobs below.
+type FileCall = Int where 0 <= it <= 2700
+
+// A call that races with a thread's end gives an error, and so may the next if its process ends.
+test "a passing error changes nothing in the report, whichever call it hits" (
+  call: FileCall,
+  is_repeated: Bool,
+) with scenarios {
+  with_tool(() => {
+    var studio = Studio.open([Script { frame: 50, threads: 2 }, rival(8)])
+    usual = studio.measure("100 200 --over 1s")
+    main_host().edit_disk(disk => {
+      disk.failing_calls = if is_repeated { [call, call + 1] } else { [call] }
+    })
+
+    expect usual.exit_code == 0 and studio.measure("100 200 --over 1s") == usual
+  })
+}
+
+test "a script whose short children used time isn't said to be asleep" with scenarios {
+  processes = [Running { id: 100, session: 7, percent: 0, name: "script" }, two_sessions[1]]
+  with_tool(() => {
+    // Its children used 0.09 of a processor, and had all ended by the second sample.
+    stat = "100 (script) S 1 0 7 0 -1 0 0 0 0 0 0 0 27 0 20 0 1 0 77{" 0".repeat(30)}\n"
+    result = measure_while(processes, "100 200 --split 1:1 --margin 50", () => {
+      write_file("/proc/100/stat", stat)
+    })
+
+    expect result.exit_code == 0 and row(result, 100).ends_with(" 0.00 0.09 +0.09")
+    expect result.stdout.contains("100 script\n  There's no telling what nice does for this job")
+    expect not result.stdout.contains("hardly using")
+    expect not result.stdout.contains("too few busy threads")
   })
 }
 
@@ -638,7 +447,6 @@ test "a script that adds to its nice value is lowered by less than its frames" w
 type FrameThreads = Int where 1 <= it <= 4
 type Addition = Int where -5 <= it <= 19
 type ScriptNice = Int where -5 <= it <= 19
-type HeadStart = Int where 1 <= it <= 300
 
 // Each frame and its pause fit a whole number of times into the measurement.
 table Rhythm | frame: Int | pause: Int {
@@ -831,123 +639,6 @@ test "a helper that only starts up and sleeps leaves a job steady" with scenario
   })
 }
 
-test "a script that ends between its frames is an error" with scenarios {
-  with_tool(() => {
-    var studio = Studio.open([rival(8), Script {}])
-    result = studio.measure_while("200 100", (tick, edit meanwhile) => {
-      if tick == 200 {
-        meanwhile.scripts.truncate(1)
-        meanwhile.tasks.retain(task => task.script != 100)
-      }
-    })
-
-    expect result == refusal("process 100 ended while it was being measured")
-  })
-}
-
-// A job that never sleeps or ends.
-fn steady(id: Int, nice: Int = 0, session: Int = 7, threads: Int = 1) -> Script {
-  Script { ..rival(session, threads), id, nice }
-}
-
-test "each job is offered the chosen nice value, with the other left as it is" with scenarios {
-  with_tool(() => {
-    var studio = Studio.open([steady(100), steady(200)])
-    result = studio.measure("100 200 --nice 10")
-    expect result == CommandResult {
-      stdout: """
-        Measured for 3s, with 1.00 processors available. Shares are in processors.
-
-        Job         Competes in         Busy threads  Nice  Predicted  Measured   Gap
-        100 script  session 7 (nice 0)             1     0       0.50      0.50  0.00
-        200 script  session 7 (nice 0)             1     0       0.50      0.50  0.00
-        other work                                               0.00
-
-        The measurements are within the margin of 0.05.
-
-        100 script
-          Nice would work. At nice 19 the job would get 0.01.
-          At nice 10 it would get 0.10:
-            renice 10 -p 100
-
-        200 script
-          Nice would work. At nice 19 the job would get 0.01.
-          At nice 10 it would get 0.10:
-            renice 10 -p 200
-
-        """,
-    }
-
-    expect studio.follow(section(result, 100)) == 0
-    expect is_about(studio.share_over(300, 100), 10) and is_about(studio.share_over(300, 200), 90)
-  })
-}
-
-test "a chosen value that does nothing is still offered, and no session is" with scenarios {
-  with_tool(() => {
-    var studio = Studio.open([steady(100), steady(200, session: 8)])
-    result = studio.measure("100 200 --nice 10")
-    for (job, session) in [(100, 7), (200, 8)] {
-      expect section(result, job) == """
-        {job} script
-          Nice would do nothing. Linux divides time among groups first, and nice only
-          ranks the threads within session {session}, where nothing else is waiting for time.
-          At nice 10 it would get 0.50:
-            renice 10 -p {job}
-
-        """
-    }
-  })
-}
-
-test "an offer goes by the job's threads and their nice values" with scenarios {
-  (job, nice, predicted, first, second) = each(
-    (steady(100, threads: 3), 5, 75, "0.50:\n    renice 5 -p 100 101 102", "0.10"),
-    (steady(100, nice: 5), 19, 25, "0.01:\n    renice 19 -p 100", "0.04"),
-  )
-  with_tool(() => {
-    var studio = Studio.open([job, steady(200)])
-    result = studio.measure("100 200 --nice {nice}")
-    expect_predicted(result, [(100, predicted), (200, 100 - predicted)])
-    expect section(result, 100).ends_with("\n  At nice {nice} it would get {first}\n")
-    expect section(result, 200)
-      .ends_with("\n  At nice {nice} it would get {second}:\n    renice {nice} -p 200\n")
-  })
-}
-
-test "a job that's at the chosen value or beyond it is told so, and gets no command"
-    with scenarios {
-  (nice, told, rivals_share) = each(
-    (10, "It's at nice 10 already.", "0.50"),
-    (
-      15,
-      "It's at nice 15. There's no command for nice 10, because that would raise a\n  priority.",
-      "0.75",
-    ),
-  )
-  with_tool(() => {
-    var studio = Studio.open([steady(100, nice), steady(200)])
-    result = studio.measure("100 200 --nice 10")
-    expect result.exit_code == 0 and section(result, 100) == """
-      100 script
-        Nice {nice} is working. At nice 0 the job would get 0.50.
-        {told}
-
-      """
-    expect section(result, 200)
-      .ends_with("\n  At nice 10 it would get {rivals_share}:\n    renice 10 -p 200\n")
-  })
-}
-
-test "a wrong --nice is refused before anything is measured" with scenarios {
-  option = each("20", "-1", "2.5", "ten", "", "10 --split 1:1", "10 --split 1", "0 --split 1:1")
-  with_tool(() => {
-    // There's no /proc, so measuring would have another error.
-    result = run_command("100 200 --nice {option}")
-    expect result.exit_code == 2 and result.stdout == "" and result.stderr.contains("--nice")
-  })
-}
-
 test "a chosen value is what later frames run at, whatever their script adds" with scenarios {
   with_tool(() => {
     var studio = Studio.open([Script { adds: 5 }, rival(7)])
@@ -1020,63 +711,6 @@ test "work that's too brief to follow is offered its renice without a figure" wi
   })
 }
 
-test "an offer says what it leaves alone, and a job that's asleep gets one too" with scenarios {
-  (job, ending) = each(
-    (
-      Running { id: 100, percent: 100, nices: [0, 15] },
-      "It would be at nice 10 to 15, because no thread is raised. "
-        + "At nice 10 it would get 2.00: renice 10 -p 100",
-    ),
-    (
-      Running { id: 100, percent: 100, policy: :idle },
-      "There's no command for nice 10, because its scheduling policy ignores it.",
-    ),
-    (Running { id: 100, percent: 0 }, "At nice 10 it would get 0.00: renice 10 -p 100"),
-  )
-  with_tool(() => {
-    expect prose(measure([job], "100 --nice 10")).ends_with(ending)
-  })
-}
-
-test "an offer sets just its own job's threads to the chosen value, and gives what it says" (
-  office: Office,
-  nice: ChosenNice,
-) with scenarios {
-  with_tool(() => {
-    before = office.world()
-    usual = before.measure(trusting)
-    result = before.measure("{trusting} --nice {nice}")
-    expect result.exit_code == 0
-    expect result.stdout.cut_text("margin").0 == usual.stdout.cut_text("margin").0
-
-    for (job, ids) in [(100, [100, 300]), (200, [200, 200])] {
-      advice = section(result, job)
-      usual_advice = section(usual, job)
-      (explained, warning) = usual_advice.cut_text("  Warning:")
-      expect advice.starts_with(explained.cut_text("  This would bring it down").0)
-      expect advice.cut_text("  Warning:").1 == warning
-
-      own = before.processes.filter(each => ids.has(each.id))
-      busy = own.filter(each => each.is_starved)
-      is_due = (if busy.is_empty() { own } else { busy }).any(each => {
-        each.policy is :other | :batch and each.nices.any(value => value < nice)
-      })
-
-      var expected = copy before, after = copy before
-      for edit process in expected.processes {
-        if is_due and ids.has(process.id) and process.policy is :other | :batch {
-          process.nices = process.nices.map(value => max(value, nice))
-        }
-      }
-
-      after.follow(advice, ids)
-      expect after == expected
-      expect offered_share(advice, nice)
-        == if is_due { some(cell(after.measure(trusting), job, :predicted)) } else { none }
-    }
-  })
-}
-
 test "later frames run at the chosen value and get what was offered, whenever it's run" (
   renders: [Render; 2],
   rival_session: Session,
@@ -1111,33 +745,6 @@ test "later frames run at the chosen value and get what was offered, whenever it
     expect comes_true(promise, studio.share_over(300, 100))
     while not studio.tasks.any(task => task.script == 100 and task.is_frame) { studio.pass(1) }
     expect studio.tasks.all(task => task.script != 100 or not task.is_frame or task.nice == nice)
-  })
-}
-
-// There are about this many calls in a second's measurement of the jobs below.
-type FileCall = Int where 0 <= it <= 2700
-
-// A call that races with a thread's end gives an error, and so may the next if its process ends.
-test "a passing error changes nothing in the report, whichever call it hits" (
-  call: FileCall,
-  is_repeated: Bool,
-) with scenarios {
-  with_tool(() => {
-    var studio = Studio.open([Script { frame: 50, threads: 2 }, rival(8)])
-    usual = studio.measure("100 200 --over 1s")
-    main_host().edit_disk(disk => {
-      disk.failing_calls = if is_repeated { [call, call + 1] } else { [call] }
-    })
-
-    expect usual.exit_code == 0 and studio.measure("100 200 --over 1s") == usual
-  })
-}
-
-test "an error that doesn't pass is reported" with scenarios {
-  with_tool(() => {
-    var studio = Studio.open([steady(100)])
-    main_host().edit_disk(disk => { disk.failing_calls = List.filled(100, 0) })
-    expect studio.measure("100") == refusal("/proc/self/schedstat: the system reported an error")
   })
 }
 
@@ -1198,7 +805,7 @@ test "a script that was reniced during a long frame stays there, and the frame i
   })
 }
 
-test "so does a pool with one long frame among short ones" with scenarios {
+test "a reniced pool stays there too, and its one long frame is lowered" with scenarios {
   with_tool(() => {
     short = Script { kind: each(:process, :threads) }
     var studio = Studio.open([short, Script { ..short, frame: 800, slot: 1 }, rival(7)])
