@@ -1,15 +1,7 @@
 // Runs the program against a /proc that's made of plain files.
-import system
 import tasks
-import server/scenarios { CommandResult, start_command, write_file }
-
-// The scheduling policies, with their numbers in sched(7).
-pub table SchedulingPolicy | number: Int {
-  other                    | 0
-  fifo                     | 1
-  batch                    | 3
-  idle                     | 5
-}
+import server/scenarios { CommandResult, start_command }
+import ./proc_files { ProcThread, SchedulingPolicy, census_file, machine_files, write_files }
 
 // A process whose threads never sleep, unless `percent` is 0. They're numbered from its own ID.
 pub data Running {
@@ -25,36 +17,34 @@ pub data Running {
   nices: List<Int> = [0],  // one for each thread
 }
 
+// Returns the process's threads once they've been there for `millis`.
+pub fn Running.threads(self, millis: Int) -> List<ProcThread> {
+  List.filled_by(@nices.size, at => ProcThread {
+    id: @id + at,
+    process: @id,
+    name: @name,
+    parent: @parent,
+    session: @session,
+    session_nice: @session_nice,
+    cgroup: @cgroup,
+    processors: 2,
+    policy: @policy,
+    nice: @nices[at],
+    is_runnable: @percent > 0 or @is_starved,
+    started: 77,
+    ran: @percent * millis * 10_000,
+    sleeps: 1,
+  })
+}
+
 // Writes the files of a machine with two processors, whose processes have run for `seconds`.
-pub fn write_proc(processes: [Running], seconds: Int) {
-  write_file("/proc/self/schedstat", "0 0 1\n")
-  write_file("/proc/loadavg", "0.00 0.00 0.00 1/80 999\n")
-  write_file("/proc/stat", "cpu0 0 0 0 0 0 0 0 0 0 0\ncpu1 0 0 0 0 0 0 0 0 0 0\n")
+fn write_proc(processes: [Running], seconds: Int) {
+  write_files(machine_files(stolen_ticks: [0, 0]) + [census_file(threads: 80, latest_id: 999)])
   for process in processes {
-    folder = "/proc/{process.id}"
-    ticks = process.percent * seconds
-    write_file("{folder}/stat", stat_line(process, process.nices[0], ticks * process.nices.size))
-    autogroup = "/autogroup-{process.session + 1000} nice {process.session_nice}\n"
-    write_file("{folder}/autogroup", if process.session == 0 { "" } else { autogroup })
-    for at, nice in process.nices {
-      task = "{folder}/task/{process.id + at}"
-      write_file("{task}/stat", stat_line(process, nice, ticks))
-      write_file("{task}/cgroup", system.raw_name_bytes("{process.cgroup}\n"))
-      write_file("{task}/schedstat", "{ticks * 10_000_000} 0 1\n")
-      write_file("{task}/status", "Cpus_allowed_list:\t0-1\nvoluntary_ctxt_switches:\t1\n")
-    }
+    threads = process.threads(seconds * 1000)
+    write_files(threads[0].process_files(process.percent * seconds * threads.size))
+    for thread in threads { write_files(thread.files()) }
   }
-}
-
-fn stat_line(process: Running, nice: Int, ticks: Int) -> Text {
-  state = if process.percent == 0 and not process.is_starved { "S" } else { "R" }
-  "{process.id} ({process.name}) {state} {process.parent} 0 {process.session} 0 -1 0 0 0 0 0 "
-    + "{ticks} 0 0 0 20 {nice} 1 0 77{" 0".repeat(18)} {process.policy.number}"
-    + "{" 0".repeat(11)}\n"
-}
-
-pub fn group_sessions(is_on: Bool) {
-  write_file("/proc/sys/kernel/sched_autogroup_enabled", if is_on { "1\n" } else { "0\n" })
 }
 
 // Runs the program for its default 3 seconds. `meanwhile` runs between its two samples.
@@ -70,10 +60,7 @@ pub fn measure_while(processes: [Running], arguments: Str, meanwhile: fn()) -> C
 
     // A real-time thread wants what it got, so its time can't all come at once.
     for process in processes.filter(each => each.policy is :fifo) {
-      ran = process.percent * (10_000 + 50 * step) * 10_000
-      for at in 0..process.nices.size {
-        write_file("/proc/{process.id}/task/{process.id + at}/schedstat", "{ran} 0 1\n")
-      }
+      write_files(process.threads(10_000 + 50 * step).map(thread => thread.schedstat_file()))
     }
   }
 

@@ -3,8 +3,10 @@
 import shlex
 import tasks
 import unix
-import server/scenarios { CommandResult, main_host, start_command, write_file }
-import ./fake_proc
+import server/scenarios { CommandResult, main_host, start_command }
+import ./proc_files {
+  ProcFile, ProcThread, census_file, group_sessions, machine_files, write_files,
+}
 
 pub type FrameKind = process | threads | session  // The last is a process in a session of its own.
 
@@ -78,12 +80,8 @@ pub fn Studio.open(
   processors: Int = 1,
   head_start: Int = 37,
 ) -> Studio {
-  fake_proc.group_sessions(true)
-  write_file("/proc/self/schedstat", "0 0 1\n")
-  write_file(
-    "/proc/stat",
-    List.filled_by(processors, at => "cpu{at} 0 0 0 0 0 0 0 0 0 0\n").join(""),
-  )
+  group_sessions(true)
+  write_files(machine_files(stolen_ticks: List.filled(processors, 0)))
   _ = tasks.sleep(20s)
 
   now = main_host().run_function(() => Process.read_clock(:since_boot)) / 10_000_000
@@ -304,15 +302,10 @@ fn Studio.schedule(edit self) {
 fn whole(number: F64) -> Int { number.floor().to_int() else panic("it's finite") }
 
 fn Studio.write_proc(self) {
-  var files = Map<Text, Text>()
-  files["/proc/loadavg"] = "0.00 0.00 0.00 1/{@tasks.size} {@next_id - 1}\n"
+  var files: List<ProcFile> = [census_file(@tasks.size, latest_id: @next_id - 1)]
   for task in @tasks {
-    folder = "/proc/{task.process}/task/{task.id}"
-    files["{folder}/stat"] = stat_line(task, task.ran)
-    files["{folder}/cgroup"] = "0::/{task.cgroup}\n"
-    files["{folder}/schedstat"] = "{whole(task.ran * 1e7)} {whole(task.waited * 1e7)} 1\n"
-    files["{folder}/status"] =
-      "Cpus_allowed_list:\t0-{@processors - 1}\nvoluntary_ctxt_switches:\t{task.sleeps}\n"
+    thread = @shown(task)
+    files.append(thread.files())
     if task.id != task.process { continue }
 
     var ticks = @ended_ticks.get(task.id) else 0.0
@@ -320,9 +313,7 @@ fn Studio.write_proc(self) {
       if sibling.process == task.id { ticks += sibling.ran }
     }
 
-    files["/proc/{task.id}/stat"] = stat_line(task, ticks)
-    files["/proc/{task.id}/autogroup"] =
-      "/autogroup-{task.session} nice {@session_nices.get(task.session) else 0}\n"
+    files.append(thread.process_files(whole(ticks)))
   }
 
   main_host().edit_disk(disk => {
@@ -333,15 +324,28 @@ fn Studio.write_proc(self) {
     ]))
     disk.files.retain((path, _) => not is_of_a_process(path))
     disk.folders.retain((path, _) => not is_of_a_process(path) or is_kept.has(path))
-    for path, text in files { disk.files[path] = copy text.bytes }
+    for ProcFile { path, contents } in files { disk.files[path] = contents }
   })
 }
 
 fn is_of_a_process(path: Str) -> Bool { path.strip_prefix("/proc/")?.get(0)?.is_digit() == true }
 
-fn stat_line(task: Task, ticks: F64) -> Text {
+fn Studio.shown(self, task: Task) -> ProcThread {
   is_script = task.process == task.script
-  "{task.id} ({if is_script { "script" } else { "render" }}) {if task.is_busy { "R" } else { "S" }} "
-    + "{if is_script { 1 } else { task.script }} 0 {task.session} 0 -1 0 0 0 0 0 {whole(ticks)} 0 0 0 20 "
-    + "{task.nice} 1 0 {task.started}{" 0".repeat(30)}\n"
+  ProcThread {
+    id: task.id,
+    process: task.process,
+    name: if is_script { "script" } else { "render" },
+    parent: if is_script { 1 } else { task.script },
+    session: task.session,
+    session_nice: @session_nices.get(task.session) else 0,
+    cgroup: "0::/{task.cgroup}",
+    processors: @processors,
+    nice: task.nice,
+    is_runnable: task.is_busy,
+    started: task.started,
+    ran: whole(task.ran * 1e7),
+    waited: whole(task.waited * 1e7),
+    sleeps: task.sleeps,
+  }
 }

@@ -2,8 +2,9 @@
 // then the errors. Each other subject has a file in scenes/.
 import sim
 import server/scenarios { CommandResult, main_host, run_command, write_file }
-import ./fake_proc { Running, group_sessions, measure, measure_while }
+import ./fake_proc { Running, measure, measure_while }
 import ./fake_studio { Script, Studio, rival, steady }
+import ./proc_files { group_sessions, machine_files, write_files }
 import ./reports { cell, prose, refusal, row }
 
 // Runs a scene on a machine that groups threads by session.
@@ -102,13 +103,8 @@ test "affinities and stolen time reach the prediction" with scenarios {
   with_tool(() => {
     // The first job is held to processor 1, and a hypervisor takes half of that one.
     result = measure_while(two_sessions, "100 200", () => {
-      write_file("/proc/stat", "cpu0 0 0 0 0 0 0 0 0 0 0\ncpu1 0 0 0 0 0 0 0 150 0 0\n")
-      for thread in 100..104 {
-        write_file(
-          "/proc/100/task/{thread}/status",
-          "Cpus_allowed_list:\t1\nvoluntary_ctxt_switches:\t1\n",
-        )
-      }
+      write_files(machine_files(stolen_ticks: [0, 150]))
+      write_files(two_sessions[0].threads(13_000).map(thread => thread.status_file(affinity: "1")))
     })
 
     expect result.stdout.contains("with 1.50 processors available")

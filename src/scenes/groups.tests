@@ -1,8 +1,9 @@
 // Sessions and control groups, as they are read and as they are lowered.
 import system
 import server/scenarios { write_file }
-import ../fake_proc { Running, group_sessions, measure }
+import ../fake_proc { Running, measure }
 import ../main { two_sessions, with_tool }
+import ../proc_files { group_sessions }
 import ../reports { refusal, row }
 
 // Returns the two jobs, with these lines in their `cgroup` files.

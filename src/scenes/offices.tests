@@ -1,10 +1,11 @@
 // Generated machines with steady jobs, on which a fake shell runs the advice.
 import server/scenarios
-import ../fake_proc { Running, SchedulingPolicy }
+import ../fake_proc { Running }
 import ../fake_shell { World }
 import ../main { with_tool }
 import ../offer { ChosenNice }
 import ../priority { CpuWeight, Nice }
+import ../proc_files { SchedulingPolicy }
 import ../reports { cell, hundredths, offered_share, planned_share, remedy_share, section }
 import ../verdict { Percent }
 
