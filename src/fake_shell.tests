@@ -1,8 +1,8 @@
 // Runs printed commands on a fake machine, as a shell and the kernel would. It shares no code with
 // the program, and fails the test at a command that does anything but lower the given work.
-import shlex
 import server/scenarios { CommandResult, write_file }
 import ./fake_proc { Running }
+import ./shell_lines { kernel_calls }
 
 pub data World {
   processes: List<Running>,
@@ -14,27 +14,16 @@ pub fn World.measure(self, arguments: Str) -> CommandResult {
   fake_proc.measure(@processes, arguments)
 }
 
-// Runs each line that's indented as a command. `targets` are the processes that it may be aimed at.
+// Runs the advice's commands. `targets` are the processes that they may be aimed at.
 pub fn World.follow(edit self, advice: Str, targets: [Int]) {
-  for line in advice.lines() {
-    if not line.starts_with("    ") { continue }
-
-    words = shlex.split(line, skip_comments: true) else panic("a quote is left open in {line}")
-    match words {
-      [] | ["sleep", "0.2"] => {}
-      ["renice", nice, "-p", _, ..] => for id in words[3..] {
-        @renice(number(id), number(nice), targets)
-      }
-      ["echo", value, ">", file] => match file.split('/').list() {
-        ["", "proc", id, "autogroup"] => @set_session(number(id), number(value), targets)
-        else => @set_weight(file, number(value), targets)
-      }
-      else => panic("{line} isn't a command that was expected")
+  for call in kernel_calls(advice) {
+    match call {
+      :renice(thread, nice) => @renice(thread, nice, targets)
+      :set_session(process, nice) => @set_session(process, nice, targets)
+      :write(file, weight) => @set_weight(file, weight, targets)
     }
   }
 }
-
-fn number(word: Str) -> Int { word.to_int() else panic("{word} isn't a number") }
 
 fn World.renice(edit self, thread: Int, nice: Int, targets: [Int]) {
   edit process = @processes.first_where(each => each.id <= thread < each.id + each.nices.size)

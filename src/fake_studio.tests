@@ -1,12 +1,12 @@
 // Runs the program beside scripts that render frame by frame, under a scheduler that keeps a fake
 // /proc up to date. It shares no code with the program.
-import shlex
 import tasks
 import unix
 import server/scenarios { CommandResult, main_host, start_command }
 import ./proc_files {
   ProcFile, ProcThread, census_file, group_sessions, machine_files, write_files,
 }
+import ./shell_lines { kernel_calls }
 
 pub type FrameKind = process | threads | session  // The last is a process in a session of its own.
 
@@ -154,33 +154,27 @@ pub fn Studio.share_over(edit self, ticks: Int, script: Int) -> F64 {
   (@ticks_of(script) - before) / F64(ticks)
 }
 
-// Runs each line that's indented as a command, as a shell and the kernel would, and returns how
-// many threads were missing. It fails the test at a command that doesn't lower all that it finds.
+// Runs the advice's commands, and returns how many threads were missing. It fails the test at a
+// command that doesn't lower all that it finds.
 pub fn Studio.follow(edit self, advice: Str) -> Int {
   var missing = 0
-  for line in advice.lines().filter(line => line.starts_with("    ")) {
-    words = shlex.split(line, skip_comments: true) else panic("a quote is left open in {line}")
-    numbers =
-      words.filter_map(word => word.trim_prefix("/proc/").trim_suffix("/autogroup").to_int())
-    match words {
-      [] | ["sleep", "0.2"] => {}
-      ["renice", _, "-p", _, ..] => for id in numbers[1..] {
-        if edit @tasks.first_where(task => task.id == id) is some(task) {
-          expect task.nice < numbers[0] <= 19
-          task.nice = numbers[0]
-        } else {
-          missing += 1
-        }
+  for call in kernel_calls(advice) {
+    match call {
+      :renice(thread, nice) => if edit @tasks.first_where(task => task.id == thread) is some(task) {
+        expect task.nice < nice <= 19
+        task.nice = nice
+      } else {
+        missing += 1
       }
-      ["echo", _, ">", _] => {
+      :set_session(process, nice) => {
         // A shell that stops at the first error has to have got this far.
         expect missing == 0
         session =
-          @tasks.first_where(task => task.id == numbers[1])?.session else panic("{line} fails")
-        expect (@session_nices.get(session) else 0) < numbers[0] <= 19
-        @session_nices[session] = numbers[0]
+          @tasks.first_where(task => task.id == process)?.session else panic("no process {process}")
+        expect (@session_nices.get(session) else 0) < nice <= 19
+        @session_nices[session] = nice
       }
-      else => panic("{line} isn't a command that was expected")
+      :write(file, _) => panic("this scheduler can't follow a change to {file}")
     }
   }
 

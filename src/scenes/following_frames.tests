@@ -3,7 +3,6 @@ import server/scenarios { CommandResult, write_file }
 import ../fake_proc { Running, measure_while }
 import ../fake_studio { Script, Studio, Task, rival }
 import ../main { two_sessions, with_tool }
-import ../priority { Nice }
 import ../reports { cell, expect_predicted, prose, row }
 
 test "a script that starts a renderer for each frame is told why nice did nothing" with scenarios {

@@ -3,7 +3,6 @@ import server/scenarios
 import ../fake_studio { HeadStart, Script, Studio, rival }
 import ../main { with_tool }
 import ../offer { ChosenNice }
-import ../priority { Nice }
 import ../reports {
   comes_true, expect_predicted, is_about, offered_share, planned_share, prose, row, section,
 }

@@ -2,7 +2,6 @@
 import server/scenarios
 import ../fake_studio { HeadStart, Script, Studio, steady }
 import ../main { with_tool }
-import ../priority { Nice }
 import ../reports { cell, comes_true, offered_share, prose, section }
 
 type RivalThreads = Int where 1 <= it <= 16

@@ -3,7 +3,6 @@ import server/scenarios { CommandResult }
 import ../fake_proc { Running, measure }
 import ../fake_studio { Studio, steady }
 import ../main { with_tool }
-import ../priority { Nice }
 import ../reports { expect_predicted, is_about, prose, section }
 
 test "each job is offered the chosen nice value, with the other left as it is" with scenarios {
