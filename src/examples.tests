@@ -1,7 +1,10 @@
-// Builds small machines for the tests.
+// Builds small machines, stints and readings for the tests.
 import ./fair { Share, one_processor }
 import ./machine { Group, Job, Machine, Phases, Processor, Thread, ThreadShare }
 import ./priority { Nice, Policy }
+import ./procfs { Stat, Status, Times }
+import ./sample { ThreadReading }
+import ./timeline { Millis, Span, Stint }
 
 // Some threads that are alike.
 pub data Work {
@@ -62,3 +65,42 @@ pub fn machine_with(
 
 // Rounds shares to hundredths of a processor.
 pub fn hundredths(shares: [Share]) -> List<Int> { shares.map(share => (share + 5000) / 10_000) }
+
+pub fn stint(from: Millis, to: Millis, work: Work = Work { job: 0 }) -> Stint {
+  Stint { thread: machine_with(1, [], [work]).threads[0], span: Span { from, to } }
+}
+
+// The nanoseconds in a millisecond.
+pub const ms = 1_000_000
+
+// A thread that started in the tick from 1,000 to 1,010 ms.
+pub const asleep = Stat {
+  name: "render",
+  is_runnable: false,
+  has_exited: false,
+  parent: 1,
+  session: 1,
+  ticks: 0,
+  nice: 0,
+  started: 100,
+  policy: :normal,
+}
+
+pub const runnable = Stat { ..asleep, is_runnable: true }
+
+// Reads a thread of process 10.
+pub fn reading(
+  at_ms: Int,
+  stat: Stat,
+  ran_ms: Int,
+  waited_ms: Int = 0,
+  sleeps: Int = 0,
+) -> ThreadReading {
+  ThreadReading {
+    at: at_ms * ms,
+    process: 10,
+    stat,
+    times: Times { ran: ran_ms * ms, waited: waited_ms * ms },
+    status: Status { sleeps, affinity: [0] },
+  }
+}

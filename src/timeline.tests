@@ -1,11 +1,7 @@
-import ./examples { Work, machine_with }
+import ./examples { Work, stint }
 import ./machine { ThreadShare }
 
 const whole = Span { from: 0, to: 20 }
-
-fn stint(from: Millis, to: Millis, work: Work = Work { job: 0 }) -> Stint {
-  Stint { thread: machine_with(1, [], [work]).threads[0], span: Span { from, to } }
-}
 
 fn counts(timeline: Timeline) -> List<List<Size>> {
   timeline.threads.map(thread => copy thread.counts[..])

@@ -1,12 +1,8 @@
-import ./examples { Work, machine_with }
+import ./examples { Work, stint }
 import ./lives { Stretch }
 import ./usage { Usage }
 
 const whole = Span { from: 0, to: 3000 }
-
-fn stint(from: Millis, to: Millis, work: Work = Work { job: 0 }) -> Stint {
-  Stint { thread: machine_with(1, [], [work]).threads[0], span: Span { from, to } }
-}
 
 // Returns the hundredths of a processor that the work would want once it has settled.
 fn settled_want(stints: [Stint]) -> Int? {

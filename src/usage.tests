@@ -1,32 +1,6 @@
-import ./procfs { Stat, Status }
+import ./examples { asleep, ms, reading, runnable }
+import ./procfs { Stat }
 import ./sample { ProcessReading }
-
-const ms = 1_000_000
-
-const asleep = Stat {
-  name: "render",
-  is_runnable: false,
-  has_exited: false,
-  parent: 1,
-  session: 1,
-  ticks: 0,
-  nice: 0,
-  started: 7,
-  policy: :normal,
-}
-
-const runnable = Stat { ..asleep, is_runnable: true }
-
-fn reading(at_ms: Int, stat: Stat, ran_ms: Int, waited_ms: Int, sleeps: Int) -> ThreadReading {
-  times = Times { ran: ran_ms * ms, waited: waited_ms * ms }
-  ThreadReading {
-    at: at_ms * ms,
-    process: 10,
-    stat,
-    times,
-    status: Status { sleeps, affinity: [0] },
-  }
-}
 
 // A sample with these processes, each with its parent and its ticks.
 fn sample_at(at_ms: Int, processes: [(Int, Int, Size)]) -> Sample {
@@ -65,12 +39,12 @@ test "a real-time thread wants what it got" {
 }
 
 test "so does one that started after the first sample" {
-  later = reading(1000, Stat { ..runnable, started: 8, policy: :real_time }, 250, 500, 0)
+  later = reading(1000, Stat { ..runnable, started: 101, policy: :real_time }, 250, 500, 0)
   expect usage_until(later) == Usage { used: 250_000, want: 250_000 }
 }
 
 test "a new thread with an old ID is counted from nothing" {
-  later = reading(1000, Stat { ..runnable, started: each(7, 8) }, 200, 100, 0)
+  later = reading(1000, Stat { ..runnable, started: each(100, 101) }, 200, 100, 0)
   expect usage_until(later) == Usage { used: 200_000, want: 300_000 }
 }
 

@@ -1,6 +1,4 @@
-import ./procfs { Stat, Status, Times }
-
-const ms = 1_000_000
+import ./examples { asleep, ms, reading, runnable }
 
 // A thread that waits, runs and sleeps for these milliseconds, over and over.
 data Cycle { waits: Int, runs: Int, sleeps: Int }
@@ -10,26 +8,13 @@ fn Cycle.reading(self, time: Int) -> ThreadReading {
   period = @waits + @runs + @sleeps
   (done, into) = (time / period, time % period)
   is_runnable = into < @waits + @runs
-  ThreadReading {
-    at: time * ms,
-    process: 10,
-    stat: Stat {
-      name: "render",
-      is_runnable,
-      has_exited: false,
-      parent: 1,
-      session: 1,
-      ticks: 0,
-      nice: 19,
-      started: 0,
-      policy: :normal,
-    },
-    times: Times {
-      ran: (done * @runs + (into - @waits).clamp(0, @runs)) * ms,
-      waited: (done + if into < @waits { 0 } else { 1 }) * @waits * ms,
-    },
-    status: Status { sleeps: done + if is_runnable { 0 } else { 1 }, affinity: [0] },
-  }
+  reading(
+    time,
+    if is_runnable { runnable } else { asleep },
+    ran_ms: done * @runs + (into - @waits).clamp(0, @runs),
+    waited_ms: (done + if into < @waits { 0 } else { 1 }) * @waits,
+    sleeps: done + if is_runnable { 0 } else { 1 },
+  )
 }
 
 fn Cycle.watched(self, from: Int, looks: Int = 50, period: Int = 60) -> Waits {
@@ -67,10 +52,10 @@ test "a long measurement shows how much a starved thread sleeps" {
 
 test "starved threads that take turns want a processor between them" {
   cycle = Cycle { waits: 495, runs: 5, sleeps: 500 }
-  asleep = Waits { elapsed: 3000 * ms, slept: 3000 * ms }
+  sleeper = Waits { elapsed: 3000 * ms, slept: 3000 * ms }
   (looks, period) = each((50, 60), (6, 500))
   wants =
-    least_wants([cycle.watched(100, looks, period), cycle.watched(600, looks, period), asleep])
+    least_wants([cycle.watched(100, looks, period), cycle.watched(600, looks, period), sleeper])
   expect wants.sorted() == [0, 0, one_processor] and wants[2] == 0
 }
 
