@@ -17,6 +17,7 @@ pub type ControlGroup = top | one_for_all | one_each
 // Times are in ticks, which are hundredths of a second.
 pub data Script {
   id: Int = 100,
+  parent: Int = 1,
   session: Int = 7,
   nice: Int = 0,
   adds: Int = 0,           // as with `nice -n`
@@ -325,12 +326,13 @@ fn Studio.write_proc(self) {
 fn is_of_a_process(path: Str) -> Bool { path.strip_prefix("/proc/")?.get(0)?.is_digit() == true }
 
 fn Studio.shown(self, task: Task) -> ProcThread {
-  is_script = task.process == task.script
+  script = @scripts.first_where(each => each.id == task.script) else panic("a task has a script")
+  is_script = task.process == script.id
   ProcThread {
     id: task.id,
     process: task.process,
     name: if is_script { "script" } else { "render" },
-    parent: if is_script { 1 } else { task.script },
+    parent: if is_script { script.parent } else { script.id },
     session: task.session,
     session_nice: @session_nices.get(task.session) else 0,
     cgroup: "0::/{task.cgroup}",

@@ -15,5 +15,11 @@ code=0
 [ $code = 2 ]
 grep -F 'no running process has the ID 4194305' err
 
+# Nothing can be written to this device.
+code=0
+"$PROGRAM" --over 1s $sleeper > /dev/full 2> err || code=$?
+[ $code = 3 ]
+grep '^why-nice: the output is incomplete:' err
+
 "$PROGRAM" --help | grep usage
 "$PROGRAM" --help | grep -F -- '--nice N'

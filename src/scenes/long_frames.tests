@@ -148,6 +148,16 @@ test "a reniced pool stays there too, and its one long frame is lowered" with sc
   })
 }
 
+test "a long frame that's no nicer than its script is taken to have added nothing" with scenarios {
+  with_tool(() => {
+    var studio = Studio.open([Script { ..relay, adds: 5 }, rival(7)])
+    studio.renice(10, task => task.id == 100)
+    advice = section(studio.measure("100 200 --nice 15"), 100)
+    expect offered_share(advice, 15) == "0.03" and studio.follow(advice) == 0
+    expect studio.tasks.all(task => task.nice == if task.script == 100 { 15 } else { 0 })
+  })
+}
+
 test "a renice counts once if the long frame ends during the measurement" with scenarios {
   with_tool(() => {
     var studio = Studio.open([Script { ..relay, pause: 50 }, rival(7)], head_start: 710)
