@@ -67,9 +67,8 @@ fn obstacle_text(obstacle: Obstacle, is_offered: Bool) -> Text {
 fn long_frame_warnings(machine: Machine, job: Size) -> Text {
   // If short frames were seen to start at a long one's nice value, so will the next.
   busy = machine.busy_threads(job)
-  confirmed = busy.filter(thread => thread.frame is not none).map(thread => thread.later_nice())
-  doubtful =
-    busy.filter(thread => thread.frame is not none or not confirmed.has(thread.later_nice()))
+  confirmed = busy.filter(thread => thread.is_frame()).map(thread => thread.later_nice())
+  doubtful = busy.filter(thread => thread.is_frame() or not confirmed.has(thread.later_nice()))
 
   var text = ""
   for parent in Set.of(doubtful.filter_map(thread => thread.lowered_from)) {

@@ -30,7 +30,7 @@ pub spec fn only_lowers(machine: Machine, change: Change) -> Bool {
     }
     :shift(job, steps) => any thread in machine.threads {
       furthest = if steps == 0 { thread.later_nice() } else { lowest_nice }
-      thread.job == job and thread.frame is none and can_renice(thread, furthest)
+      thread.job == job and not thread.is_frame() and can_renice(thread, furthest)
     }
     :regroup(group, lowered) => group < machine.groups.size
       and is_below(lowered, machine.groups[group].priority)
@@ -100,7 +100,7 @@ spec fn overlap(first: Change, second: Change) -> Bool {
 pub spec fn lasts(machine: Machine, change: Change) -> Bool {
   match change {
     :renice(job, _, _) => every thread in machine.threads {
-      thread.job != job or thread.frame is none
+      thread.job != job or not thread.is_frame()
     }
     :shift(_, _) => true
     :regroup(group, _) => group < machine.groups.size and machine.groups[group].is_lasting
@@ -193,7 +193,7 @@ fn shift_lever(machine: Machine, job: Size) -> Lever {
   var lever = Lever()
   if machine.has_frame_behind(job) { lever.push(:shift(job, 0)) }
   for steps in 1..=39 {
-    if busy.any(thread => shifted_nice(thread, steps) > shifted_nice(thread, steps - 1)) {
+    if busy.any(thread => thread.later_nice(steps) > thread.later_nice(steps - 1)) {
       lever.push(:shift(job, steps))
     }
   }
@@ -216,7 +216,7 @@ pub fn shift_to(machine: Machine, job: Size, nice: Nice) -> Change? {
 
   threads = machine.main_threads(job).filter(thread => thread.policy is :normal)
   for steps in fewest_steps(machine, job)..=39 {
-    if threads.all(thread => shifted_nice(thread, steps) >= nice) { return :shift(job, steps) }
+    if threads.all(thread => thread.later_nice(steps) >= nice) { return :shift(job, steps) }
   }
 
   none
@@ -229,44 +229,14 @@ pub fn fewest_steps(machine: Machine, job: Size) -> Steps {
 
 pub spec fn reaches(machine: Machine, job: Size, steps: Size, nice: Nice) -> Bool {
   every thread in machine.main_threads(job) {
-    if thread.policy is :normal { shifted_nice(thread, steps) >= nice }
+    if thread.policy is :normal { thread.later_nice(steps) >= nice }
   }
 }
 
 fn can_shift(machine: Machine, job: Size) -> Bool {
   machine.threads.any(thread => {
-    thread.job == job and thread.frame is none and can_renice(thread, lowest_nice)
+    thread.job == job and not thread.is_frame() and can_renice(thread, lowest_nice)
   })
-}
-
-// Returns a thread's nice value after a shift, or for a frame's, that of the later ones.
-fn shifted_nice(thread: Thread, steps: Size) -> Nice {
-  some(frame) = thread.frame
-    else return max(thread.nice, min((thread.basis else thread.nice) + steps, lowest_nice))
-
-  starter = frame.starter
-  frame.later_nice(
-    if starter.can_be_reniced { min(starter.nice + steps, lowest_nice) } else { starter.nice }
-  )
-}
-
-// A shift raises no thread that lasts, and leaves no later frame higher than it would have been.
-// Those frames add what they did before to the value that their starter is given.
-pub proof fn shifting_raises_nothing(thread: Thread, steps: Steps) {
-  claim if thread.frame is none { shifted_nice(thread, steps) >= thread.nice }
-  claim if thread.frame is some(frame) {
-    shifted_nice(thread, steps) >= frame.later_nice(frame.starter.nice)
-  }
-
-  claim if thread.frame is some(frame) and frame.starter.can_be_reniced {
-    starter = Thread { ..thread, frame: none, basis: none, nice: frame.starter.nice }
-    shifted_nice(thread, steps) == max(min(shifted_nice(starter, steps) + frame.added, 19), -20)
-  }
-}
-
-// A shift of 0 takes no thread further than later frames would have been with no change.
-pub proof fn leveling_adds_nothing(thread: Thread) {
-  claim shifted_nice(thread, 0) == thread.later_nice()
 }
 
 // Returns the renices that make a shift, either of the threads that lead to frames or of the rest.
@@ -279,7 +249,7 @@ pub fn renices(machine: Machine, job: Size, steps: Steps, leads_to_frames: Bool)
   // A thread is only given the value that the prediction was made with.
   claim every change in result {
     if change is :renice(_, threads, nice) {
-      every at in threads { nice == shifted_nice(machine.threads[at], steps) }
+      every at in threads { nice == machine.threads[at].later_nice(steps) }
     }
   }
 
@@ -289,7 +259,7 @@ pub fn renices(machine: Machine, job: Size, steps: Steps, leads_to_frames: Bool)
       thread = machine.threads[at]
       thread.job == job
         and thread.leads_to_frames == leads_to_frames
-        and shifted_nice(thread, steps) == nice
+        and thread.later_nice(steps) == nice
         and can_renice(thread, nice)
     })
 
@@ -350,9 +320,7 @@ pub fn applied(original: Machine, changes: [Change]) -> Machine {
     match change {
       :renice(_, threads, nice) => for at in threads { machine.threads[at].nice = nice }
       :shift(job, steps) => for edit thread in machine.threads {
-        if thread.job == job and thread.policy is :normal {
-          thread.nice = shifted_nice(thread, steps)
-        }
+        if thread.job == job and thread.policy is :normal { thread.nice = thread.later_nice(steps) }
       }
       :regroup(group, lowered) => machine.groups[group].priority = lowered
     }

@@ -95,34 +95,33 @@ fn certain_want(visit: Visit, whole: Span) -> Share {
 pub fn describe(take own: List<Visit>, live: Map<Int, Life>, after: Sample) -> List<Visit> {
   var described = List<Visit>()
   for process, started in own.group_by(visit => visit.starter else panic("a job's visit has one")) {
-    starter = Frozen.of(read_starter(process, live, after))
-    nice_now = after.processes[process].stat.nice
-    additions = later_additions(started, starter, nice_now)
+    stat = after.processes[process].stat
+
+    // Any of a starter's threads may be the one that starts frames, so the least nice is the base.
+    least = least_lasting_nice(process, live)
+    base = least else stat.nice
+    starter = Frozen.of(Starter { process, name: stat.name, can_be_reniced: least is not none })
+    additions = later_additions(started, base, stat.nice)
     for at, visit in started {
-      described.push(Visit { ..visit, frame: Frame { starter, added: additions[at] } })
+      described.push(Visit { ..visit, frame: Frame { starter, base, added: additions[at] } })
     }
   }
 
   described
 }
 
-fn read_starter(process: Int, live: Map<Int, Life>, after: Sample) -> Starter {
-  stat = after.processes[process].stat
-  nices = live.filter_map((_, life) => {
-    is_lasting = life.latest.process == process and not life.is_new
-    if is_lasting and life.latest.stat.policy is :normal {
-      some(life.latest.stat.nice)
-    } else {
-      none
-    }
-  })
-
-  Starter {
-    process,
-    name: stat.name,
-    nice: nices.min() else stat.nice,
-    can_be_reniced: not nices.is_empty(),
-  }
+// Returns none if every thread that the process had throughout ignores nice.
+fn least_lasting_nice(process: Int, live: Map<Int, Life>) -> Nice? {
+  live
+    .filter_map((_, life) => {
+      is_lasting = life.latest.process == process and not life.is_new
+      if is_lasting and life.latest.stat.policy is :normal {
+        some(life.latest.stat.nice)
+      } else {
+        none
+      }
+    })
+    .min()
 }
 
 // How a frame began. All of its threads have their nice values from then, whenever they start.
@@ -145,12 +144,12 @@ pub fn predates_renice(steps: Int, starter_nice: Nice) -> Bool { 0 < steps <= st
 
 // Takes the visits of one starter, and returns what each will add in later frames. That's what it
 // did add, unless the starter seems to have been reniced since.
-fn later_additions(started: [Visit], starter: Starter, nice_now: Nice) -> List<Added> {
+fn later_additions(started: [Visit], base: Nice, nice_now: Nice) -> List<Added> {
   origins = frame_origins(started, nice_now)
   is_new = started.map(visit => origins[visit.frame_id()].is_new)
   additions = started.map(visit => {
     reniced_by = nice_now - origins[visit.frame_id()].starter_nice
-    Added(visit.life.latest.stat.nice + reniced_by - starter.nice)
+    Added(visit.life.latest.stat.nice + reniced_by - base)
   })
 
   has_busy = started.any(visit => visit.is_busy and not visit.life.is_brief())

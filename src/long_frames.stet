@@ -3,7 +3,7 @@
 // Any of them but the job's own may be a long frame. The next would start from its parent's nice
 // value, and a member may have reniced either of the two since this one began.
 import ./frames { Visit }
-import ./machine { Parent, Starter, Thread }
+import ./machine { Frame, Parent, Thread }
 import ./priority { Nice, lowest_nice }
 import ./sample { Sample }
 
@@ -23,10 +23,7 @@ pub fn LongFrames.new(after: Sample, roots: [Int], visits: [Visit]) -> LongFrame
   for visit in visits {
     some(frame) = visit.frame else continue
     if not visit.is_busy or visit.life.is_brief() { continue }
-    program = Program {
-      name: visit.life.latest.stat.name,
-      nice: frame.later_nice(frame.starter.nice),
-    }
+    program = Program { name: visit.life.latest.stat.name, nice: frame.nice() }
 
     started.get_or_insert(frame.starter.process, Set()).add(program)
   }
@@ -55,11 +52,10 @@ pub fn LongFrames.new(after: Sample, roots: [Int], visits: [Visit]) -> LongFrame
 
 // Takes a thread that started or ended, and allows for its starter being a long frame.
 pub fn LongFrames.passing(self, take thread: Thread) -> Thread {
-  edit frame = thread.frame else return thread
-  starter = copy frame.starter.value
-  nice = min(starter.nice + @lag(starter.process), lowest_nice)
-  frame.starter = Frozen.of(Starter { ..starter, nice })
-  thread.lowered_from = @lowered_from(starter.process)
+  :frame(frame) = thread.origin else return thread
+  starter = frame.starter.process
+  thread.origin = :frame(Frame { ..frame, base: min(frame.base + @lag(starter), lowest_nice) })
+  thread.lowered_from = @lowered_from(starter)
   thread
 }
 
@@ -78,8 +74,8 @@ pub fn LongFrames.lasting(self, id: Int, take thread: Thread, is_busy: Bool) -> 
   }
 
   // A thread that's busy is no less part of the job for having been reniced.
-  basis = min(own + @lag(process), lowest_nice)
-  thread.basis = if is_busy { max(basis, thread.nice) } else { basis }
+  base = min(own + @lag(process), lowest_nice)
+  thread.origin = :lasting(if is_busy { max(base, thread.nice) } else { base })
   thread
 }
 

@@ -3,36 +3,15 @@ import ./fair { Share, one_processor }
 import ./limits { Limit }
 import ./priority { GroupPriority, Nice, Policy, lowest_nice }
 
+part later_nice
+
 pub type ThreadShare = Int where 0 <= it <= one_processor
 
 // A processor has less than its full capacity if a hypervisor takes some of its time.
 pub data Processor { number: Int, capacity: ThreadShare }
 
-// A process that starts a job's frames, and was there throughout the measurement.
-pub data Starter {
-  process: Int,
-  name: Text,
-  // The least of its threads', since any of them may be the one that starts frames. If it's a long
-  // frame itself, this is what the next one's would be.
-  nice: Nice,
-  can_be_reniced: Bool = true,
-}
-
 // The process that started a thread's process, in the same job.
 pub data Parent { process: Int, name: Text, nice: Nice }
-
-// What's known of a job's thread that started or ended, if the job works frame by frame.
-pub data Frame {
-  starter: Frozen<Starter>,
-  added: Added,  // what later frames are taken to add to the starter's nice value
-}
-
-pub type Added = Int where -80 <= it <= 80
-
-// Returns the nice value of a later frame whose starter has this one.
-pub fn Frame.later_nice(self, starter_nice: Nice) -> Nice {
-  (starter_nice + @added).clamp(-20, lowest_nice)
-}
 
 // One thread, or several that are alike, such as the threads of one frame after another.
 pub data Thread {
@@ -44,11 +23,7 @@ pub data Thread {
   policy: Policy,
   nice: Nice,
   want: ThreadShare,  // what each would use while it's there, if it never had to wait
-  frame: Frame? = none,
-  // The nice value that a shift counts from, if it lasted in a job that works frame by frame.
-  // That's more than its own if its script's renice has yet to reach it, and less if only it was
-  // reniced.
-  basis: Nice? = none,
+  origin: Origin = :steady,
   lowered_from: Frozen<Parent>? = none,  // set if it, or its starter, is nicer than this one
   leads_to_frames: Bool = false,         // whether it lasted, in a starter or in an ancestor of one
 }
@@ -157,20 +132,14 @@ pub fn Machine.busy_threads(self, job: Size) -> List<Thread> {
 }
 
 pub fn Machine.works_in_frames(self, job: Size) -> Bool {
-  @threads.any(thread => thread.job == job and thread.frame is not none)
-}
-
-// Returns the nice value of a thread, or of what takes its place, if nothing is changed.
-pub fn Thread.later_nice(self) -> Nice {
-  some(frame) = @frame else return max(@nice, @basis else @nice)
-  frame.later_nice(frame.starter.nice)
+  @threads.any(thread => thread.job == job and thread.is_frame())
 }
 
 // Says whether a job's script was reniced after a long frame had begun.
 pub fn Machine.has_frame_behind(self, job: Size) -> Bool {
   @threads.any(thread => {
     thread.job == job
-      and thread.frame is none
+      and not thread.is_frame()
       and thread.policy is :normal
       and thread.ids.size > 0
       and (thread.is_busy() or thread.leads_to_frames)
@@ -227,9 +196,9 @@ pub fn Machine.sketch(take self, size: PhaseLength) -> Machine {
 
 // Returns the processes that start a job's frames, leaving out any that only start idle helpers.
 pub fn Machine.starters(self, job: Size) -> List<Starter> {
-  var frames = @busy_threads(job).filter_map(thread => thread.frame)
+  var frames = @busy_threads(job).filter_map(thread => thread.frame())
   if frames.is_empty() {
-    frames = @threads.filter(thread => thread.job == job).filter_map(thread => thread.frame)
+    frames = @threads.filter(thread => thread.job == job).filter_map(thread => thread.frame())
   }
 
   Set.of(frames.map(frame => copy frame.starter.value)).keys()

@@ -251,8 +251,7 @@ fn Measurement.groups(self, edit catalog: Catalog, stints: [Stint]) -> List<Grou
   // Where frames make sessions, one that was there throughout is probably just a longer frame's.
   makers = Set.of(stints.filter_map(stint => {
     thread = stint.thread
-    is_maker =
-      thread.frame is not none and thread.groups.any(at => is_made[at] and not held.has(at))
+    is_maker = thread.is_frame() and thread.groups.any(at => is_made[at] and not held.has(at))
     if is_maker { thread.job } else { none }
   }))
 
@@ -307,7 +306,7 @@ fn sleeping_thread(
     policy: reading.stat.policy,
     nice: reading.stat.nice,
     want: 0,
-    frame,
+    origin: if frame is some(known) { :frame(known) } else { :steady },
   }
 }
 

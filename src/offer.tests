@@ -35,8 +35,11 @@ test "a job that's asleep goes by all of its threads" {
 fn script(nice: Nice, additions: [Int]) -> Machine {
   frames = additions.map(added => Work { job: 0, nice: nice + added })
   var example = machine_with(1, [], frames + [Work { job: 0, nice, want: 0 }])
-  starter = Frozen.of(Starter { process: 100, name: "script", nice })
-  for at, added in additions { example.threads[at].frame = Frame { starter, added } }
+  starter = Frozen.of(Starter { process: 100, name: "script" })
+  for at, added in additions {
+    example.threads[at].origin = :frame(Frame { starter, base: nice, added })
+  }
+
   example
 }
 

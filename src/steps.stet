@@ -26,8 +26,7 @@ pub fn other_mixes(visits: [Visit], whole: Span) -> List<Span> {
 fn steps_of(runs: [Visit]) -> List<Step> {
   var steps = List<Step>()
   for Visit { life, frame, .. } in runs.sorted_by(visit => visit.life.born) {
-    described = frame else panic("a job's visit has one")
-    nice = described.later_nice(described.starter.nice)
+    nice = frame?.nice() else panic("a job's visit has a frame")
 
     // A start is only known to a tick.
     if edit steps.last() is some(step) and step.last_seen > life.born + in_millis(nanos_per_tick) {
