@@ -1,7 +1,8 @@
 // Finds the work whose busy threads came and went during the measurement.
+import ./additions
 import ./fair { Share, one_processor }
 import ./lives { Life, Stretch, average, in_millis, is_busy }
-import ./machine { Added, Frame, Starter, noticeable }
+import ./machine { Frame, Starter, noticeable }
 import ./priority { Nice }
 import ./sample { Sample }
 import ./timeline { Millis, Span }
@@ -101,9 +102,9 @@ pub fn describe(take own: List<Visit>, live: Map<Int, Life>, after: Sample) -> L
     least = least_lasting_nice(process, live)
     base = least else stat.nice
     starter = Frozen.of(Starter { process, name: stat.name, can_be_reniced: least is not none })
-    additions = later_additions(started, base, stat.nice)
+    added = additions.guess(started, base, stat.nice)
     for at, visit in started {
-      described.push(Visit { ..visit, frame: Frame { starter, base, added: additions[at] } })
+      described.push(Visit { ..visit, frame: Frame { starter, base, added: added[at] } })
     }
   }
 
@@ -112,82 +113,16 @@ pub fn describe(take own: List<Visit>, live: Map<Int, Life>, after: Sample) -> L
 
 // Returns none if every thread that the process had throughout ignores nice.
 fn least_lasting_nice(process: Int, live: Map<Int, Life>) -> Nice? {
-  live
-    .filter_map((_, life) => {
-      is_lasting = life.latest.process == process and not life.is_new
-      if is_lasting and life.latest.stat.policy is :normal {
-        some(life.latest.stat.nice)
-      } else {
-        none
-      }
-    })
-    .min()
-}
-
-// How a frame began. All of its threads have their nice values from then, whenever they start.
-data Origin { is_new: Bool, starter_nice: Nice }
-
-fn frame_origins(started: [Visit], nice_now: Nice) -> Map<Int, Origin> {
-  var origins = Map<Int, Origin>()
-  for at in List.filled_by(started.size, at => at).sorted_by(at => started[at].life.born) {
-    Visit { life, starter, .. } = started[at]
-    starter_nice = life.ancestors.first_where(each => each.process == starter)?.nice else nice_now
-    _ = origins.get_or_insert(started[at].frame_id(), Origin { is_new: life.is_new, starter_nice })
-  }
-
-  origins
-}
-
-// Says whether a frame can be this many steps less nice than newer ones just because its starter
-// was reniced after it began.
-pub fn predates_renice(steps: Int, starter_nice: Nice) -> Bool { 0 < steps <= starter_nice }
-
-// Takes the visits of one starter, and returns what each will add in later frames. That's what it
-// did add, unless the starter seems to have been reniced since.
-fn later_additions(started: [Visit], base: Nice, nice_now: Nice) -> List<Added> {
-  origins = frame_origins(started, nice_now)
-  is_new = started.map(visit => origins[visit.frame_id()].is_new)
-  additions = started.map(visit => {
-    reniced_by = nice_now - origins[visit.frame_id()].starter_nice
-    Added(visit.life.latest.stat.nice + reniced_by - base)
+  nices = live.filter_map((_, life) => {
+    is_lasting = life.latest.process == process and not life.is_new
+    if is_lasting and life.latest.stat.policy is :normal {
+      some(life.latest.stat.nice)
+    } else {
+      none
+    }
   })
 
-  has_busy = started.any(visit => visit.is_busy and not visit.life.is_brief())
-  working = List
-    .filled_by(started.size, at => at)
-    .filter(at => started[at].is_busy == has_busy and not started[at].life.is_brief())
-    .sorted_by(at => started[at].life.born)
-
-  // A renice from before the measurement wasn't seen, and nor was one just after a frame began.
-  // It's far likelier than a frame that takes away, and newer frames of the program show what it
-  // hid.
-  var later = List.filled_by(started.size, at => {
-    Added(if is_new[at] { additions[at] } else { max(additions[at], 0) })
-  })
-
-  for _, positions in working.group_by(at => copy started[at].life.latest.stat.name) {
-    seen = Set.of(positions.filter(at => is_new[at]).map(at => additions[at])).keys()
-    for at in positions {
-      if is_new[at] and additions[at] >= 0 { continue }
-      fitting = seen.filter(added => {
-        predates_renice(added - additions[at], nice_now)
-          or (not is_new[at] and added == additions[at])
-      })
-
-      later[at] = fitting.min() else later[at]
-    }
-  }
-
-  // One that has only just started may not have set its nice value yet.
-  latest = working.last() else return later
-  known = Set.of(working.map(at => (copy started[at].life.latest.stat.name, later[at])))
-  for at, visit in started {
-    if visit.life.is_brief() and not known.has((visit.life.latest.stat.name, later[at])) {
-      later[at] = max(later[at], later[latest])
-    }
-  }
-
-  later
+  nices.min()
 }
 
 // Identifies the frame that a thread belongs to, by the process that its starter started. A

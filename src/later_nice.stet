@@ -2,7 +2,7 @@
 //
 // Each thread of a job that works frame by frame has a base, which is the nice value that it comes
 // from. A shift moves all of the job's bases down by the same steps, and a frame adds to its base.
-// long_frames.stet guesses the bases, and frames.stet what's added.
+// long_frames.stet guesses the bases, and additions.stet what's added.
 part of machine
 
 // Where a thread's nice value comes from.

@@ -2,6 +2,7 @@
 //
 // Any of them but the job's own may be a long frame. The next would start from its parent's nice
 // value, and a member may have reniced either of the two since this one began.
+import ./additions { predates_renice }
 import ./frames { Visit }
 import ./machine { Frame, Parent, Thread }
 import ./priority { Nice, lowest_nice }
@@ -96,7 +97,7 @@ fn LongFrames.later_nice(self, process: Int, parent: Int, later_parent: Nice) ->
   nice = @sources[process]
   name = @after.processes[process].stat.name
   sibling = @started.get(parent)?.keys().first_where(program => {
-    program.name == name and frames.predates_renice(program.nice - nice, @sources[parent])
+    program.name == name and predates_renice(program.nice - nice, @sources[parent])
   })
 
   // It was probably reniced along with its script, and only a wrapper between them was missed.
