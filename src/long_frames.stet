@@ -1,115 +1,144 @@
-// Works out what will take the place of a job's lasting processes, if it works frame by frame.
+// Guesses the bases that later frames will start from, and finds the threads to warn about.
 //
-// Any of them but the job's own may be a long frame. The next would start from its parent's nice
-// value, and a member may have reniced either of the two since this one began.
+// Any of a job's lasting processes but its own may be a long frame. The next would start from its
+// parent's nice value, and a member may have reniced either of the two since this one began.
 import ./additions { predates_renice }
 import ./frames { Visit }
-import ./machine { Frame, Parent, Thread }
+import ./machine { Frame, Origin, Parent }
 import ./priority { Nice, lowest_nice }
-import ./sample { Sample }
+import ./sample { Sample, ThreadReading }
 
 pub type LongFrames {
   after: read Sample,
   roots: [Int],
-  started: Map<Int, Set<Program>>,  // by each starter of busy frames
-  sources: Map<Int, Nice>,  // for each lasting process, the nice value that its work comes from
+  programs: Map<Int, Set<Program>>,  // those that each starter of busy frames starts
+  current_bases: Map<Int, Nice>,     // the nice value that each process's work comes from now
 }
 
 // The name of some busy frames, and their nice value if their starter stays as it is.
 data Program { name: Text, nice: Nice }
 
-// `visits` are those of the jobs that work frame by frame.
+// `visits` are those of the work that goes frame by frame.
 pub fn LongFrames.new(after: Sample, roots: [Int], visits: [Visit]) -> LongFrames {
-  var started = Map<Int, Set<Program>>()
+  from after, roots
+
+  programs = programs_by_starter(visits)
+  LongFrames {
+    after,
+    roots,
+    programs,
+    current_bases: current_bases(after, roots, visits, programs),
+  }
+}
+
+fn programs_by_starter(visits: [Visit]) -> Map<Int, Set<Program>> {
+  var programs = Map<Int, Set<Program>>()
   for visit in visits {
     some(frame) = visit.frame else continue
     if not visit.is_busy or visit.life.is_brief() { continue }
     program = Program { name: visit.life.latest.stat.name, nice: frame.nice() }
-
-    started.get_or_insert(frame.starter.process, Set()).add(program)
+    programs.get_or_insert(frame.starter.process, Set()).add(program)
   }
 
-  // `renice -p` only sets a process's first thread. That's taken to be the one that starts its
-  // frames, unless they're all less nice. Any other process goes by its least nice thread.
-  var scripts = Set.of(started.keys().flat_map(starter => after.lineage(starter, roots)))
+  programs
+}
+
+// `renice -p` only sets a process's first thread. That's taken to be the one that starts its
+// frames, unless they're all less nice. Any other process goes by its least nice thread.
+fn current_bases(
+  after: Sample,
+  roots: [Int],
+  visits: [Visit],
+  programs: Map<Int, Set<Program>>,
+) -> Map<Int, Nice> {
+  var scripts = Set.of(programs.keys().flat_map(starter => after.lineage(starter, roots)))
   scripts.retain(process => {
-    programs = started.get(process) else return true
-    programs.any(program => program.nice >= after.processes[process].stat.nice)
+    started = programs.get(process) else return true
+    started.any(program => program.nice >= after.processes[process].stat.nice)
   })
 
   passing = Set.of(visits.map(visit => visit.life.id))
-  var sources =
-    Map.of_pairs(after.processes.map((process, reading) => (process, reading.stat.nice)))
+  var bases = Map.of_pairs(after.processes.map((process, reading) => (process, reading.stat.nice)))
   for id, reading in after.threads {
     if passing.has(id) or scripts.has(reading.process) or reading.stat.policy is not :normal {
       continue
     }
 
-    if edit sources.get(reading.process) is some(source) { source = min(source, reading.stat.nice) }
+    if edit bases.get(reading.process) is some(base) { base = min(base, reading.stat.nice) }
   }
 
-  LongFrames { after, roots, started, sources }
+  bases
 }
 
-// Takes a thread that started or ended, and allows for its starter being a long frame.
-pub fn LongFrames.passing(self, take thread: Thread) -> Thread {
-  :frame(frame) = thread.origin else return thread
-  starter = frame.starter.process
-  thread.origin = :frame(Frame { ..frame, base: min(frame.base + @lag(starter), lowest_nice) })
-  thread.lowered_from = @lowered_from(starter)
-  thread
+// Takes a frame as its starter is now, and allows for that starter being a long frame itself.
+pub fn LongFrames.frame_origin(self, frame: Frame) -> Origin {
+  :frame(Frame { ..frame, base: @caught_up(frame.base, frame.starter.process) })
 }
 
-// Takes a thread that was there throughout, and allows for its being part of a long frame.
-pub fn LongFrames.lasting(self, id: Int, take thread: Thread, is_busy: Bool) -> Thread {
-  process = @after.threads[id].process
-  source = @sources.get(process) else return thread
+// Takes a thread that was there throughout, in a job that works frame by frame.
+pub fn LongFrames.lasting_origin(self, id: Int, reading: ThreadReading, is_busy: Bool) -> Origin {
+  process = reading.process
+  nice = reading.stat.nice
 
   // Any of a starter's other sleeping threads may be what starts its frames, so they keep in step.
-  own = if id == process {
-    source
-  } else if is_busy or not @started.has(process) {
-    max(thread.nice, source)
+  current_base = if id == process {
+    @current_bases[process]
+  } else if is_busy or not @programs.has(process) {
+    max(nice, @current_bases[process])
   } else {
-    thread.nice
+    nice
   }
 
   // A thread that's busy is no less part of the job for having been reniced.
-  base = min(own + @lag(process), lowest_nice)
-  thread.origin = :lasting(if is_busy { max(base, thread.nice) } else { base })
-  thread
+  base = @caught_up(current_base, process)
+  :lasting(if is_busy { max(base, nice) } else { base })
+}
+
+// Takes a base in a process, and adds the steps by which the next process in its place will be
+// nicer. Those come from renices of its ancestors that it missed.
+fn LongFrames.caught_up(self, base: Nice, process: Int) -> Nice {
+  lineage = @lineage(process).reversed()
+  var next = @current_bases[lineage[0]]
+  for at in 1..lineage.size { next = @next_base(lineage[at], lineage[at - 1], next) }
+  min(base + next - @current_bases[process], lowest_nice)
+}
+
+// Returns the base of the next process in this one's place, given that of its parent by then.
+fn LongFrames.next_base(self, process: Int, parent: Int, parents_next: Nice) -> Nice {
+  base = @current_bases[process]
+  name = @after.processes[process].stat.name
+  sibling = @programs.get(parent)?.keys().first_where(program => {
+    program.name == name and predates_renice(program.nice - base, @current_bases[parent])
+  })
+
+  // It was probably reniced along with its script, and only a wrapper between them was missed.
+  if sibling is none and base == parents_next { return base }
+
+  added = max((sibling?.nice else base) - @current_bases[parent], 0)
+  min(parents_next + added, lowest_nice)
 }
 
 // Returns a process and its ancestors in the job, apart from one that ended as it was read.
 fn LongFrames.lineage(self, process: Int) -> List<Int> {
-  @after.lineage(process, @roots).filter(each => @sources.has(each))
+  @after.lineage(process, @roots).filter(each => @current_bases.has(each))
 }
 
-// Returns how much nicer than a process the next one in its place would be.
-fn LongFrames.lag(self, process: Int) -> Int {
-  lineage = @lineage(process).reversed()
-  var later = @sources[lineage[0]]
-  for at in 1..lineage.size { later = @later_nice(lineage[at], lineage[at - 1], later) }
-  later - @sources[process]
+// Returns the less nice process that a job's thread comes from, if there is one. The thread may
+// then be part of a long frame, whose value the next won't have.
+pub fn LongFrames.lowered_from(self, reading: ThreadReading, job: Size, origin: Origin) -> Parent? {
+  // A short frame is seen to start, so only its starter is in doubt.
+  if origin is :frame(frame) { return @less_nice_ancestor(frame.starter.process) }
+
+  process = reading.stat.parent
+  parent = (try @after.processes.get(process)).stat
+  if reading.stat.nice <= parent.nice or @after.job_of(process, @roots) != job { return none }
+
+  Parent { process, name: parent.name, nice: parent.nice }
 }
 
-fn LongFrames.later_nice(self, process: Int, parent: Int, later_parent: Nice) -> Nice {
-  nice = @sources[process]
-  name = @after.processes[process].stat.name
-  sibling = @started.get(parent)?.keys().first_where(program => {
-    program.name == name and predates_renice(program.nice - nice, @sources[parent])
-  })
-
-  // It was probably reniced along with its script, and only a wrapper between them was missed.
-  if sibling is none and nice == later_parent { return nice }
-
-  added = max((sibling?.nice else nice) - @sources[parent], 0)
-  min(later_parent + added, lowest_nice)
-}
-
-// Returns the nearest of a process's ancestors that's less nice than it.
-fn LongFrames.lowered_from(self, process: Int) -> Frozen<Parent>? {
-  parent = try @lineage(process).first_where(each => @sources[each] < @sources[process])
-  name = @after.processes[parent].stat.name
-  Frozen.of(Parent { process: parent, name, nice: @sources[parent] })
+fn LongFrames.less_nice_ancestor(self, process: Int) -> Parent? {
+  base = @current_bases[process]
+  nearest = try @lineage(process).first_where(each => @current_bases[each] < base)
+  name = @after.processes[nearest].stat.name
+  Parent { process: nearest, name, nice: @current_bases[nearest] }
 }

@@ -5,7 +5,7 @@ import ./groups { Catalog }
 import ./lives { Stretch, in_millis }
 import ./long_frames { LongFrames }
 import ./machine {
-  Doubt, Frame, Group, Job, Machine, Outlook, Parent, Thread, clear_excess, noticeable,
+  Doubt, Frame, Group, Job, Machine, Origin, Outlook, Thread, clear_excess, noticeable,
 }
 import ./sample { Sample, ThreadReading }
 import ./steps
@@ -48,6 +48,10 @@ type Measurement {
   usages: Map<Int, Usage>,  // over the whole measurement, for each thread that was there at its end
   lasting: Set<Int>,        // the processes that were there throughout
   visits: List<Visit>,      // only those of work that goes frame by frame
+  framed: Set<Size>,        // the jobs that work frame by frame
+  starters: Set<Int>,       // of those visits
+  leading: Set<Int>,        // the starters and their ancestors
+  long_frames: LongFrames,
 }
 
 fn Measurement.new(roots: [Int], before: Sample, after: Sample, watch: Watch) -> Measurement {
@@ -69,8 +73,25 @@ fn Measurement.new(roots: [Int], before: Sample, after: Sample, watch: Watch) ->
     visits.append(if job is none { own } else { frames.describe(own, watch.live, after) })
   }
 
+  starters = Set.of(visits.filter_map(visit => visit.starter))
+  leading = Set.of(starters.keys().flat_map(starter => after.lineage(starter, roots)))
+  framed = Set.of(visits.filter_map(visit => visit.job))
+  long_frames = LongFrames(after, roots, visits)
   lasting = sample.lasting_processes(before, after)
-  Measurement { roots, before, after, watch, whole, usages, lasting, visits }
+  Measurement {
+    roots,
+    before,
+    after,
+    watch,
+    whole,
+    usages,
+    lasting,
+    visits,
+    framed,
+    starters,
+    leading,
+    long_frames,
+  }
 }
 
 fn whole_usages(roots: [Int], before: Sample, after: Sample, watch: Watch) -> Map<Int, Usage> {
@@ -153,12 +174,10 @@ fn Measurement.spent(self, job: Size?) -> Spent {
 fn Measurement.stints(self, edit catalog: Catalog) -> List<Stint> {
   // A session's file is that of the first process seen in it. A job's root is the best one, since
   // the others may soon end, or belong to another user. A starter is the next best.
-  starters = Set.of(@visits.filter_map(visit => visit.starter))
-  leading = Set.of(starters.keys().flat_map(starter => @after.lineage(starter, @roots)))
   ids = @after.threads.keys().sorted_by(id => {
     process = @after.threads[id].process
     is_other_work = @after.job_of(process, @roots) is none
-    (not @roots.has(process), is_other_work, not leading.has(process), not @lasting.has(process))
+    (not @roots.has(process), is_other_work, not @leading.has(process), not @lasting.has(process))
   })
 
   var unplaced = Map<Int, Visit>(), gone = List<Visit>()
@@ -166,8 +185,6 @@ fn Measurement.stints(self, edit catalog: Catalog) -> List<Stint> {
     if visit.life.ending is none { unplaced[visit.life.id] = visit } else { gone.push(visit) }
   }
 
-  long_frames = LongFrames(@after, @roots, @visits)
-  framed = Set.of(@visits.filter_map(visit => visit.job))
   var stints = List<Stint>()
   for id in ids {
     reading = @after.threads[id]
@@ -177,7 +194,7 @@ fn Measurement.stints(self, edit catalog: Catalog) -> List<Stint> {
     source = unplaced.get(id)?.starter else reading.process
     followed: List<Stretch>? = if unplaced.get(id) is some(visit) {
       visit.stretches
-    } else if starters.has(reading.process) and lives.is_busy(steady) {
+    } else if @starters.has(reading.process) and lives.is_busy(steady) {
       life.stretches  // A starter may do its own work between the frames.
     } else {
       none
@@ -187,20 +204,8 @@ fn Measurement.stints(self, edit catalog: Catalog) -> List<Stint> {
     if job is none and stretches.all(stretch => stretch.usage.want == 0) { continue }
 
     within = catalog.locate(id, reading) else continue
-    frame = unplaced.swap_remove(id)?.frame
-    leads_to_frames = job is not none and frame is none and leading.has(reading.process)
-    var thread = Thread {
-      ..sleeping_thread([id], reading, job, within, frame),
-      leads_to_frames,
-      lowered_from: @lowered_from(reading, job),
-    }
-
-    if frame is not none {
-      thread = long_frames.passing(thread)
-    } else if job is some(position) and framed.has(position) {
-      thread = long_frames.lasting(id, thread, lives.is_busy(steady))
-    }
-
+    origin = @origin(id, job, unplaced.swap_remove(id)?.frame)
+    thread = @sleeping_thread([id], reading, job, within, origin)
     var own = @stints_of(thread, stretches, source)
     if followed is none and not life.is_new and life.stretches.size > 1 {
       own[0].stretches = life.stretches_until(life.last_seen())
@@ -214,21 +219,20 @@ fn Measurement.stints(self, edit catalog: Catalog) -> List<Stint> {
   for visit in gone + unplaced.values() {
     seen_in = visit.life.groups else continue
     within = seen_in.map(group => catalog.adopt(@watch.catalog, group))
-    thread = sleeping_thread([], visit.life.latest, visit.job, within, visit.frame)
-    stints.append(@stints_of(long_frames.passing(thread), visit.stretches, visit.starter))
+    origin = visit.frame.map(frame => @long_frames.frame_origin(frame)) else Origin.steady
+    thread = @sleeping_thread([], visit.life.latest, visit.job, within, origin)
+    stints.append(@stints_of(thread, visit.stretches, visit.starter))
   }
 
   stints
 }
 
-fn Measurement.lowered_from(self, reading: ThreadReading, job: Size?) -> Frozen<Parent>? {
-  process = reading.stat.parent
-  parent = (try @after.processes.get(process)).stat
-  if job is none or reading.stat.nice <= parent.nice or @after.job_of(process, @roots) != job {
-    return none
-  }
+// Takes a thread that was there at the end.
+fn Measurement.origin(self, id: Int, job: Size?, frame: Frame?) -> Origin {
+  if frame is some(seen) { return @long_frames.frame_origin(seen) }
+  if not (job is some(position) and @framed.has(position)) { return :steady }
 
-  Frozen.of(Parent { process, name: parent.name, nice: parent.nice })
+  @long_frames.lasting_origin(id, @after.threads[id], lives.is_busy(@usages[id]))
 }
 
 // Returns the catalog's groups, with those marked that may only be one frame's.
@@ -290,13 +294,16 @@ fn groups_of(stints: [Stint], is_chosen: fn(Thread) -> Bool) -> Set<Size> {
   groups
 }
 
-fn sleeping_thread(
+fn Measurement.sleeping_thread(
+  self,
   take ids: List<Int>,
   reading: ThreadReading,
   job: Size?,
   take groups: List<Size>,
-  take frame: Frame?,
+  take origin: Origin,
 ) -> Thread {
+  parent = if job is some(at) { @long_frames.lowered_from(reading, at, origin) } else { none }
+  leads_to_frames = job is not none and origin is not :frame(_) and @leading.has(reading.process)
   Thread {
     ids: Frozen.of(ids),
     counts: Frozen.of([1]),
@@ -306,7 +313,9 @@ fn sleeping_thread(
     policy: reading.stat.policy,
     nice: reading.stat.nice,
     want: 0,
-    origin: if frame is some(known) { :frame(known) } else { :steady },
+    origin,
+    lowered_from: parent.map(each => Frozen.of(each)),
+    leads_to_frames,
   }
 }
 
