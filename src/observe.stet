@@ -9,7 +9,7 @@ import ./machine {
 }
 import ./sample { Sample, ThreadReading }
 import ./steps
-import ./timeline { Span, Stint, Timeline }
+import ./timeline { Pattern, Span, Stint, Timeline }
 import ./turnover
 import ./usage { Usage }
 import ./watch { Watch }
@@ -172,59 +172,82 @@ fn Measurement.spent(self, job: Size?) -> Spent {
 
 // Returns all of the jobs' threads, and any others that wanted some time.
 fn Measurement.stints(self, edit catalog: Catalog) -> List<Stint> {
-  // A session's file is that of the first process seen in it. A job's root is the best one, since
-  // the others may soon end, or belong to another user. A starter is the next best.
-  ids = @after.threads.keys().sorted_by(id => {
-    process = @after.threads[id].process
-    is_other_work = @after.job_of(process, @roots) is none
-    (not @roots.has(process), is_other_work, not @leading.has(process), not @lasting.has(process))
-  })
-
   var unplaced = Map<Int, Visit>(), gone = List<Visit>()
   for visit in @visits {
     if visit.life.ending is none { unplaced[visit.life.id] = visit } else { gone.push(visit) }
   }
 
   var stints = List<Stint>()
-  for id in ids {
-    reading = @after.threads[id]
-    job = @after.job_of(reading.process, @roots)
-    steady = @usages[id]
-    life = @watch.live[id]
-    source = unplaced.get(id)?.starter else reading.process
-    followed: List<Stretch>? = if unplaced.get(id) is some(visit) {
-      visit.stretches
-    } else if @starters.has(reading.process) and lives.is_busy(steady) {
-      life.stretches  // A starter may do its own work between the frames.
-    } else {
-      none
-    }
-
-    stretches = followed else [Stretch { span: @whole, usage: steady }]
-    if job is none and stretches.all(stretch => stretch.usage.want == 0) { continue }
-
-    within = catalog.locate(id, reading) else continue
-    origin = @origin(id, job, unplaced.swap_remove(id)?.frame)
-    thread = @sleeping_thread([id], reading, job, within, origin)
-    var own = @stints_of(thread, stretches, source)
-    if followed is none and not life.is_new and life.stretches.size > 1 {
-      own[0].stretches = life.stretches_until(life.last_seen())
-      own[0].blur = 2 * life.longest_unread
-    }
-
-    stints.append(own)
+  for id in @ids_in_locating_order() {
+    stints.append(@remaining_stints(id, unplaced.get(id), edit catalog) else continue)
+    _ = unplaced.swap_remove(id)
   }
 
   // Some may have ended as the second sample was read.
-  for visit in gone + unplaced.values() {
-    seen_in = visit.life.groups else continue
-    within = seen_in.map(group => catalog.adopt(@watch.catalog, group))
-    origin = visit.frame.map(frame => @long_frames.frame_origin(frame)) else Origin.steady
-    thread = @sleeping_thread([], visit.life.latest, visit.job, within, origin)
-    stints.append(@stints_of(thread, visit.stretches, visit.starter))
-  }
+  for visit in gone + unplaced.values() { stints.append(@ended_stints(visit, edit catalog)) }
 
   stints
+}
+
+// A session's file is that of the first process that's located in it. A job's root is the best one,
+// since the others may soon end, or belong to another user. A starter is the next best.
+fn Measurement.ids_in_locating_order(self) -> List<Int> {
+  @after.threads.keys().sorted_by(id => {
+    process = @after.threads[id].process
+    is_other_work = @after.job_of(process, @roots) is none
+    (not @roots.has(process), is_other_work, not @leading.has(process), not @lasting.has(process))
+  })
+}
+
+// Takes a thread of the second sample. Returns none if it's idle other work, or has ended since.
+fn Measurement.remaining_stints(
+  self,
+  id: Int,
+  visit: Visit?,
+  edit catalog: Catalog,
+) -> List<Stint>? {
+  reading = @after.threads[id]
+  job = @after.job_of(reading.process, @roots)
+  activity = @activity(id, visit)
+  if job is none and activity.stretches.all(stretch => stretch.usage.want == 0) { return none }
+
+  groups = try catalog.locate(id, reading)
+  thread = @sleeping_thread([id], reading, job, groups, @origin(id, job, visit?.frame))
+  @stints_of(thread, activity)
+}
+
+fn Measurement.ended_stints(self, visit: Visit, edit catalog: Catalog) -> List<Stint> {
+  seen_in = visit.life.groups else return []
+  groups = seen_in.map(group => catalog.adopt(@watch.catalog, group))
+  origin = visit.frame.map(frame => @long_frames.frame_origin(frame)) else Origin.steady
+  thread = @sleeping_thread([], visit.life.latest, visit.job, groups, origin)
+  @stints_of(thread, Activity { stretches: visit.stretches, source: visit.starter })
+}
+
+// What the model takes a thread to have wanted, and when. The source and pattern are its stints'.
+data Activity { stretches: List<Stretch>, source: Int?, pattern: Pattern = :even }
+
+// Takes a thread that was there at the end.
+fn Measurement.activity(self, id: Int, visit: Visit?) -> Activity {
+  process = @after.threads[id].process
+  if visit is some(seen) {
+    return Activity { stretches: seen.stretches, source: seen.starter else process }
+  }
+
+  // A starter may do its own work between the frames.
+  life = @watch.live[id]
+  if @starters.has(process) and lives.is_busy(@usages[id]) {
+    return Activity { stretches: life.stretches, source: process }
+  }
+
+  // Any other thread is modeled by its average.
+  pattern: Pattern = if life.is_new or life.stretches.size <= 1 {
+    :even
+  } else {
+    :averaged(life.stretches_until(life.last_seen()), 2 * life.longest_unread)
+  }
+
+  Activity { stretches: [Stretch { span: @whole, usage: @usages[id] }], source: process, pattern }
 }
 
 // Takes a thread that was there at the end.
@@ -320,17 +343,19 @@ fn Measurement.sleeping_thread(
 }
 
 // Returns a stint for each stretch in which a thread wanted time. Only the last has its ID.
-fn Measurement.stints_of(self, thread: Thread, stretches: [Stretch], source: Int?) -> List<Stint> {
+fn Measurement.stints_of(self, thread: Thread, activity: Activity) -> List<Stint> {
+  Activity { stretches, source, pattern } = activity
   var stints = stretches.filter(stretch => stretch.usage.want > 0).map(stretch => Stint {
     thread: Thread { ..thread, ids: Frozen.of([]), want: stretch.usage.want },
     span: stretch.span.within(@whole),
     source,
+    pattern,
   })
 
   if edit stints.last() is some(last) {
     last.thread.ids = thread.ids
   } else if thread.ids.size > 0 {
-    stints.push(Stint { thread, span: @whole })
+    stints.push(Stint { thread, span: @whole, pattern })
   }
 
   stints

@@ -28,14 +28,19 @@ pub fn Span.magnified(self, window: Span, whole: Span) -> Span? {
   }
 }
 
-// A single thread, and a part of the measurement in which it wanted the same.
+// A single thread, and a part of the measurement in which the model gives it one want.
 pub data Stint {
   thread: Thread,
   span: Span,
   source: Int? = none,  // the nearest process that was there throughout, its own or an ancestor
-  stretches: List<Stretch> = [],  // if its want is only an average, what that's made of
-  blur: Millis = 0,  // the longest pause that those may miss
+  pattern: Pattern = :even,
 }
+
+// How a stint's want was really spread over its span. Only turnover.stet needs to know.
+pub type Pattern =
+  | even
+  // The want is the average of these stretches, which may miss a pause that's as long as `blur`.
+  | averaged(stretches: List<Stretch>, blur: Millis)
 
 pub data Timeline { threads: List<Thread>, phases: Phases }
 

@@ -36,7 +36,7 @@ pub fn settled(stints: [Stint], whole: Span) -> List<Stint>? {
     before.extend(light)
     after.extend(light)
     for lane in lanes(alike.filter(piece => piece.want >= least)) {
-      blur = lane.map(piece => stints[piece.stint].blur).max() else 0
+      blur = lane.map(piece => blur_of(stints[piece.stint])).max() else 0
       before.extend(lane)
       after.append(match changed_at(lane.map(piece => piece.span), whole, blur) {
         none => lane
@@ -50,15 +50,21 @@ pub fn settled(stints: [Stint], whole: Span) -> List<Stint>? {
   if after == before { none } else { rebuilt(stints, before, after, whole) }
 }
 
+fn blur_of(stint: Stint) -> Millis {
+  match stint.pattern {
+    :even => 0
+    :averaged(_, blur) => blur
+  }
+}
+
 fn pieces(stints: [Stint], whole: Span) -> List<Piece> {
   var found = List<Piece>()
   for at, stint in stints {
-    if stint.stretches.is_empty() {
-      found.push(Piece { stint: at, span: stint.span, want: stint.thread.want })
-    }
-
-    for stretch in stint.stretches {
-      found.push(Piece { stint: at, span: stretch.span.within(whole), want: stretch.usage.want })
+    match stint.pattern {
+      :even => found.push(Piece { stint: at, span: stint.span, want: stint.thread.want })
+      :averaged(stretches, _) => for stretch in stretches {
+        found.push(Piece { stint: at, span: stretch.span.within(whole), want: stretch.usage.want })
+      }
     }
   }
 
@@ -148,9 +154,7 @@ fn rebuilt(stints: [Stint], before: [Piece], after: [Piece], whole: Span) -> Lis
     thread = stints[at].thread
     was = removed.get(at) else return List.filled(1, stints[at])
     now = added.get(at) else []
-    if stints[at].stretches.is_empty() {
-      return now.map(piece => Stint { thread, span: piece.span })
-    }
+    if stints[at].pattern is :even { return now.map(piece => Stint { thread, span: piece.span }) }
 
     // This one stays an average, as it is in the model that it's compared with.
     more = (now.sum(piece => piece.work()) - was.sum(piece => piece.work())) / whole.length()

@@ -56,7 +56,7 @@ test "other work doesn't carry on what another process started" {
 
 test "a lasting thread has begun if it wakes, unless it's read too seldom to see its pauses" {
   busy = Stretch { span: Span { from: 1500, to: 3000 }, usage: Usage { used: 0, want: 1_000_000 } }
-  woken = Stint { ..stint(0, 3000, Work { job: 0, want: 500_000 }), stretches: [busy] }
-  expect settled_want([woken]) == 100
-  expect settled_want([Stint { ..woken, blur: 2000 }]) is none
+  lasting = stint(0, 3000, Work { job: 0, want: 500_000 })
+  expect settled_want([Stint { ..lasting, pattern: :averaged([busy], 0) }]) == 100
+  expect settled_want([Stint { ..lasting, pattern: :averaged([busy], 2000) }]) is none
 }
