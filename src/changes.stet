@@ -103,7 +103,7 @@ pub spec fn lasts(machine: Machine, change: Change) -> Bool {
       thread.job != job or not thread.is_frame()
     }
     :shift(_, _) => true
-    :regroup(group, _) => group < machine.groups.size and machine.groups[group].is_lasting
+    :regroup(group, _) => group < machine.groups.size and machine.groups[group].lifetime is :lasting
   }
 }
 
@@ -286,7 +286,7 @@ pub fn group_lever(machine: Machine, group: Size) -> Lever {
     machine.busy_threads(job).any(thread => thread.groups.has(group))
   }
 
-  if not holds_a_job or not machine.groups[group].is_lasting { return [] }
+  if not holds_a_job or machine.groups[group].lifetime is not :lasting { return [] }
 
   var lever = Lever(), current = machine.groups[group].priority
   while next_lower(current) is some(lowered) {

@@ -41,7 +41,8 @@ pub fn explain(machine: Machine, job: Size) -> Explanation {
 fn obstacle(machine: Machine, job: Size) -> Obstacle? {
   if not machine.works_in_frames(job) or remedy(machine, job) is not none { return none }
 
-  passing = enclosing_groups(machine, job).filter(group => not machine.groups[group].is_lasting)
+  passing =
+    enclosing_groups(machine, job).filter(group => machine.groups[group].lifetime is not :lasting)
   if passing.any(group => machine.groups[group].is_session()) { return :own_sessions }
   if not passing.is_empty() { return :own_control_groups }
 

@@ -44,8 +44,14 @@ pub data Group {
   file: Text,  // where its priority is set
   priority: GroupPriority,
   quota: Share? = none,
-  is_lasting: Bool = true,  // false if it may be one frame's, so that later ones won't be in it
+  lifetime: Lifetime = :lasting,
 }
+
+// Whether later frames will be in a group too.
+pub type Lifetime =
+  | lasting
+  | frame_session  // A frame made it for itself, as later ones will.
+  | passing        // It may only be one frame's.
 
 pub fn Group.is_session(self) -> Bool { @priority is :session_nice(_) }
 
@@ -229,11 +235,10 @@ pub fn Machine.main_threads(self, job: Size) -> List<Thread> {
   if busy.is_empty() { @threads.filter(thread => thread.job == job) } else { busy }
 }
 
-// Returns the groups that directly hold a job's main threads. The sessions that frames make for
-// themselves have one name, and one stands for them all.
+// Returns the groups that directly hold a job's main threads. Of the sessions that frames make for
+// themselves, the first stands for them all.
 pub fn Machine.innermost_groups(self, job: Size) -> List<Size> {
-  var groups = Set.of(@main_threads(job).filter_map(thread => thread.groups.last())).keys()
-  var names = Set<Text>()
-  groups.retain(group => @groups[group].is_lasting or names.add(@groups[group].name))
-  groups
+  groups = Set.of(@main_threads(job).filter_map(thread => thread.groups.last())).keys()
+  stand_in = groups.first_where(group => @groups[group].lifetime is :frame_session)
+  groups.filter(group => @groups[group].lifetime is not :frame_session or group == stand_in)
 }

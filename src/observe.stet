@@ -17,8 +17,6 @@ import ./waits
 
 pub type ObserveError = no_such_process(Int) | job_ended(Int) | interrupted
 
-const frame_session = "each frame's session"
-
 // `roots` are the process IDs of the jobs.
 pub fn observe(roots: [Int], duration: Duration) -> Machine {
   before = Sample.read()
@@ -285,21 +283,19 @@ fn Measurement.groups(self, edit catalog: Catalog, stints: [Stint]) -> List<Grou
   of_makers = groups_of(stints, thread => thread.job is some(job) and makers.has(job))
   List.filled_by(catalog.groups.size, at => {
     group = catalog.groups[at]
-    if is_made[at] and of_makers.has(at) {
-      return Group { ..group, name: frame_session, is_lasting: false }
-    }
+    if is_made[at] and of_makers.has(at) { return Group { ..group, lifetime: :frame_session } }
 
     // Unlike a session, a control group can be joined, so it may take one frame after another.
     is_rejoined =
       not group.is_session() and not catalog.gone.has(at) and (frames_in.get(at)?.size else 0) > 1
-    Group { ..group, is_lasting: held.has(at) or is_rejoined }
+    Group { ..group, lifetime: if held.has(at) or is_rejoined { :lasting } else { :passing } }
   })
 }
 
 // Frames' sessions that have ended only differ in their nice values.
 fn session_kinds(groups: [Group], gone: Set<Size>) -> List<Int?> {
   List.filled_by(groups.size, at => {
-    if groups[at].name == frame_session and gone.has(at) {
+    if groups[at].lifetime is :frame_session and gone.has(at) {
       some(groups[at].priority.value())
     } else {
       none

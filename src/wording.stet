@@ -20,7 +20,10 @@ pub fn process_label(process: Int, name: Str) -> Text {
   "{process} {printf.replace_control_chars(name)}"
 }
 
-pub fn group_name(group: Group) -> Text { printf.replace_control_chars(group.name) }
+pub fn group_name(group: Group) -> Text {
+  if group.lifetime is :frame_session { return "each frame's session" }
+  printf.replace_control_chars(group.name)
+}
 
 pub fn processors(share: Int) -> Text { (F64(share) / F64(one_processor)).to_fixed(2) }
 
