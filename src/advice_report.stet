@@ -46,7 +46,7 @@ pub fn render(machine: Machine, advice: Advice) -> Text {
 
 fn affects(machine: Machine, change: Change, job: Size) -> Bool {
   match change {
-    :renice(reniced, _, _) | :shift(reniced, _) => reniced == job
+    :renice(reniced, _, _) | :shift(reniced, _) | :level(reniced) => reniced == job
     :regroup(group, _) => machine.busy_threads(job).any(thread => thread.groups.has(group))
   }
 }
@@ -159,7 +159,7 @@ fn offer_text(
   refusal: Text = match offered {
     :lower(change) => return renice_text(machine, job, nice, change, reason)
     :there_already => "It's at nice {nice} already."
-    :beyond_already => "It's at nice {nice_range(offer.nices(machine.later(), job))}. There's no "
+    :beyond_already => "It's at nice {nice_range(offer.later_nices(machine, job))}. There's no "
       + "command for nice {nice}, because that would raise a priority."
     :ignores_nice => "There's no command for nice {nice}, because its scheduling policy ignores it."
     :fixed_starter =>
@@ -180,7 +180,12 @@ fn renice_text(
   nices = offer.nices(after, job)
   var text = ""
   if nices.any(each => each > nice) {
-    why = if change is :shift(_, _) { "its threads move together" } else { "no thread is raised" }
+    why = if change is :renice(_, _, _) {
+      "no thread is raised"
+    } else {
+      "its threads move together"
+    }
+
     text.add(paragraph("It would be at nice {nice_range(nices)}, because {why}.", indent))
   }
 
@@ -260,7 +265,7 @@ fn ceiling_note(after: Machine, split: Split, job: Size) -> Text {
 // Returns a change's command, after comments on what else there is to know before running it.
 // `intended` are the jobs that the reader expects it to affect.
 fn command_lines(machine: Machine, change: Change, intended: [Size]) -> Text {
-  if change is :shift(_, 0) { return "" }  // All of that is for the current frame.
+  if change is :level(_) { return "" }  // All of that is for the current frame.
 
   var lines = List<Text>()
   if change is :regroup(position, lowered) {
@@ -298,10 +303,11 @@ fn command_lines(machine: Machine, change: Change, intended: [Size]) -> Text {
 fn current_frame_lines(machine: Machine, plan: [Change]) -> Text {
   var lines = List<Text>()
   for change in plan {
-    :shift(job, steps) = change else continue
-    var renices = changes.renices(machine, job, steps, leads_to_frames: false)
-    if steps == 0 {
-      renices = changes.renices(machine, job, 0, leads_to_frames: true) + renices
+    renices = match change {
+      :shift(job, steps) => changes.renices(machine, job, steps, leads_to_frames: false)
+      :level(job) => changes.renices(machine, job, 0, leads_to_frames: true)
+        + changes.renices(machine, job, 0, leads_to_frames: false)
+      :renice(_, _, _) | :regroup(_, _) => continue
     }
 
     for renice in renices { lines.push(changes.command(machine, renice)) }

@@ -2,17 +2,21 @@
 import shlex
 import system
 import ./machine { Machine, Thread }
-import ./priority { GroupPriority, Nice, lowest_nice, thread_weight }
+import ./priority { GroupPriority, Nice, highest_nice, lowest_nice, thread_weight }
 
 // Jobs, threads and groups are given by their positions in the machine.
 pub type Change =
   | renice(job: Size, threads: List<Size>, nice: Nice)
   // Lowers all of a job's threads, and so its later frames, alike.
   | shift(job: Size, steps: Steps)
+  // Lowers a long frame that missed its script's renice to where later frames will be anyway.
+  | level(job: Size)
   | regroup(group: Size, priority: GroupPriority)
 
-// A shift of 0 only lowers a long frame to where later ones will be.
-pub type Steps = Int where 0 <= it <= 39
+// This many steps take a thread from the highest priority to the lowest, so more would do nothing.
+const most_steps = lowest_nice - highest_nice
+
+pub type Steps = Int where 1 <= it <= most_steps
 
 // The settings that one job or one group could be lowered to, gentlest first.
 pub type Lever = List<Change>
@@ -28,9 +32,11 @@ pub spec fn only_lowers(machine: Machine, change: Change) -> Bool {
         and machine.threads[at].policy is :normal
         and machine.threads[at].nice < nice
     }
-    :shift(job, steps) => any thread in machine.threads {
-      furthest = if steps == 0 { thread.later_nice() } else { lowest_nice }
-      thread.job == job and not thread.is_frame() and can_renice(thread, furthest)
+    :shift(job, _) => any thread in machine.threads {
+      thread.job == job and not thread.is_frame() and can_renice(thread, lowest_nice)
+    }
+    :level(job) => any thread in machine.threads {
+      thread.job == job and not thread.is_frame() and can_renice(thread, thread.later_nice())
     }
     :regroup(group, lowered) => group < machine.groups.size
       and is_below(lowered, machine.groups[group].priority)
@@ -66,7 +72,7 @@ pub proof fn lowering_takes_weight_away(machine: Machine, change: Change) {
       thread_weight(machine.threads[at].policy, nice)
         < thread_weight(machine.threads[at].policy, machine.threads[at].nice)
     }
-    :shift(_, _) => true  // It's made by renices, which `renices` says only lower.
+    :shift(_, _) | :level(_) => true  // These are made by renices, which `renices` says only lower.
     :regroup(group, lowered) => lowered.weight() < machine.groups[group].priority.weight()
   }
 }
@@ -84,11 +90,11 @@ spec fn overlap(first: Change, second: Change) -> Bool {
   match first {
     :renice(job, threads, _) => match second {
       :renice(other, others, _) => job == other or threads.any(at => others.has(at))
-      :shift(other, _) => job == other
+      :shift(other, _) | :level(other) => job == other
       :regroup(_, _) => false
     }
-    :shift(job, _) => match second {
-      :renice(other, _, _) | :shift(other, _) => job == other
+    :shift(job, _) | :level(job) => match second {
+      :renice(other, _, _) | :shift(other, _) | :level(other) => job == other
       :regroup(_, _) => false
     }
     :regroup(group, _) => second is :regroup(other, _) and group == other
@@ -102,7 +108,7 @@ pub spec fn lasts(machine: Machine, change: Change) -> Bool {
     :renice(job, _, _) => every thread in machine.threads {
       thread.job != job or not thread.is_frame()
     }
-    :shift(_, _) => true
+    :shift(_, _) | :level(_) => true
     :regroup(group, _) => group < machine.groups.size and machine.groups[group].lifetime is :lasting
   }
 }
@@ -110,7 +116,7 @@ pub spec fn lasts(machine: Machine, change: Change) -> Bool {
 // Says that a change is to this job, or to a group that holds one of its threads.
 pub spec fn concerns(machine: Machine, change: Change, job: Int) -> Bool {
   match change {
-    :renice(reniced, _, _) | :shift(reniced, _) => reniced == job
+    :renice(reniced, _, _) | :shift(reniced, _) | :level(reniced) => reniced == job
     :regroup(group, _) =>
       machine.threads.any(thread => thread.job == job and thread.groups.has(group))
   }
@@ -119,7 +125,7 @@ pub spec fn concerns(machine: Machine, change: Change, job: Int) -> Bool {
 // Numbers the things that can be changed, with the jobs first and then the groups.
 pub spec fn target(machine: Machine, change: Change) -> Int {
   match change {
-    :renice(job, _, _) | :shift(job, _) => job
+    :renice(job, _, _) | :shift(job, _) | :level(job) => job
     :regroup(group, _) => machine.jobs.size + group
   }
 }
@@ -184,21 +190,30 @@ pub fn renice_to(machine: Machine, job: Size, nice: Nice) -> Change? {
 // thread goes down by the same steps, so does every frame, however it's started.
 fn shift_lever(machine: Machine, job: Size) -> Lever {
   claim every change in result {
-    change is :shift(shifted, _) and shifted == job and only_lowers(machine, change)
+    change is :shift(shifted, _) | :level(shifted)
+      and shifted == job
+      and only_lowers(machine, change)
   }
 
   if not can_shift(machine, job) { return [] }
 
   busy = machine.busy_threads(job).filter(thread => thread.policy is :normal)
   var lever = Lever()
-  if machine.has_frame_behind(job) { lever.push(:shift(job, 0)) }
-  for steps in 1..=39 {
+  if leveling(machine, job) is some(level) { lever.push(level) }
+  for steps in 1..=most_steps {
     if busy.any(thread => thread.later_nice(steps) > thread.later_nice(steps - 1)) {
       lever.push(:shift(job, steps))
     }
   }
 
   lever
+}
+
+// Returns none unless the job has a long frame that's behind its later ones.
+pub fn leveling(machine: Machine, job: Size) -> Change? {
+  claim if result is some(change) { change == :level(job) and only_lowers(machine, change) }
+
+  if machine.works_in_frames(job) and machine.has_frame_behind(job) { :level(job) } else { none }
 }
 
 // Returns the gentlest shift that leaves none of a job's main threads short of a nice value.
@@ -209,22 +224,17 @@ pub fn shift_to(machine: Machine, job: Size, nice: Nice) -> Change? {
 
   claim if result is some(:shift(_, steps)) {
     reaches(machine, job, steps, nice)
-      and (steps <= fewest_steps(machine, job) or not reaches(machine, job, steps - 1, nice))
+      and (steps == 1 or not reaches(machine, job, steps - 1, nice))
   }
 
   if not can_shift(machine, job) { return none }
 
-  threads = machine.main_threads(job).filter(thread => thread.policy is :normal)
-  for steps in fewest_steps(machine, job)..=39 {
+  threads = machine.ranked_threads(job)
+  for steps in 1..=most_steps {
     if threads.all(thread => thread.later_nice(steps) >= nice) { return :shift(job, steps) }
   }
 
   none
-}
-
-// Returns the least shift that would lower anything.
-pub fn fewest_steps(machine: Machine, job: Size) -> Steps {
-  if machine.has_frame_behind(job) { 0 } else { 1 }
 }
 
 pub spec fn reaches(machine: Machine, job: Size, steps: Size, nice: Nice) -> Bool {
@@ -241,7 +251,7 @@ fn can_shift(machine: Machine, job: Size) -> Bool {
 
 // Returns the renices that make a shift, either of the threads that lead to frames or of the rest.
 // The first make it last, and don't depend on the rest, whose threads may end at any time.
-pub fn renices(machine: Machine, job: Size, steps: Steps, leads_to_frames: Bool) -> List<Change> {
+pub fn renices(machine: Machine, job: Size, steps: Size, leads_to_frames: Bool) -> List<Change> {
   claim every change in result {
     change is :renice(reniced, _, _) and reniced == job and only_lowers(machine, change)
   }
@@ -322,6 +332,7 @@ pub fn applied(original: Machine, changes: [Change]) -> Machine {
       :shift(job, steps) => for edit thread in machine.threads {
         if thread.job == job and thread.policy is :normal { thread.nice = thread.later_nice(steps) }
       }
+      :level(_) => {}  // That only concerns the current frame.
       :regroup(group, lowered) => machine.groups[group].priority = lowered
     }
   }
@@ -332,7 +343,7 @@ pub fn applied(original: Machine, changes: [Change]) -> Machine {
 // Returns the shell command that makes a change. Nice belongs to each thread, so renice needs every
 // thread's ID. Given only the process's, it changes only the first thread.
 pub fn command(machine: Machine, change: Change) -> Text {
-  require change is not :shift(_, _)  // That takes several, which `renices` finds.
+  require change is not :shift(_, _) | :level(_)  // Those take several, which `renices` finds.
 
   // renice is given the new value, and then the IDs of the change's threads and no others.
   claim if change is :renice(_, threads, nice) {
@@ -360,7 +371,7 @@ pub fn command(machine: Machine, change: Change) -> Text {
       for id in threads.flat_map(at => copy machine.threads[at].ids[..]) { text.add(" {id}") }
       text
     }
-    :shift(_, _) => panic("that's required not to happen")
+    :shift(_, _) | :level(_) => panic("that's required not to happen")
     :regroup(group, lowered) => "echo {lowered.value()} > {shell_word(machine.groups[group].file)}"
   }
 }

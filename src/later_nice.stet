@@ -38,7 +38,7 @@ pub fn Thread.later_nice(self, steps: Size = 0) -> Nice {
 
 pub fn Frame.nice(self, steps: Size = 0) -> Nice {
   starter_nice = if @starter.can_be_reniced { lowered(@base, steps) } else { @base }
-  (starter_nice + @added).clamp(-20, lowest_nice)
+  (starter_nice + @added).clamp(highest_nice, lowest_nice)
 }
 
 fn lowered(nice: Nice, steps: Size) -> Nice { min(nice + steps, lowest_nice) }
@@ -60,7 +60,7 @@ pub proof fn shifting_raises_nothing(thread: Thread, steps: Size) {
   }
 }
 
-// A shift of 0 takes no thread further than later frames would have been with no change.
+// Leveling takes no thread further than later frames would have been with no change.
 pub proof fn leveling_adds_nothing(thread: Thread) {
   claim thread.later_nice(0) == unchanged_nice(thread)
 }

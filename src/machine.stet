@@ -1,7 +1,7 @@
 // What the model knows about a machine: its threads, how they're grouped, and the time on offer.
 import ./fair { Share, one_processor }
 import ./limits { Limit }
-import ./priority { GroupPriority, Nice, Policy, lowest_nice }
+import ./priority { GroupPriority, Nice, Policy, highest_nice, lowest_nice }
 
 part later_nice
 
@@ -233,6 +233,11 @@ pub fn Machine.has_unseen_work(self, job: Size) -> Bool {
 pub fn Machine.main_threads(self, job: Size) -> List<Thread> {
   busy = @busy_threads(job)
   if busy.is_empty() { @threads.filter(thread => thread.job == job) } else { busy }
+}
+
+// Returns the main threads that nice ranks, which leaves out real-time and idle ones.
+pub fn Machine.ranked_threads(self, job: Size) -> List<Thread> {
+  @main_threads(job).filter(thread => thread.policy is :normal)
 }
 
 // Returns the groups that directly hold a job's main threads. Of the sessions that frames make for

@@ -21,22 +21,21 @@ pub fn offer(machine: Machine, job: Size, nice: ChosenNice) -> Offer {
   claim if result is :lower(change) { goes_to(machine, change, job, nice) }
 
   // If later frames won't be short of the value, they're left as they would have been.
-  tested claim if result is :lower(change)
-      and nices(machine.later(), job).all(each => each >= nice) {
-    change is :shift(_, 0)
+  claim if result is :lower(change) and later_nices(machine, job).all(each => each >= nice) {
+    change is :level(_)
   }
 
   // A steady job that's short of the value always gets a command, whatever that does to its share.
   claim if not machine.works_in_frames(job) {
-    (result is :lower(_)) == nices(machine.later(), job).any(each => each < nice)
+    (result is :lower(_)) == later_nices(machine, job).any(each => each < nice)
   }
 
-  now = nices(machine.later(), job)
+  now = later_nices(machine, job)
   if now.is_empty() { return :ignores_nice }
 
-  // Later frames may be at the value while a long one isn't yet.
-  is_behind = machine.works_in_frames(job) and machine.has_frame_behind(job) and now.has(nice)
-  if not is_behind and now.all(each => each >= nice) {
+  if now.all(each => each >= nice) {
+    // Later frames may be at the value while a long one isn't yet.
+    if now.has(nice) and changes.leveling(machine, job) is some(level) { return :lower(level) }
     return if now.all(each => each == nice) { :there_already } else { :beyond_already }
   }
 
@@ -49,21 +48,27 @@ pub fn offer(machine: Machine, job: Size, nice: ChosenNice) -> Offer {
 }
 
 // Says that a change takes a job to a value. A renice leaves none of its threads short of it, and a
-// shift is the gentlest that leaves no main thread short in later frames.
+// shift is the gentlest that leaves no main thread short in later frames. Leveling is only for a
+// job whose later frames are there already.
 pub spec fn goes_to(machine: Machine, change: Change, job: Size, nice: Nice) -> Bool {
   match change {
     :renice(_, threads, value) => value == nice and every at, thread in machine.threads {
       is_short = thread.policy is :normal and thread.nice < nice
       if thread.job == job and thread.ids.size > 0 and is_short { threads.has(at) }
     }
-    :shift(_, steps) => reaches(machine, job, steps, nice)
-      and (steps <= changes.fewest_steps(machine, job)
-        or not reaches(machine, job, steps - 1, nice))
+    :shift(_, steps) =>
+      reaches(machine, job, steps, nice) and not reaches(machine, job, steps - 1, nice)
+    :level(_) => reaches(machine, job, 0, nice)
     :regroup(_, _) => false
   }
 }
 
-// Returns the nice values of a job's main threads, leaving out any whose policy ignores it.
+// Returns the nice values of a job's ranked threads.
 pub fn nices(machine: Machine, job: Size) -> List<Nice> {
-  machine.main_threads(job).filter(thread => thread.policy is :normal).map(thread => thread.nice)
+  machine.ranked_threads(job).map(thread => thread.nice)
+}
+
+// Returns what those values will be in later frames, if nothing is changed.
+pub fn later_nices(machine: Machine, job: Size) -> List<Nice> {
+  machine.ranked_threads(job).map(thread => thread.later_nice())
 }

@@ -1,10 +1,11 @@
 // The settings that Linux turns into scheduling weights.
 import ./fair { Weight }
 
+pub const highest_nice = -20
 pub const lowest_nice = 19
 
 // A higher number is a lower priority.
-pub type Nice = Int where -20 <= it <= lowest_nice
+pub type Nice = Int where highest_nice <= it <= lowest_nice
 
 // The kernel's weight for each nice value, from -20 to 19.
 const nice_weights: [Weight; 40] = [

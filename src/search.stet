@@ -73,7 +73,7 @@ pub fn closest(machine: Machine, split: Split, max_changes: Int) -> List<Change>
 fn with_long_frames(take picks: List<Pick>, levers: [Lever], max_changes: Int) -> List<Pick> {
   for lever, settings in levers {
     if picks.size >= max_changes or picks.any(pick => pick.lever == lever) { continue }
-    if settings.first() is some(:shift(_, 0)) { picks.push(Pick { lever, step: 0 }) }
+    if settings.first() is some(:level(_)) { picks.push(Pick { lever, step: 0 }) }
   }
 
   picks

@@ -120,7 +120,7 @@ spec fn answers(machine: Machine, request: Request, advice: Advice) -> Bool {
       and nice == asked
       and offers.size == machine.jobs.size
       and every job in 0..machine.jobs.size {
-        is_short = offer.nices(machine.later(), job).any(each => each < nice)
+        is_short = offer.later_nices(machine, job).any(each => each < nice)
         if is_short and not machine.works_in_frames(job) { offers[job] is :lower(_) }
       }
     :plan(split, _) => request is :plan(asked, _) and split == asked
