@@ -1,10 +1,12 @@
 // Words the explanations and the suggestions.
 import unicode
 import ./changes { Change }
+import ./commands
 import ./explain { Explanation, Obstacle, Reason }
 import ./machine { Machine, noticeable }
 import ./model
 import ./offer { ChosenNice, Offer }
+import ./priority { GroupPriority }
 import ./search { Split }
 import ./verdict { Advice }
 import ./wording { group_name, job_label, nice_range, paragraph, process_label, processors }
@@ -262,55 +264,51 @@ fn ceiling_note(after: Machine, split: Split, job: Size) -> Text {
   )
 }
 
-// Returns a change's command, after comments on what else there is to know before running it.
-// `intended` are the jobs that the reader expects it to affect.
+// Returns a change's lasting commands, after comments on what else there is to know before running
+// them. `intended` are the jobs that the reader expects it to affect.
 fn command_lines(machine: Machine, change: Change, intended: [Size]) -> Text {
-  if change is :level(_) { return "" }  // All of that is for the current frame.
-
-  var lines = List<Text>()
-  if change is :regroup(position, lowered) {
-    name = group_name(machine.groups[position])
-    bystanders = machine.whole_count(machine.threads.filter(thread => {
-      is_intended = thread.job is some(job) and intended.has(job)
-      thread.is_busy() and thread.groups.has(position) and not is_intended
-    }))
-
-    lines.push("# Lowers all of {name}, including what starts there later.")
-    if bystanders > 0 {
-      lines.push(
-        "# That includes {bystanders.with_noun("busy thread", "busy threads")} of other work."
-      )
-    }
-
-    if lowered is not :session_nice(_) { lines.push("# It may need root.") }
+  var lines: List<Text> = match change {
+    :regroup(group, lowered) => group_comments(machine, group, lowered, intended)
+    :shift(job, _) => [
+      "# Lowers what starts the frames of {job_label(machine.jobs[job])}, and so its later frames.",
+    ]
+    :renice(_, _, _) | :level(_) => []
   }
 
-  if change is :shift(job, steps) {
-    lines.push(
-      "# Lowers what starts the frames of {job_label(machine.jobs[job])}, and so its later frames."
-    )
-    for renice in changes.renices(machine, job, steps, leads_to_frames: true) {
-      lines.push(changes.command(machine, renice))
-    }
-  } else {
-    lines.push(changes.command(machine, change))
-  }
-
+  for command in commands.lasting(machine, change) { lines.push(commands.text(machine, command)) }
   indented(lines)
+}
+
+fn group_comments(
+  machine: Machine,
+  group: Size,
+  lowered: GroupPriority,
+  intended: [Size],
+) -> List<Text> {
+  name = group_name(machine.groups[group])
+  bystanders = machine.whole_count(machine.threads.filter(thread => {
+    is_intended = thread.job is some(job) and intended.has(job)
+    thread.is_busy() and thread.groups.has(group) and not is_intended
+  }))
+
+  var lines: List<Text> = ["# Lowers all of {name}, including what starts there later."]
+  if bystanders > 0 {
+    lines.push(
+      "# That includes {bystanders.with_noun("busy thread", "busy threads")} of other work."
+    )
+  }
+
+  if lowered is not :session_nice(_) { lines.push("# It may need root.") }
+  lines
 }
 
 // These come after all other commands, so that a shell which stops at an error has run those.
 fn current_frame_lines(machine: Machine, plan: [Change]) -> Text {
   var lines = List<Text>()
   for change in plan {
-    renices = match change {
-      :shift(job, steps) => changes.renices(machine, job, steps, leads_to_frames: false)
-      :level(job) => changes.renices(machine, job, 0, leads_to_frames: true)
-        + changes.renices(machine, job, 0, leads_to_frames: false)
-      :renice(_, _, _) | :regroup(_, _) => continue
+    for command in commands.for_current_frame(machine, change) {
+      lines.push(commands.text(machine, command))
     }
-
-    for renice in renices { lines.push(changes.command(machine, renice)) }
   }
 
   if lines.is_empty() { return "" }

@@ -1,6 +1,4 @@
 // The changes of priority that may be suggested. Every suggestion is made here.
-import shlex
-import system
 import ./machine { Machine, Thread }
 import ./priority { GroupPriority, Nice, highest_nice, lowest_nice, thread_weight }
 
@@ -72,7 +70,7 @@ pub proof fn lowering_takes_weight_away(machine: Machine, change: Change) {
       thread_weight(machine.threads[at].policy, nice)
         < thread_weight(machine.threads[at].policy, machine.threads[at].nice)
     }
-    :shift(_, _) | :level(_) => true  // These are made by renices, which `renices` says only lower.
+    :shift(_, _) | :level(_) => true  // commands.stet makes these by renices that only lower.
     :regroup(group, lowered) => lowered.weight() < machine.groups[group].priority.weight()
   }
 }
@@ -152,7 +150,7 @@ pub fn job_lever(machine: Machine, job: Size) -> Lever {
 
   busy = machine.busy_threads(job)
   var lever = Lever()
-  for nice in -19..=lowest_nice {
+  for nice in highest_nice + 1..=lowest_nice {
     if not busy.any(thread => can_renice(thread, nice)) { continue }
 
     lever.push(renice_to(machine, job, nice) else panic("there's that busy thread"))
@@ -249,37 +247,7 @@ fn can_shift(machine: Machine, job: Size) -> Bool {
   })
 }
 
-// Returns the renices that make a shift, either of the threads that lead to frames or of the rest.
-// The first make it last, and don't depend on the rest, whose threads may end at any time.
-pub fn renices(machine: Machine, job: Size, steps: Size, leads_to_frames: Bool) -> List<Change> {
-  claim every change in result {
-    change is :renice(reniced, _, _) and reniced == job and only_lowers(machine, change)
-  }
-
-  // A thread is only given the value that the prediction was made with.
-  claim every change in result {
-    if change is :renice(_, threads, nice) {
-      every at in threads { nice == machine.threads[at].later_nice(steps) }
-    }
-  }
-
-  var found = List<Change>()
-  for nice in -19..=lowest_nice {
-    threads = List.filled_by(machine.threads.size, at => Size(at)).filter(at => {
-      thread = machine.threads[at]
-      thread.job == job
-        and thread.leads_to_frames == leads_to_frames
-        and thread.later_nice(steps) == nice
-        and can_renice(thread, nice)
-    })
-
-    if not threads.is_empty() { found.push(:renice(job, threads, nice)) }
-  }
-
-  found
-}
-
-fn can_renice(thread: Thread, nice: Nice) -> Bool {
+pub fn can_renice(thread: Thread, nice: Nice) -> Bool {
   thread.ids.size > 0 and thread.policy is :normal and thread.nice < nice
 }
 
@@ -338,57 +306,4 @@ pub fn applied(original: Machine, changes: [Change]) -> Machine {
   }
 
   machine
-}
-
-// Returns the shell command that makes a change. Nice belongs to each thread, so renice needs every
-// thread's ID. Given only the process's, it changes only the first thread.
-pub fn command(machine: Machine, change: Change) -> Text {
-  require change is not :shift(_, _) | :level(_)  // Those take several, which `renices` finds.
-
-  // renice is given the new value, and then the IDs of the change's threads and no others.
-  claim if change is :renice(_, threads, nice) {
-    result.bytes
-      == "renice ".bytes
-        + signed_decimal(nice)
-        + " -p".bytes
-        + threads
-          .flat_map(at => machine.threads[at].ids)
-          .flat_map(id => " ".bytes + signed_decimal(id))
-  }
-
-  // A group's new value is written to its own file.
-  claim if change is :regroup(group, lowered) {
-    result.bytes
-      == "echo ".bytes
-        + signed_decimal(lowered.value())
-        + " > ".bytes
-        + shell_word(machine.groups[group].file).bytes
-  }
-
-  match change {
-    :renice(_, threads, nice) => {
-      var text = "renice {nice} -p"
-      for id in threads.flat_map(at => copy machine.threads[at].ids[..]) { text.add(" {id}") }
-      text
-    }
-    :shift(_, _) | :level(_) => panic("that's required not to happen")
-    :regroup(group, lowered) => "echo {lowered.value()} > {shell_word(machine.groups[group].file)}"
-  }
-}
-
-// Spells a path so that a shell reads exactly that path, and a terminal can safely show it.
-// Replacing its control characters would name another group, whose priority may be lower already.
-fn shell_word(path: Str) -> Text {
-  if not path.chars.any(char => char.is_unsafe_to_print()) { return shlex.quote(path) }
-
-  var escaped = ""
-  for byte in system.raw_name_bytes(path) {
-    if byte is 'a'..='z' | 'A'..='Z' | '0'..='9' | '/' | '.' {
-      escaped.push(byte)
-    } else {
-      escaped.add("\\{Int(byte).to_radix(8, width: 3)}")
-    }
-  }
-
-  "\"$(printf '{escaped}')\""
 }

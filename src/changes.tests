@@ -1,8 +1,8 @@
-import ./examples { Work, machine_with, sessions }
+import ./examples { Work, command_text, machine_with, sessions }
 import ./machine { Group }
 
 fn commands(machine: Machine, lever: Lever) -> List<Text> {
-  lever.map(change => command(machine, change))
+  lever.map(change => command_text(machine, change))
 }
 
 test "renice names sleeping threads too, but none that it would raise or that ignore it" {

@@ -1,4 +1,6 @@
 // Builds small machines, stints and readings for the tests.
+import ./changes { Change }
+import ./commands
 import ./fair { Share, one_processor }
 import ./machine { Group, Job, Machine, Phases, Processor, Thread, ThreadShare }
 import ./priority { Nice, Policy }
@@ -61,6 +63,11 @@ pub fn machine_with(
 
   online = List.filled_by(processors, number => Processor { number, capacity: one_processor })
   Machine.new(online, jobs, groups, threads, phases)
+}
+
+// Returns what a change to a steady job or to a group is printed as.
+pub fn command_text(machine: Machine, change: Change) -> Text {
+  commands.lasting(machine, change).map(command => commands.text(machine, command)).join("\n")
 }
 
 // Rounds shares to hundredths of a processor.

@@ -1,4 +1,4 @@
-import ./examples { Work, machine_with, sessions }
+import ./examples { Work, command_text, machine_with, sessions }
 
 // Each of these is about job 0, on a machine with two sessions at nice 0.
 fn reason_on(processors: Size, work: [Work]) -> Reason {
@@ -7,7 +7,7 @@ fn reason_on(processors: Size, work: [Work]) -> Reason {
 
 fn remedy_on(processors: Size, work: [Work]) -> Text? {
   example = machine_with(processors, sessions([0, 0]), work)
-  remedy(example, 0).map(change => changes.command(example, change))
+  remedy(example, 0).map(change => command_text(example, change))
 }
 
 const rival = Work { job: 1, groups: [1] }

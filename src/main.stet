@@ -6,7 +6,7 @@ import cli
 import io
 import system
 import ./advice_report
-import ./changes { only_lowers }
+import ./commands
 import ./kernel_files { Malformed }
 import ./limits { TangledAffinities }
 import ./machine { Machine }
@@ -91,10 +91,10 @@ fn main() -> u8 {
   claim observe.observe.calls.size <= 1
 
   // Every command that's written lowers something, from the priority that was read.
-  claim before changes.command(machine, change) {
+  claim before commands.text(machine, command) {
     last observe.observe returned observed
       and identical(machine, observed)
-      and only_lowers(machine, change)
+      and commands.lowers(machine, command)
   }
 
   // The advice that's put into words is safe as a whole, so a plan changes nothing twice.
@@ -111,7 +111,7 @@ fn main() -> u8 {
   }
 
   // Beyond the margin, no command or explanation is even put into words.
-  claim never uses changes.command except [advice_report.render]
+  claim never uses commands.text except [advice_report.render]
   claim never uses advice_report.explanation_text except [advice_report.render]
   claim before advice_report.render(_, _) {
     last cli.read<Options> returned options

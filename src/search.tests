@@ -1,9 +1,9 @@
 import random
 import ./machine { PhaseLength, Phases }
-import ./examples { Work, machine_with, sessions }
+import ./examples { Work, command_text, machine_with, sessions }
 
 fn commands(example: Machine, split: Split, max_changes: Size = 3) -> List<Text> {
-  closest(example, split, max_changes).map(change => changes.command(example, change))
+  closest(example, split, max_changes).map(change => command_text(example, change))
 }
 
 // Jobs with four threads each, in sessions of their own, on four processors.
