@@ -110,22 +110,26 @@ fn explanation_text(machine: Machine, job: Size, explanation: Explanation) -> Te
       name = if policy is :idle { "the idle" } else { "a real-time" }
       "{nothing}, because the job runs under {name} scheduling policy, which ignores it."
     }
-    :missed_threads(count, share) => "Nice {nice} missed {count.with_noun("busy thread", "busy threads")}. Each thread has its own "
-      + "nice value, and renice changes only those that it's given. With all of them at {nice}, "
-      + "the job would get {processors(share)}."
+    :missed_threads(count, figure) => {
+      missed = count.with_noun("busy thread", "busy threads")
+      "Nice {nice} missed {missed}. Each thread has its own nice value, and renice changes only "
+        + "those that it's given. With all of them at {nice}, the job would get "
+        + "{processors(figure.share)}."
+    }
     :matched => "{nothing}, because the threads that it's ranked against are at nice {nice} too."
-    :worked(share) => "Nice {nice} is working. At nice 0 the job would get {processors(share)}."
-      + thread_count_note(machine, job)
+    :worked(figure) =>
+      "Nice {nice} is working. At nice 0 the job would get {processors(figure.share)}."
+        + thread_count_note(machine, job)
     :starved => "{nothing}, because the job gets almost no time in any case."
     :no_rival => "{nothing}, because nothing else is waiting for the time that this job gets."
-    :needs_more(share) => {
+    :needs_more(figure) => {
       verdict = if nice > 0 {
         "Nice {nice} is too small a step to matter"
       } else {
         "Nice would work"
       }
 
-      "{verdict}. At nice 19 the job would get {processors(share)}."
+      "{verdict}. At nice 19 the job would get {processors(figure.share)}."
         + thread_count_note(machine, job)
     }
     :alone_in_group => {

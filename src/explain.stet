@@ -10,14 +10,20 @@ pub type Reason =
   | sleeping
   | short_lived  // Its time went to threads that have ended.
   | ignores_nice(Policy)
-  | missed_threads(count: Size, share_if_reniced: Share)
+  | missed_threads(count: Size, if_reniced: Figure)
   | matched  // The threads beside it were lowered as far.
-  | worked(share_at_zero: Share)
+  | worked(at_zero: Figure)
   | starved   // It has almost nothing left to give up.
   | no_rival  // Nothing else would use its time.
-  | needs_more(share_at_lowest: Share)
+  | needs_more(at_lowest: Figure)
   | alone_in_group  // Its rivals are all in other groups.
   | outweighs       // Even nice 19 leaves it all that it can use.
+
+// Other nice values for a job's threads.
+pub type WhatIf = all_at(Nice) | none_lowered
+
+// A share that an explanation states, and what it supposes.
+pub data Figure { what_if: WhatIf, share: Share }
 
 // Why no lasting change would lower a job that works frame by frame.
 pub type Obstacle =
@@ -47,8 +53,8 @@ fn obstacle(machine: Machine, job: Size) -> Obstacle? {
   if not passing.is_empty() { return :own_control_groups }
 
   later = machine.later()
-  would_work =
-    is_clearly_less(share_with(later, job, _ => lowest_nice), model.job_shares(later)[job])
+  at_lowest = figure(later, job, :all_at(lowest_nice))
+  would_work = is_clearly_less(at_lowest.share, model.job_shares(later)[job])
   if would_work { :fixed_starter } else { :no_effect }
 }
 
@@ -72,20 +78,20 @@ fn reason(machine: Machine, job: Size, nice: Nice) -> Reason {
   if nice > 0 {
     missed =
       machine.whole_count(busy.filter(thread => thread.policy is :normal and thread.nice < nice))
-    share_if_reniced = share_with(machine, job, _ => nice)
-    if is_clearly_less(share_if_reniced, share) { return :missed_threads(missed, share_if_reniced) }
+    if_reniced = figure(machine, job, :all_at(nice))
+    if is_clearly_less(if_reniced.share, share) { return :missed_threads(missed, if_reniced) }
 
-    share_at_zero = share_with(machine, job, current => min(current, 0))
-    if is_clearly_less(share, share_at_zero) {
-      return if is_matched(machine, job, nice) { :matched } else { :worked(share_at_zero) }
+    at_zero = figure(machine, job, :none_lowered)
+    if is_clearly_less(share, at_zero.share) {
+      return if is_matched(machine, job, nice) { :matched } else { :worked(at_zero) }
     }
   }
 
   if share < noticeable / 10 { return :starved }
   if not would_gain(machine, job, _ => true) { return :no_rival }
 
-  share_at_lowest = share_with(machine, job, _ => lowest_nice)
-  if is_clearly_less(share_at_lowest, share) { return :needs_more(share_at_lowest) }
+  at_lowest = figure(machine, job, :all_at(lowest_nice))
+  if is_clearly_less(at_lowest.share, share) { return :needs_more(at_lowest) }
 
   if would_gain(machine, job, other => is_ranked_against(busy, other)) {
     :outweighs
@@ -94,12 +100,11 @@ fn reason(machine: Machine, job: Size, nice: Nice) -> Reason {
   }
 }
 
-// Returns what the share that an explanation states comes to on a machine, if it states one.
-pub fn stated_share(machine: Machine, job: Size, explanation: Explanation) -> Share? {
-  match explanation.reason {
-    :missed_threads(_, _) => share_with(machine.later_for(job), job, _ => explanation.nice)
-    :worked(_) => share_with(machine.later_for(job), job, current => min(current, 0))
-    :needs_more(_) => share_with(machine.later_for(job), job, _ => lowest_nice)
+// Returns what the share that a reason states comes to on a machine, if it states one.
+pub fn stated_share(machine: Machine, job: Size, given: Reason) -> Share? {
+  match given {
+    :missed_threads(_, stated) | :worked(stated) | :needs_more(stated) =>
+      figure(machine.later_for(job), job, stated.what_if).share
     else => none
   }
 }
@@ -107,13 +112,16 @@ pub fn stated_share(machine: Machine, job: Size, explanation: Explanation) -> Sh
 // A change of up to a twentieth counts as nothing.
 fn is_clearly_less(after: Share, before: Share) -> Bool { (before - after) * 20 > before }
 
-// Returns the job's share if its threads had other nice values.
-fn share_with(take machine: Machine, job: Size, renice: fn(Nice) -> Nice) -> Share {
+fn figure(take machine: Machine, job: Size, what_if: WhatIf) -> Figure {
   for edit thread in machine.threads {
-    if thread.job == job { thread.nice = renice(thread.nice) }
+    if thread.job != job { continue }
+    thread.nice = match what_if {
+      :all_at(nice) => nice
+      :none_lowered => min(thread.nice, 0)
+    }
   }
 
-  model.job_shares(machine)[job]
+  Figure { what_if, share: model.job_shares(machine)[job] }
 }
 
 // Says whether the chosen threads would take a twentieth or more of the job's time if it stopped.

@@ -45,8 +45,10 @@ test "a job that's pinned away from the others has no rival, however busy they a
 }
 
 test "nice works within a session" {
-  expect reason_on(1, [Work { job: 0, groups: [0], nice: 5 }, neighbor]) == :worked(500_000)
-  expect reason_on(1, [Work { job: 0, groups: [0] }, neighbor]) == :needs_more(14_436)
+  expect reason_on(1, [Work { job: 0, groups: [0], nice: 5 }, neighbor])
+    == :worked(Figure { what_if: :none_lowered, share: 500_000 })
+  expect reason_on(1, [Work { job: 0, groups: [0] }, neighbor])
+    == :needs_more(Figure { what_if: :all_at(19), share: 14_436 })
   expect remedy_on(1, [Work { job: 0, groups: [0] }, neighbor]) == "renice 5 -p 100"
 }
 
@@ -61,7 +63,7 @@ test "renice on a process misses its other threads" {
     Work { job: 0, threads: 2 },
     Work { job: 1, threads: 2 },
   ]
-  expect reason_on(1, work) == :missed_threads(2, 246_504)
+  expect reason_on(1, work) == :missed_threads(2, Figure { what_if: :all_at(5), share: 246_504 })
 }
 
 test "a sleeping helper with a low priority isn't taken for the job's" {
@@ -76,7 +78,7 @@ test "lowering both jobs cancels out" {
 
 test "a neighbor whose policy ignores its nice value doesn't cancel anything" {
   work = [Work { job: 0, nice: 19 }, Work { job: 1, nice: 19, threads: 2, policy: :idle }]
-  expect reason_on(1, work) == :worked(994_174)
+  expect reason_on(1, work) == :worked(Figure { what_if: :none_lowered, share: 994_174 })
 }
 
 test "nice 19 still outweighs the idle policy" {

@@ -18,7 +18,7 @@ pub fn drift(machine: Machine, outlook: Outlook, advice: Advice) -> Share {
 fn figures(machine: Machine, advice: Advice) -> List<Share> {
   var shares = shares_after(machine, [])
   for job, explanation in advice.explanations {
-    if explain.stated_share(machine, job, explanation) is some(share) { shares.push(share) }
+    if explain.stated_share(machine, job, explanation.reason) is some(share) { shares.push(share) }
   }
 
   match advice.suggestion {
