@@ -1,7 +1,8 @@
 // why-nice PID... [--split A:B | --nice N]
 //
 // Measures the jobs, and compares their shares of the processors with the model's. If they agree,
-// it explains what nice does for each job, and suggests what to lower.
+// and the measurement shows what comes next, it explains what nice does for each job and suggests
+// what to lower. Otherwise it says why there's no advice.
 import cli
 import io
 import system

@@ -9,6 +9,14 @@ import ./procfs { Nanos }
 import ./sample { ThreadReading }
 import ./usage { fraction }
 
+// The last turn's wait isn't counted yet. With up to this many turns between two readings, that one
+// may be most of the waiting. With more, a starved thread's counted waits would fill half the time.
+const few_turns = 3
+
+// A thread that waits a tenth of a second for each turn, on average, is being kept from a processor
+// even if it was asleep when it was read. Ordinary waits are a few time slices, and far shorter.
+const long_wait: Nanos = 100_000_000
+
 // How a thread has spent its time since it was first read.
 pub data Waits {
   elapsed: Nanos = 0,
@@ -43,15 +51,15 @@ pub fn Waits.record(edit self, earlier: ThreadReading, later: ThreadReading) {
   // A real-time thread is taken to want what it got, however long it waited.
   if later.stat.policy is :real_time { return }
 
-  // One that's seldom read may just happen to be awake both times, so its waits have to fit.
+  // A turn is a time for which it was awake, from one sleep to the next.
   turns = max(later.status.sleeps - earlier.status.sleeps, 0) + 1
+
+  // One that's seldom read may just happen to be awake both times, so its waits have to fit.
   is_still_waiting = earlier.stat.is_runnable
     and later.stat.is_runnable
-    and (waited * 2 >= elapsed or (turns <= 3 and waited >= ran))
+    and (waited * 2 >= elapsed or (turns <= few_turns and waited >= ran))
   if is_still_waiting or waited / long_wait >= turns { @is_seen_waiting = true }
 }
-
-const long_wait = 100_000_000
 
 fn Waits.awake(self) -> Int { @elapsed - @slept }
 

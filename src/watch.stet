@@ -17,8 +17,13 @@ import ./usage
 const glance_period = 20ms
 const reread_period: Millis = 60
 
-// A search for threads, or a round of rereading, is followed by a pause that's many times as long
-// as it took, up to this.
+// A search for threads, or a round of rereading, is followed by a pause that's this many times as
+// long as it took. So they take about 2% and 0.7% of a processor, which together is within the
+// default margin. Searching gets more, since a thread that ends before it's found is lost for good.
+const search_pause_ratio = 50
+const reread_pause_ratio = 150
+
+// On a crowded machine those pauses would be long enough to miss frames, so they stop at this.
 const longest_pause: Millis = 150
 
 // By then a new thread has its own nice value, session and affinity, and has begun to work or wait.
@@ -150,7 +155,7 @@ fn Watch.search_if_due(edit self) {
   spent = Process.read_clock(:thread)
   @search(is_sweep)
   cost = Process.read_clock(:thread) - spent
-  @next_search = time + min(in_millis(cost * 50), longest_pause)
+  @next_search = time + min(in_millis(cost * search_pause_ratio), longest_pause)
   @census = census
   @all_seen = time
   if is_sweep { @next_sweep = none }
@@ -225,7 +230,8 @@ fn Watch.reread_some(edit self) {
   }
 
   cost = Process.read_clock(:thread) - spent
-  @next_reread = in_millis(now()) + in_millis(cost * 150).clamp(reread_period, longest_pause)
+  pause = in_millis(cost * reread_pause_ratio).clamp(reread_period, longest_pause)
+  @next_reread = in_millis(now()) + pause
 }
 
 fn Watch.attend(edit self, id: Int, attention: Attention) {
