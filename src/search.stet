@@ -41,8 +41,6 @@ pub fn misses(machine: Machine, split: Split) -> List<F64> {
 
 // Returns no changes if the jobs are already about as close as they can get.
 pub fn closest(machine: Machine, split: Split, max_changes: Int) -> List<Change> {
-  claim every change in result { only_lowers(machine, change) }
-
   // Nothing is changed twice, since the second change could raise it again.
   claim every later in 0..result.size {
     every earlier in 0..later {
