@@ -2,7 +2,7 @@
 # Runs $PROGRAM many times while processes that aren't named end as it reads their files.
 set -eu
 
-# This fills the machine, so don't run beside the scripts that measure shares.
+# This fills the machine, so it takes a turn alone. See wait_for_turn in real_jobs.py.
 exec 9< "$PROGRAM"
 flock 9
 

@@ -2,7 +2,7 @@
 # Runs $PROGRAM on 2,000 real threads, while others start and end as it reads their files.
 set -eu
 
-# Don't run during several_processors.py, which needs a quiet machine.
+# Don't run beside any script that needs a quiet machine. See wait_for_turn in real_jobs.py.
 exec 9< "$PROGRAM"
 flock --shared 9
 

@@ -5,7 +5,7 @@ set -eu
 # Get a new session, so that other work in the caller's can't dilute the jobs' shares.
 [ "${1:-}" = alone ] || exec setsid --wait sh "$0" alone
 
-# Don't run during several_processors.py, which needs a quiet machine.
+# Don't run beside any script that needs a quiet machine. See wait_for_turn in real_jobs.py.
 exec 9< "$PROGRAM"
 flock --shared 9
 
@@ -62,16 +62,20 @@ expect_split 10
 grep -q "It's at nice 10 already" out
 kill $first $second
 
+is_grouped=$(
+  PYTHONPATH=$(dirname "$0") python3 -B -c 'import real_jobs; print(real_jobs.groups_by_session())'
+)
+if [ "$is_grouped" = False ]; then
+  echo "this machine doesn't group by session" > "$SKIP_FILE"
+  exit 0
+fi
+
 echo '== Between sessions, it does nothing'
 start setsid nice -n 19; first=$job
 start setsid; second=$job
 jobs="$first $second"
 ask $first $second --split 1:3
-if [ "$(grep -c ' session [0-9]* (nice 0) ' out)" != 2 ]; then
-  echo "this machine doesn't group by session" > "$SKIP_FILE"
-  exit 0
-fi
-
+[ "$(grep -c ' session [0-9]* (nice 0) ' out)" = 2 ]
 expect_split 50
 grep -q 'Nice 19 did nothing' out
 follow_advice

@@ -49,7 +49,6 @@ with running("Watching from the jobs' own processor", RIVAL, RIVAL) as jobs:
     expect_shares(jobs, [0.5, 0.5])  # This skips the rest unless the processor is quiet.
     result = ask(jobs, "--over", "2s", prefix=["taskset", "-c", str(PROCESSORS[-1])])
     assert result.returncode == 0 and "frame" not in result.stdout
-    groups_by_session = all(f"session {job} (nice 0)" in result.stdout for job in jobs)
 
 crowds = ["exec " + python(CROWD)] * 7
 with running("Eight jobs with 2,600 threads", *crowds, script(busy(1))) as jobs:
@@ -58,7 +57,7 @@ with running("Eight jobs with 2,600 threads", *crowds, script(busy(1))) as jobs:
     result = ask(jobs, "--split", "8:7:6:5:4:3:2:1", "--margin", "100")
     assert result.returncode == 0 and time.monotonic() - start < 10
 
-if not groups_by_session:
+if not groups_by_session():
     skip("this machine doesn't group by session")
 
 lowered = script(python(RENDERER, 2, 0.5, 1), nice=19)

@@ -1,4 +1,5 @@
-# Starts real jobs on one processor, and runs $PROGRAM beside them.
+# What the Python scripts share to run $PROGRAM beside real jobs. Those that it starts itself are
+# on one processor.
 import contextlib
 import fcntl
 import os
@@ -81,12 +82,17 @@ def figures(report, count):
 
 
 def seconds_used(process):
-    """Returns the time of a process and its descendants, with those that have ended."""
-    with contextlib.suppress(OSError), open(f"/proc/{process}/stat") as file:
+    """Returns the time of a process, with that of its children that have ended."""
+    with open(f"/proc/{process}/stat") as file:
         ticks = sum(map(int, file.read().rpartition(")")[2].split()[11:15]))
-        own = ticks / os.sysconf("SC_CLK_TCK")
+    return ticks / os.sysconf("SC_CLK_TCK")
+
+
+def seconds_with_descendants(process):
+    with contextlib.suppress(OSError):  # A descendant may end at any time.
+        own = seconds_used(process)
         children = subprocess.run(["pgrep", "-P", str(process)], stdout=subprocess.PIPE).stdout
-        return own + sum(seconds_used(int(child)) for child in children.split())
+        return own + sum(seconds_with_descendants(int(child)) for child in children.split())
     return 0
 
 
@@ -97,9 +103,9 @@ def expect_shares(jobs, expected, *options, over="2s"):
     hypervisor kept a twenty-fifth of the processor from the jobs, whatever the program said.
     """
     for _ in range(5):
-        start, before = time.monotonic(), sum(map(seconds_used, jobs))
+        start, before = time.monotonic(), sum(map(seconds_with_descendants, jobs))
         result = ask(jobs, *options, "--over", over)
-        used = sum(map(seconds_used, jobs)) - before
+        used = sum(map(seconds_with_descendants, jobs)) - before
         if used / (time.monotonic() - start) >= sum(expected) - 0.04:
             break
     else:
@@ -127,8 +133,30 @@ def follow(advice, after):
     return subprocess.run(["sh", "-ec", commands]).returncode == 0
 
 
+def groups_by_session():
+    """Asks the kernel and not the program, which could otherwise excuse itself from the test."""
+    try:
+        with open("/proc/sys/kernel/sched_autogroup_enabled") as file:
+            is_enabled = file.read().strip() == "1"
+    except FileNotFoundError:
+        return False
+
+    with open("/proc/self/cgroup") as file:
+        groups = [line.strip().split(":", 2) for line in file]
+    for _, controllers, path in groups:
+        if "cpu" in controllers.split(","):
+            return is_enabled and path == "/" and os.path.exists("/sys/fs/cgroup/cpu/release_agent")
+
+    outermost = groups[-1][2].split("/")[1]
+    return is_enabled and not os.path.exists(f"/sys/fs/cgroup/{outermost}/cpu.weight")
+
+
 def wait_for_turn():
-    """Scripts run side by side. The other busy ones hold a lock on the program too."""
+    """Waits until no other script is keeping the machine busy.
+
+    Scripts run side by side, so they take turns by a lock on the program. Those that need a quiet
+    machine or fill it hold the lock alone, and those that are only somewhat busy share it.
+    """
     if os.getpriority(os.PRIO_PROCESS, 0) != 0:
         skip("this needs to start at nice 0")
     fcntl.flock(os.open(PROGRAM, os.O_RDONLY), fcntl.LOCK_EX)

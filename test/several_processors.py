@@ -1,14 +1,16 @@
 #!/usr/bin/env python3
 # Compares $PROGRAM with the real kernel on four processors, at its default margin.
 import contextlib
-import fcntl
 import os
 import subprocess
 import sys
 import time
 
-PROGRAM = os.environ["PROGRAM"]
-PROCESSORS = sorted(os.sched_getaffinity(0))[:4]
+sys.dont_write_bytecode = True
+import real_jobs
+from real_jobs import ask, figures, follow, groups_by_session, seconds_used, skip, wait_for_turn
+
+PROCESSORS = real_jobs.PROCESSORS[:4]
 
 # Python lets other threads run during pbkdf2_hmac, so these never sleep.
 BUSY_JOB = """
@@ -19,12 +21,6 @@ for _ in range(int(sys.argv[1])):
 print(flush=True)
 time.sleep(60)
 """
-
-
-def skip(reason):
-    with open(os.environ["SKIP_FILE"], "w") as file:
-        file.write(reason)
-    sys.exit(0)
 
 
 @contextlib.contextmanager
@@ -45,13 +41,7 @@ def running(title, *jobs):
             job.wait()
 
 
-def seconds_used(job):
-    with open(f"/proc/{job}/stat") as file:
-        fields = file.read().rpartition(")")[2].split()
-    return (int(fields[11]) + int(fields[12])) / os.sysconf("SC_CLK_TCK")
-
-
-def ask(jobs, *options):
+def ask_when_quiet(jobs, *options):
     """Returns the program's result, and the jobs' shares as this script measured them meanwhile.
 
     The expected shares are those of a quiet machine. So a run is repeated if other work, a quota
@@ -60,26 +50,22 @@ def ask(jobs, *options):
     for _ in range(5):
         time.sleep(1)  # This lets Linux spread the threads.
         start, before = time.monotonic(), [seconds_used(job) for job in jobs]
-        command = [PROGRAM, "--over", "2s", *map(str, jobs), *options]
-        result = subprocess.run(command, stdout=subprocess.PIPE, text=True)
+        result = ask(jobs, *options, "--over", "2s")
         elapsed = time.monotonic() - start
         shares = [(seconds_used(job) - used) / elapsed for job, used in zip(jobs, before)]
+        print("The jobs got", shares, flush=True)
         if sum(shares) > len(PROCESSORS) - 0.1:
-            print(result.stdout, shares, flush=True)
             return result, shares
-        print("The jobs only got", shares, flush=True)
 
     skip("the jobs couldn't get four processors to themselves")
 
 
 def expect_shares(jobs, expected, *options):
     """Checks the prediction, the measurement and the verdict, and returns the report."""
-    result, actual = ask(jobs, *options)
-    rows = result.stdout.splitlines()[3:]
-    for row, share, own_measurement in zip(rows, expected, actual):
-        predicted, measured = map(float, row.split()[-3:-1])
-        assert abs(predicted - share) <= 0.1, row
-        assert abs(measured - own_measurement) <= 0.1, row
+    result, actual = ask_when_quiet(jobs, *options)
+    rows = figures(result.stdout, len(jobs))
+    for (predicted, measured), share, own_measurement in zip(rows, expected, actual):
+        assert abs(predicted - share) <= 0.1 and abs(measured - own_measurement) <= 0.1
 
     assert result.returncode == 0 and "within the margin of 0." in result.stdout
     return result.stdout
@@ -96,40 +82,17 @@ def nice_values(job):
 
 def follow_advice(report, lowered, untouched):
     before, other = nice_values(lowered), nice_values(untouched)
-    commands = [line for line in report.splitlines() if line.startswith("    ")]
-    subprocess.run(["sh", "-ec", "\n".join(commands)], check=True, stdout=subprocess.DEVNULL)
+    assert follow(report, after=0)
 
     after = nice_values(lowered)
     assert after != before and all(new >= old for new, old in zip(after, before))
     assert nice_values(untouched) == other
 
 
-def groups_by_session():
-    """Asks the kernel and not the program, which could otherwise excuse itself from the test."""
-    try:
-        with open("/proc/sys/kernel/sched_autogroup_enabled") as file:
-            is_enabled = file.read().strip() == "1"
-    except FileNotFoundError:
-        return False
-
-    with open("/proc/self/cgroup") as file:
-        groups = [line.strip().split(":", 2) for line in file]
-    for _, controllers, path in groups:
-        if "cpu" in controllers.split(","):
-            return is_enabled and path == "/" and os.path.exists("/sys/fs/cgroup/cpu/release_agent")
-
-    outermost = groups[-1][2].split("/")[1]
-    return is_enabled and not os.path.exists(f"/sys/fs/cgroup/{outermost}/cpu.weight")
-
-
 if len(PROCESSORS) < 4:
     skip("this needs four processors")
-if os.getpriority(os.PRIO_PROCESS, 0) != 0:
-    skip("this needs to start at nice 0")
 
-# Scripts run side by side. The other busy ones hold a shared lock on the program.
-turn = open(PROGRAM)
-fcntl.flock(turn, fcntl.LOCK_EX)
+wait_for_turn()
 os.sched_setaffinity(0, PROCESSORS)
 
 with running("In one session, each thread counts", (24, ""), (8, "")) as jobs:
