@@ -18,14 +18,30 @@ pub spec fn lowers(machine: Machine, command: Command) -> Bool {
   }
 }
 
+// Says that a command is part of a change, and sets the values that its prediction was made with.
+spec fn is_as_predicted(machine: Machine, change: Change, command: Command) -> Bool {
+  match change {
+    :renice(job, threads, nice) => command == :renice(job, threads, nice)
+    :regroup(group, lowered) => command == :regroup(group, lowered)
+    :shift(job, steps) => moves_by(machine, command, job, steps)
+    :level(job) => moves_by(machine, command, job, 0)
+  }
+}
+
+spec fn moves_by(machine: Machine, command: Command, job: Size, steps: Size) -> Bool {
+  command is :renice(reniced, threads, nice)
+    and reniced == job
+    and every at in threads { nice == machine.threads[at].later_nice(steps) }
+}
+
 // Returns the commands that make a change hold from now on.
 pub fn lasting(machine: Machine, change: Change) -> List<Command> {
   claim if only_lowers(machine, change) {
     every command in result { lowers(machine, command) }
   }
 
-  claim if change is :renice(job, threads, nice) { result == [Command.renice(job, threads, nice)] }
-  claim if change is :regroup(group, lowered) { result == [Command.regroup(group, lowered)] }
+  claim every command in result { is_as_predicted(machine, change, command) }
+  claim if change is :renice(_, _, _) | :regroup(_, _) { result.size == 1 }
 
   match change {
     :renice(job, threads, nice) => [:renice(job, threads, nice)]
@@ -39,6 +55,7 @@ pub fn lasting(machine: Machine, change: Change) -> List<Command> {
 // and the lasting commands don't depend on them.
 pub fn for_current_frame(machine: Machine, change: Change) -> List<Command> {
   claim every command in result { lowers(machine, command) }
+  claim every command in result { is_as_predicted(machine, change, command) }
 
   match change {
     :renice(_, _, _) | :regroup(_, _) => []
@@ -49,8 +66,8 @@ pub fn for_current_frame(machine: Machine, change: Change) -> List<Command> {
   }
 }
 
-// Returns the renices that take some of a job's threads this many steps below where later frames
-// would be. Those are either the threads that lead to frames, or the rest.
+// Returns the renices that give a job's threads their later values after a shift. They're either
+// for the threads that lead to frames, or for the rest.
 fn renices(machine: Machine, job: Size, steps: Size, leads_to_frames: Bool) -> List<Command> {
   claim every command in result {
     command is :renice(reniced, _, _) and reniced == job and lowers(machine, command)
